@@ -1,0 +1,25 @@
+test "mixes add, subtract and scale resource by resource" {
+  host = Resources { cpu: 64, memory: 512, disk: 8, network: 25 }
+  spare = Resources { cpu: 1, memory: 2, disk: 3, network: 4 }
+  expect host + spare == Resources { cpu: 65, memory: 514, disk: 11, network: 29 }
+  expect host - spare * 2 == Resources { cpu: 62, memory: 508, disk: 2, network: 17 }
+  expect host * spare == Resources { cpu: 64, memory: 1024, disk: 24, network: 100 }
+  expect Resource.all.map(resource => spare.get(resource)) == [1.0, 2.0, 3.0, 4.0]
+}
+
+test "an amount is finite and not negative" {
+  bad = each(-1.0, F64.infinity(), 0.0 / 0.0)
+  expect Resources {}.is_amount()
+  expect not Resources { cpu: bad }.is_amount() and not Resources { memory: bad }.is_amount()
+  expect not Resources { disk: bad }.is_amount() and not Resources { network: bad }.is_amount()
+}
+
+test "rounding drops a float's error and keeps a millionth" {
+  noisy = Resources { cpu: 0.1 + 0.2, memory: 0.3 - 0.1 - 0.2, disk: 1.000001, network: 1e300 }
+  expect noisy.rounded() == Resources { cpu: 0.3, disk: 1.000001, network: 1e300 }
+  expect "{noisy.rounded().memory}" == "0"
+}
+
+test "rounding leaves a whole number alone" (whole: Size) {
+  expect to_millionths(F64(whole)) == F64(whole)
+}

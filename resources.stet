@@ -1,0 +1,52 @@
+// The four resources, and a mix of them.
+
+part of headroom
+
+pub type Resource = cpu | memory | disk | network
+
+// An amount of each resource. The units are the caller's, and have to be the same across a plan.
+pub data Resources { cpu: F64 = 0.0, memory: F64 = 0.0, disk: F64 = 0.0, network: F64 = 0.0 }
+
+pub Resources is vector
+
+pub fn Resources.get(self, resource: Resource) -> F64 {
+  match resource {
+    :cpu => @cpu
+    :memory => @memory
+    :disk => @disk
+    :network => @network
+  }
+}
+
+// Multiplies each resource by its own factor. This is what `a * b` does.
+pub fn Resources.times(self, factors: Resources) -> Resources {
+  Resources {
+    cpu: @cpu * factors.cpu,
+    memory: @memory * factors.memory,
+    disk: @disk * factors.disk,
+    network: @network * factors.network,
+  }
+}
+
+// Whether this could be a real amount, with nothing negative, infinite or NaN.
+fn Resources.is_amount(self) -> Bool {
+  Resource.all.all(resource => @get(resource).is_finite() and @get(resource) >= 0.0)
+}
+
+// Rounds to six decimal places. Without this, loads of 0.1 and 0.2 would exceed a limit of 0.3.
+fn Resources.rounded(self) -> Resources {
+  Resources {
+    cpu: to_millionths(@cpu),
+    memory: to_millionths(@memory),
+    disk: to_millionths(@disk),
+    network: to_millionths(@network),
+  }
+}
+
+fn to_millionths(amount: F64) -> F64 {
+  // A larger float has no finer digits to drop, and scaling it could change a whole number.
+  if amount.abs() >= 4e9 { return amount }
+
+  // Adding zero turns the -0 that a tiny negative error rounds to into 0.
+  (amount * 1e6).round() / 1e6 + 0.0
+}
