@@ -2,4 +2,51 @@
 
 pub module
 
-part resources
+part resources, plan, checks, outlook
+
+// The planning tool's answer for one pool on one day.
+pub data Forecast {
+  // The name of the growth model, which is reported if growth exhausts the pool.
+  model: Text,
+  // The pool's whole demand, and not just its increase, as if no workload ever migrated.
+  demand: Resources,
+}
+
+// One outlook for each pool, in the plan's order.
+pub data Projection { pools: List<Outlook> }
+
+// Steps each pool from today, which is day 0, through `last_day`. Today's demand is the pool's
+// current use, and `forecast` is asked once for each pool on each later day. If it fails, so does
+// this.
+pub fn project<E>(
+  plan: Plan,
+  last_day: Size,
+  forecast: readonly fn(Pool, Day) -> Forecast fails E,
+) -> Projection fails Problem | E {
+  plan.check()
+
+  var pools = List<Outlook>()
+  for pool in plan.pools {
+    forecasts = forecasts_for(pool, last_day, forecast)
+    pools.push(project_pool(pool, forecasts))
+  }
+
+  Projection { pools }
+}
+
+// Returns a forecast for each day from 0 through last_day.
+fn forecasts_for<E>(
+  pool: Pool,
+  last_day: Size,
+  forecast: readonly fn(Pool, Day) -> Forecast fails E,
+) -> List<Forecast> fails Problem | E {
+  var forecasts: List<Forecast> = [Forecast { model: "", demand: pool.used }]
+  for yesterday in 0..last_day {
+    day = yesterday + 1
+    answer = forecast(pool, day)
+    if not answer.demand.is_amount() { fail Problem.bad_forecast(pool.name, day) }
+    forecasts.push(answer)
+  }
+
+  forecasts
+}

@@ -1,0 +1,48 @@
+// Steps one pool through the days, and finds the first on which it's short.
+
+part of headroom
+
+pub data Outlook {
+  pool: Text,
+  // Indexed by day. It carries on past the exhaustion, to show how large the gap becomes.
+  days: List<Level>,
+  // This is none if the pool keeps its headroom through the last day.
+  exhaustion: Exhaustion?,
+}
+
+// A pool's figures after all of one day's changes. The limit is the capacity minus the headroom.
+pub data Level { used: Resources, capacity: Resources, limit: Resources }
+
+// The first day on which a pool is short, with every resource that's short on that day.
+pub data Exhaustion { day: Day, shortfalls: List<Shortfall> }
+
+pub data Shortfall { resource: Resource, used: F64, limit: F64 }
+
+pub fn Level.is_short_of(self, resource: Resource) -> Bool {
+  @used.get(resource) > @limit.get(resource)
+}
+
+pub fn Level.is_short(self) -> Bool { Resource.all.any(resource => @is_short_of(resource)) }
+
+fn Pool.level(self, used: Resources, capacity: Resources) -> Level {
+  Level { used: used.rounded(), capacity: capacity.rounded(), limit: @headroom.limit(capacity) }
+}
+
+fn project_pool(pool: Pool, forecasts: [Forecast]) -> Outlook {
+  var days = List<Level>()
+  for forecast in forecasts { days.push(pool.level(forecast.demand, pool.capacity)) }
+
+  exhaustion = days
+    .find_where(level => level.is_short())
+    .map(day => Exhaustion { day, shortfalls: shortfalls(days[day]) })
+
+  Outlook { pool: pool.name, days, exhaustion }
+}
+
+fn shortfalls(level: Level) -> List<Shortfall> {
+  Resource.all.filter(resource => level.is_short_of(resource)).map(resource => Shortfall {
+    resource,
+    used: level.used.get(resource),
+    limit: level.limit.get(resource),
+  })
+}

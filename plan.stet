@@ -1,0 +1,29 @@
+// What the caller knows and intends: the pools as they are now, and the changes to come.
+
+part of headroom
+
+// A number of days from today, which is day 0.
+pub type Day = Int
+
+pub data Plan { pools: List<Pool> }
+
+// A pool as it is now, before any of the plan's changes.
+pub data Pool { name: Text, used: Resources, capacity: Resources, headroom: Headroom }
+
+// What a pool has to keep free: an amount, or a fraction of each day's capacity, from 0 to 1.
+pub type Headroom = fixed(Resources) | fraction(Resources)
+
+// The same percentage of every resource.
+pub fn Headroom.percent(percent: F64) -> Headroom {
+  :fraction(Resources { cpu: percent, memory: percent, disk: percent, network: percent } / 100)
+}
+
+// The most that a pool of this capacity can use without falling inside its headroom.
+fn Headroom.limit(self, capacity: Resources) -> Resources {
+  margin = match self {
+    :fixed(amount) => amount
+    :fraction(fraction) => capacity * fraction
+  }
+
+  (capacity - margin).rounded()
+}

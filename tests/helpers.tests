@@ -1,0 +1,23 @@
+// Shorthand for plans in which only CPU matters.
+
+import headroom { Day, Forecast, Outlook, Plan, Pool, Resources }
+
+pub fn cpu(amount: F64) -> Resources { Resources { cpu: amount } }
+
+pub fn pool(name: Str, used: F64, capacity: F64, margin: F64 = 0.0) -> Pool {
+  Pool { name, used: cpu(used), capacity: cpu(capacity), headroom: :fixed(cpu(margin)) }
+}
+
+// Projects ten days, in which every pool's CPU demand grows by the same amount each day.
+pub fn outlooks(plan: Plan, growth: F64 = 0.0) -> List<Outlook> {
+  projection = headroom.project(plan, 10, (each_pool, day) => Forecast {
+    model: "linear",
+    demand: each_pool.used + cpu(growth) * F64(day),
+  })
+
+  projection.pools
+}
+
+pub fn exhaustion_days(plan: Plan, growth: F64 = 0.0) -> List<Day?> {
+  outlooks(plan, growth).map(outlook => outlook.exhaustion?.day)
+}
