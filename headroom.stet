@@ -2,7 +2,7 @@
 
 pub module
 
-part resources, plan, checks, outlook
+part resources, plan, checks, schedule, outlook
 
 // The planning tool's answer for one pool on one day.
 pub data Forecast {
@@ -28,7 +28,7 @@ pub fn project<E>(
   var pools = List<Outlook>()
   for pool in plan.pools {
     forecasts = forecasts_for(pool, last_day, forecast)
-    pools.push(project_pool(pool, forecasts))
+    pools.push(project_pool(plan, pool, forecasts))
   }
 
   Projection { pools }

@@ -28,9 +28,14 @@ fn Pool.level(self, used: Resources, capacity: Resources) -> Level {
   Level { used: used.rounded(), capacity: capacity.rounded(), limit: @headroom.limit(capacity) }
 }
 
-fn project_pool(pool: Pool, forecasts: [Forecast]) -> Outlook {
+fn project_pool(plan: Plan, pool: Pool, forecasts: [Forecast]) -> Outlook fails Problem {
+  schedule = plan.schedule_for(pool)
   var days = List<Level>()
-  for forecast in forecasts { days.push(pool.level(forecast.demand, pool.capacity)) }
+  for day, forecast in forecasts {
+    level = pool.level(forecast.demand, schedule.capacity_on(day))
+    level.check(pool.name, day)
+    days.push(level)
+  }
 
   exhaustion = days
     .find_where(level => level.is_short())

@@ -5,13 +5,16 @@ part of headroom
 // A number of days from today, which is day 0.
 pub type Day = Int
 
-pub data Plan { pools: List<Pool> }
+pub data Plan { pools: List<Pool>, arrivals: List<Arrival> = [] }
 
 // A pool as it is now, before any of the plan's changes.
 pub data Pool { name: Text, used: Resources, capacity: Resources, headroom: Headroom }
 
 // What a pool has to keep free: an amount, or a fraction of each day's capacity, from 0 to 1.
 pub type Headroom = fixed(Resources) | fraction(Resources)
+
+// New hardware, which counts from its day onward.
+pub data Arrival { name: Text, pool: Text, day: Day, capacity: Resources }
 
 // The same percentage of every resource.
 pub fn Headroom.percent(percent: F64) -> Headroom {

@@ -28,6 +28,12 @@ pub fn Resources.times(self, factors: Resources) -> Resources {
   }
 }
 
+fn total(amounts: [Resources]) -> Resources {
+  var sum = Resources {}
+  for amount in amounts { sum += amount }
+  sum
+}
+
 // Whether this could be a real amount, with nothing negative, infinite or NaN.
 fn Resources.is_amount(self) -> Bool {
   Resource.all.all(resource => @get(resource).is_finite() and @get(resource) >= 0.0)

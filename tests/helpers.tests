@@ -1,11 +1,15 @@
 // Shorthand for plans in which only CPU matters.
 
-import headroom { Day, Forecast, Outlook, Plan, Pool, Resources }
+import headroom { Arrival, Day, Forecast, Outlook, Plan, Pool, Resources }
 
 pub fn cpu(amount: F64) -> Resources { Resources { cpu: amount } }
 
 pub fn pool(name: Str, used: F64, capacity: F64, margin: F64 = 0.0) -> Pool {
   Pool { name, used: cpu(used), capacity: cpu(capacity), headroom: :fixed(cpu(margin)) }
+}
+
+pub fn arrival(into: Str, day: Day, capacity: F64) -> Arrival {
+  Arrival { name: "{into} on {day}", pool: into, day, capacity: cpu(capacity) }
 }
 
 // Projects ten days, in which every pool's CPU demand grows by the same amount each day.
