@@ -10,6 +10,8 @@ pub type Problem =
   | bad_forecast(Text, Day)
   | unknown_pool(Text, Text)
   | overdue(Text)
+  | days_out_of_order(Text)
+  | loads_exceed_use(Text)
   | overflow(Text, Day)
 
 Problem is Shown {
@@ -21,6 +23,8 @@ Problem is Shown {
       :bad_forecast(pool, day) => "the forecast for {pool} on day {day} is negative or not finite"
       :unknown_pool(name, pool) => "{name} refers to the pool {pool}, which isn't in the plan"
       :overdue(name) => "{name} was due before today, so give it a new day or leave it out"
+      :days_out_of_order(workload) => "{workload} has a migration that's due before the previous one, or late until before it's due"
+      :loads_exceed_use(pool) => "the workloads in {pool} add up to more than it uses"
       :overflow(pool, day) => "the totals for {pool} on day {day} are too large for a float"
     }
   }
@@ -29,6 +33,7 @@ Problem is Shown {
 fn Plan.check(self) fails Problem {
   pools = @check_pools()
   @check_arrivals(pools)
+  @check_workloads(pools)
 }
 
 // Returns the pools' names.
@@ -53,6 +58,33 @@ fn Plan.check_arrivals(self, pools: Set<Text>) fails Problem {
 
     // It has either come, and is in the pool's capacity already, or it hasn't and mustn't count.
     if arrival.day < 0 { fail :overdue(arrival.name) }
+  }
+}
+
+fn Plan.check_workloads(self, pools: Set<Text>) fails Problem {
+  var names = Set<Text>()
+  for workload in @workloads {
+    add_name(edit names, workload.name)
+    check_amount(workload.name, workload.load)
+    if not pools.has(workload.pool) { fail :unknown_pool(workload.name, workload.pool) }
+    workload.check_migrations(pools)
+  }
+
+  for pool in @pools {
+    spare = (pool.used - @starting_load(pool.name)).rounded()
+    if not spare.is_amount() { fail :loads_exceed_use(pool.name) }
+  }
+}
+
+fn Workload.check_migrations(self, pools: Set<Text>) fails Problem {
+  if not @migrations.map(migration => migration.due).is_sorted() { fail :days_out_of_order(@name) }
+  for migration in @migrations {
+    if not pools.has(migration.to) { fail :unknown_pool(@name, migration.to) }
+    expected = migration.expected_day() else continue
+    if expected < migration.due { fail :days_out_of_order(@name) }
+
+    // Either it has finished, and the pools' use shows that already, or it's late.
+    if expected < 0 { fail :overdue(@name) }
   }
 }
 

@@ -32,7 +32,7 @@ fn project_pool(plan: Plan, pool: Pool, forecasts: [Forecast]) -> Outlook fails 
   schedule = plan.schedule_for(pool)
   var days = List<Level>()
   for day, forecast in forecasts {
-    level = pool.level(forecast.demand, schedule.capacity_on(day))
+    level = pool.level(schedule.used_on(day, forecast.demand), schedule.capacity_on(day))
     level.check(pool.name, day)
     days.push(level)
   }

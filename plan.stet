@@ -5,7 +5,7 @@ part of headroom
 // A number of days from today, which is day 0.
 pub type Day = Int
 
-pub data Plan { pools: List<Pool>, arrivals: List<Arrival> = [] }
+pub data Plan { pools: List<Pool>, arrivals: List<Arrival> = [], workloads: List<Workload> = [] }
 
 // A pool as it is now, before any of the plan's changes.
 pub data Pool { name: Text, used: Resources, capacity: Resources, headroom: Headroom }
@@ -15,6 +15,16 @@ pub type Headroom = fixed(Resources) | fraction(Resources)
 
 // New hardware, which counts from its day onward.
 pub data Arrival { name: Text, pool: Text, day: Day, capacity: Resources }
+
+// A workload that's going to migrate. Its load is part of what `pool` uses now. Its migrations
+// happen in order, so each starts where the last one ended, and can't finish before it.
+pub data Workload { name: Text, pool: Text, load: Resources, migrations: List<Migration> }
+
+// A move to the pool `to`, which is scheduled to finish on the day `due`.
+pub data Migration { to: Text, due: Day, progress: Progress = :on_time }
+
+// A stalled migration is late with no end in sight, so it never finishes.
+pub type Progress = on_time | late_until(Day) | stalled
 
 // The same percentage of every resource.
 pub fn Headroom.percent(percent: F64) -> Headroom {

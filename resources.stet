@@ -39,6 +39,16 @@ fn Resources.is_amount(self) -> Bool {
   Resource.all.all(resource => @get(resource).is_finite() and @get(resource) >= 0.0)
 }
 
+// What's left of each resource after `part` is taken out, which is nothing if `part` is larger.
+fn Resources.beyond(self, part: Resources) -> Resources {
+  Resources {
+    cpu: max(@cpu - part.cpu, 0.0),
+    memory: max(@memory - part.memory, 0.0),
+    disk: max(@disk - part.disk, 0.0),
+    network: max(@network - part.network, 0.0),
+  }
+}
+
 // Rounds to six decimal places. Without this, loads of 0.1 and 0.2 would exceed a limit of 0.3.
 fn Resources.rounded(self) -> Resources {
   Resources {

@@ -4,13 +4,64 @@ part of headroom
 
 // The parts of a plan that touch one pool. Each day's figures are worked out afresh from these, and
 // not from the day before, so that rounding errors can't build up.
-type Schedule { pool: Pool, arrivals: List<Arrival> }
+type Schedule {
+  pool: Pool,
+  arrivals: List<Arrival>,
+  // Those that are in the pool at any time.
+  workloads: List<Workload>,
+  // The load of the workloads that start here, which every forecast for the pool includes.
+  starting_load: Resources,
+}
 
 fn Plan.schedule_for(self, pool: Pool) -> Schedule {
-  Schedule { pool, arrivals: @arrivals.filter(arrival => arrival.pool == pool.name) }
+  Schedule {
+    pool,
+    arrivals: @arrivals.filter(arrival => arrival.pool == pool.name),
+    workloads: @workloads.filter(workload => workload.visits(pool.name)),
+    starting_load: @starting_load(pool.name),
+  }
+}
+
+fn Plan.starting_load(self, pool: Str) -> Resources {
+  total(@workloads.filter(workload => workload.pool == pool).map(workload => workload.load))
 }
 
 fn Schedule.capacity_on(self, day: Day) -> Resources {
   arrived = @arrivals.filter(arrival => arrival.day <= day)
   @pool.capacity + total(arrived.map(arrival => arrival.capacity))
+}
+
+// Takes the plan's workloads out of the demand, and adds back those that are here on this day. If
+// the demand has fallen below their load, nothing else is left, and they still count in full.
+fn Schedule.used_on(self, day: Day, demand: Resources) -> Resources {
+  here = @workloads.filter(workload => workload.pool_on(day) == @pool.name)
+  demand.beyond(@starting_load) + total(here.map(workload => workload.load))
+}
+
+// The one pool in which a workload's load is counted on a day.
+pub fn Workload.pool_on(self, day: Day) -> Str {
+  finished = @finished_count(day)
+  if finished == 0 { @pool } else { @migrations[finished - 1].to }
+}
+
+// How many migrations have finished by a day. One that's unfinished holds up all those after it.
+fn Workload.finished_count(self, day: Day) -> Int {
+  @migrations.find_where(migration => not migration.can_finish_by(day)) else @migrations.size
+}
+
+fn Workload.visits(self, pool: Str) -> Bool {
+  @pool == pool or @migrations.any(migration => migration.to == pool)
+}
+
+// When a migration finishes, if no earlier one holds it up. It's none if it's stalled.
+fn Migration.expected_day(self) -> Day? {
+  match @progress {
+    :on_time => @due
+    :late_until(day) => day
+    :stalled => none
+  }
+}
+
+fn Migration.can_finish_by(self, day: Day) -> Bool {
+  @expected_day() is some(expected) and expected <= day
 }

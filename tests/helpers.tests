@@ -1,6 +1,8 @@
 // Shorthand for plans in which only CPU matters.
 
-import headroom { Arrival, Day, Forecast, Outlook, Plan, Pool, Resources }
+import headroom {
+  Arrival, Day, Forecast, Migration, Outlook, Plan, Pool, Progress, Resources, Workload,
+}
 
 pub fn cpu(amount: F64) -> Resources { Resources { cpu: amount } }
 
@@ -10,6 +12,14 @@ pub fn pool(name: Str, used: F64, capacity: F64, margin: F64 = 0.0) -> Pool {
 
 pub fn arrival(into: Str, day: Day, capacity: F64) -> Arrival {
   Arrival { name: "{into} on {day}", pool: into, day, capacity: cpu(capacity) }
+}
+
+pub fn workload(name: Str, from: Str, load: F64, migrations: [Migration]) -> Workload {
+  Workload { name, pool: from, load: cpu(load), migrations }
+}
+
+pub fn move(to: Str, due: Day, progress: Progress = :on_time) -> Migration {
+  Migration { to, due, progress }
 }
 
 // Projects ten days, in which every pool's CPU demand grows by the same amount each day.
