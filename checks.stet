@@ -12,6 +12,8 @@ pub type Problem =
   | overdue(Text)
   | days_out_of_order(Text)
   | loads_exceed_use(Text)
+  | unknown_host(Text, Text)
+  | removes_too_much(Text, Day)
   | overflow(Text, Day)
 
 Problem is Shown {
@@ -25,6 +27,9 @@ Problem is Shown {
       :overdue(name) => "{name} was due before today, so give it a new day or leave it out"
       :days_out_of_order(workload) => "{workload} has a migration that's due before the previous one, or late until before it's due"
       :loads_exceed_use(pool) => "the workloads in {pool} add up to more than it uses"
+      :unknown_host(workload, host) => "{workload} migrates off {host}, which isn't being decommissioned from the pool that it leaves"
+      :removes_too_much(pool, day) =>
+        "by day {day}, more capacity is removed from {pool} than it has"
       :overflow(pool, day) => "the totals for {pool} on day {day} are too large for a float"
     }
   }
@@ -33,7 +38,8 @@ Problem is Shown {
 fn Plan.check(self) fails Problem {
   pools = @check_pools()
   @check_arrivals(pools)
-  @check_workloads(pools)
+  host_pools = @check_decommissions(pools)
+  @check_workloads(pools, host_pools)
 }
 
 // Returns the pools' names.
@@ -61,13 +67,28 @@ fn Plan.check_arrivals(self, pools: Set<Text>) fails Problem {
   }
 }
 
-fn Plan.check_workloads(self, pools: Set<Text>) fails Problem {
+// Returns the pool of each host.
+fn Plan.check_decommissions(self, pools: Set<Text>) -> Map<Text, Text> fails Problem {
+  var host_pools = Map<Text, Text>()
+  for decommission in @decommissions {
+    Decommission { host, pool, capacity, .. } = decommission
+    if host_pools.has(host) { fail :duplicate_name(host) }
+    check_amount(host, capacity)
+    if not pools.has(pool) { fail :unknown_pool(host, pool) }
+    host_pools[host] = pool
+  }
+
+  host_pools
+}
+
+fn Plan.check_workloads(self, pools: Set<Text>, host_pools: Map<Text, Text>) fails Problem {
   var names = Set<Text>()
   for workload in @workloads {
     add_name(edit names, workload.name)
     check_amount(workload.name, workload.load)
     if not pools.has(workload.pool) { fail :unknown_pool(workload.name, workload.pool) }
     workload.check_migrations(pools)
+    workload.check_hosts(host_pools)
   }
 
   for pool in @pools {
@@ -88,9 +109,22 @@ fn Workload.check_migrations(self, pools: Set<Text>) fails Problem {
   }
 }
 
+// If a misspelled host were let through, the real one wouldn't wait for its migration.
+fn Workload.check_hosts(self, host_pools: Map<Text, Text>) fails Problem {
+  var from: Str = @pool
+  for migration in @migrations {
+    for host in migration.off_hosts {
+      if host_pools.get(host) != from { fail :unknown_host(@name, host) }
+    }
+
+    from = migration.to
+  }
+}
+
 // Catches what only shows once a day's changes have been added up.
 fn Level.check(self, pool: Str, day: Day) fails Problem {
-  if not (@used.is_amount() and @capacity.is_amount()) { fail :overflow(pool, day) }
+  if not (@used.is_finite() and @capacity.is_finite()) { fail :overflow(pool, day) }
+  if not @capacity.is_amount() { fail :removes_too_much(pool, day) }
 }
 
 fn add_name(edit names: Set<Text>, name: Str) fails Problem {

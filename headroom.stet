@@ -2,7 +2,7 @@
 
 pub module
 
-part resources, plan, checks, schedule, outlook
+part resources, plan, checks, removals, schedule, outlook
 
 // The planning tool's answer for one pool on one day.
 pub data Forecast {
@@ -12,8 +12,8 @@ pub data Forecast {
   demand: Resources,
 }
 
-// One outlook for each pool, in the plan's order.
-pub data Projection { pools: List<Outlook> }
+// An outlook for each pool and a removal for each decommission, both in the plan's order.
+pub data Projection { pools: List<Outlook>, removals: List<Removal> }
 
 // Steps each pool from today, which is day 0, through `last_day`. Today's demand is the pool's
 // current use, and `forecast` is asked once for each pool on each later day. If it fails, so does
@@ -25,13 +25,14 @@ pub fn project<E>(
 ) -> Projection fails Problem | E {
   plan.check()
 
+  removals = plan.removals()
   var pools = List<Outlook>()
   for pool in plan.pools {
     forecasts = forecasts_for(pool, last_day, forecast)
-    pools.push(project_pool(plan, pool, forecasts))
+    pools.push(project_pool(plan.schedule_for(pool, removals), forecasts))
   }
 
-  Projection { pools }
+  Projection { pools, removals }
 }
 
 // Returns a forecast for each day from 0 through last_day.

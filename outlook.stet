@@ -28,8 +28,8 @@ fn Pool.level(self, used: Resources, capacity: Resources) -> Level {
   Level { used: used.rounded(), capacity: capacity.rounded(), limit: @headroom.limit(capacity) }
 }
 
-fn project_pool(plan: Plan, pool: Pool, forecasts: [Forecast]) -> Outlook fails Problem {
-  schedule = plan.schedule_for(pool)
+fn project_pool(schedule: Schedule, forecasts: [Forecast]) -> Outlook fails Problem {
+  pool = schedule.pool
   var days = List<Level>()
   for day, forecast in forecasts {
     level = pool.level(schedule.used_on(day, forecast.demand), schedule.capacity_on(day))

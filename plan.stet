@@ -5,7 +5,12 @@ part of headroom
 // A number of days from today, which is day 0.
 pub type Day = Int
 
-pub data Plan { pools: List<Pool>, arrivals: List<Arrival> = [], workloads: List<Workload> = [] }
+pub data Plan {
+  pools: List<Pool>,
+  arrivals: List<Arrival> = [],
+  workloads: List<Workload> = [],
+  decommissions: List<Decommission> = [],
+}
 
 // A pool as it is now, before any of the plan's changes.
 pub data Pool { name: Text, used: Resources, capacity: Resources, headroom: Headroom }
@@ -21,10 +26,21 @@ pub data Arrival { name: Text, pool: Text, day: Day, capacity: Resources }
 pub data Workload { name: Text, pool: Text, load: Resources, migrations: List<Migration> }
 
 // A move to the pool `to`, which is scheduled to finish on the day `due`.
-pub data Migration { to: Text, due: Day, progress: Progress = :on_time }
+pub data Migration {
+  to: Text,
+  due: Day,
+  // The decommissioned hosts that have to wait for this move. It has no default, since a host whose
+  // migration was overlooked would be removed too early.
+  off_hosts: List<Text>,
+  progress: Progress = :on_time,
+}
 
 // A stalled migration is late with no end in sight, so it never finishes.
 pub type Progress = on_time | late_until(Day) | stalled
+
+// An old host, whose capacity leaves its pool on `day`, or once the migrations off it have finished
+// if that's later.
+pub data Decommission { host: Text, pool: Text, day: Day, capacity: Resources }
 
 // The same percentage of every resource.
 pub fn Headroom.percent(percent: F64) -> Headroom {

@@ -34,9 +34,11 @@ fn total(amounts: [Resources]) -> Resources {
   sum
 }
 
+fn Resources.is_finite(self) -> Bool { Resource.all.all(resource => @get(resource).is_finite()) }
+
 // Whether this could be a real amount, with nothing negative, infinite or NaN.
 fn Resources.is_amount(self) -> Bool {
-  Resource.all.all(resource => @get(resource).is_finite() and @get(resource) >= 0.0)
+  @is_finite() and Resource.all.all(resource => @get(resource) >= 0.0)
 }
 
 // What's left of each resource after `part` is taken out, which is nothing if `part` is larger.

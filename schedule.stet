@@ -7,16 +7,18 @@ part of headroom
 type Schedule {
   pool: Pool,
   arrivals: List<Arrival>,
+  removals: List<Removal>,
   // Those that are in the pool at any time.
   workloads: List<Workload>,
   // The load of the workloads that start here, which every forecast for the pool includes.
   starting_load: Resources,
 }
 
-fn Plan.schedule_for(self, pool: Pool) -> Schedule {
+fn Plan.schedule_for(self, pool: Pool, removals: [Removal]) -> Schedule {
   Schedule {
     pool,
     arrivals: @arrivals.filter(arrival => arrival.pool == pool.name),
+    removals: removals.filter(removal => removal.decommission.pool == pool.name),
     workloads: @workloads.filter(workload => workload.visits(pool.name)),
     starting_load: @starting_load(pool.name),
   }
@@ -28,7 +30,10 @@ fn Plan.starting_load(self, pool: Str) -> Resources {
 
 fn Schedule.capacity_on(self, day: Day) -> Resources {
   arrived = @arrivals.filter(arrival => arrival.day <= day)
-  @pool.capacity + total(arrived.map(arrival => arrival.capacity))
+  removed = @removals.filter(removal => removal.is_done_by(day))
+  @pool.capacity
+    + total(arrived.map(arrival => arrival.capacity))
+    - total(removed.map(removal => removal.decommission.capacity))
 }
 
 // Takes the plan's workloads out of the demand, and adds back those that are here on this day. If

@@ -1,7 +1,8 @@
 // Shorthand for plans in which only CPU matters.
 
 import headroom {
-  Arrival, Day, Forecast, Migration, Outlook, Plan, Pool, Progress, Resources, Workload,
+  Arrival, Day, Decommission, Forecast, Migration, Outlook, Plan, Pool, Progress, Projection,
+  Resources, Workload,
 }
 
 pub fn cpu(amount: F64) -> Resources { Resources { cpu: amount } }
@@ -19,18 +20,22 @@ pub fn workload(name: Str, from: Str, load: F64, migrations: [Migration]) -> Wor
 }
 
 pub fn move(to: Str, due: Day, progress: Progress = :on_time) -> Migration {
-  Migration { to, due, progress }
+  Migration { to, due, progress, off_hosts: [] }
+}
+
+pub fn decommission(host: Str, from: Str, day: Day, capacity: F64) -> Decommission {
+  Decommission { host, pool: from, day, capacity: cpu(capacity) }
 }
 
 // Projects ten days, in which every pool's CPU demand grows by the same amount each day.
-pub fn outlooks(plan: Plan, growth: F64 = 0.0) -> List<Outlook> {
-  projection = headroom.project(plan, 10, (each_pool, day) => Forecast {
+pub fn projection(plan: Plan, growth: F64 = 0.0) -> Projection {
+  headroom.project(plan, 10, (each_pool, day) => Forecast {
     model: "linear",
     demand: each_pool.used + cpu(growth) * F64(day),
   })
-
-  projection.pools
 }
+
+pub fn outlooks(plan: Plan, growth: F64 = 0.0) -> List<Outlook> { projection(plan, growth).pools }
 
 pub fn exhaustion_days(plan: Plan, growth: F64 = 0.0) -> List<Day?> {
   outlooks(plan, growth).map(outlook => outlook.exhaustion?.day)
