@@ -2,7 +2,7 @@
 
 pub module
 
-part resources, plan, checks, removals, schedule, outlook
+part resources, plan, checks, removals, schedule, outlook, causes
 
 // The planning tool's answer for one pool on one day.
 pub data Forecast {

@@ -16,7 +16,7 @@ pub data Level { used: Resources, capacity: Resources, limit: Resources }
 // The first day on which a pool is short, with every resource that's short on that day.
 pub data Exhaustion { day: Day, shortfalls: List<Shortfall> }
 
-pub data Shortfall { resource: Resource, used: F64, limit: F64 }
+pub data Shortfall { resource: Resource, used: F64, limit: F64, cause: Cause }
 
 pub fn Level.is_short_of(self, resource: Resource) -> Bool {
   @used.get(resource) > @limit.get(resource)
@@ -25,7 +25,8 @@ pub fn Level.is_short_of(self, resource: Resource) -> Bool {
 pub fn Level.is_short(self) -> Bool { Resource.all.any(resource => @is_short_of(resource)) }
 
 fn Pool.level(self, used: Resources, capacity: Resources) -> Level {
-  Level { used: used.rounded(), capacity: capacity.rounded(), limit: @headroom.limit(capacity) }
+  rounded = capacity.rounded()
+  Level { used: used.rounded(), capacity: rounded, limit: @headroom.limit(rounded) }
 }
 
 fn project_pool(schedule: Schedule, forecasts: [Forecast]) -> Outlook fails Problem {
@@ -37,17 +38,18 @@ fn project_pool(schedule: Schedule, forecasts: [Forecast]) -> Outlook fails Prob
     days.push(level)
   }
 
-  exhaustion = days
-    .find_where(level => level.is_short())
-    .map(day => Exhaustion { day, shortfalls: shortfalls(days[day]) })
+  day = days.find_where(level => level.is_short())
+    else return Outlook { pool: pool.name, days, exhaustion: none }
 
-  Outlook { pool: pool.name, days, exhaustion }
+  shortfalls = schedule.shortfalls(day, days[day], forecasts[day].model)
+  Outlook { pool: pool.name, days, exhaustion: Exhaustion { day, shortfalls } }
 }
 
-fn shortfalls(level: Level) -> List<Shortfall> {
+fn Schedule.shortfalls(self, day: Day, level: Level, model: Str) -> List<Shortfall> {
   Resource.all.filter(resource => level.is_short_of(resource)).map(resource => Shortfall {
     resource,
     used: level.used.get(resource),
     limit: level.limit.get(resource),
+    cause: @cause(resource, day, level, model),
   })
 }

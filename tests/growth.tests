@@ -6,7 +6,8 @@ test "a pool is exhausted when use exceeds the limit, and not when it reaches it
   [web] = outlooks(plan, growth: 2) else panic("one pool")
   expect web.days[5].used == web.days[5].limit
   expect web.exhaustion?.day == 6
-  expect web.exhaustion?.shortfalls == [Shortfall { resource: :cpu, used: 82, limit: 80 }]
+  expect web.exhaustion?.shortfalls
+    == [Shortfall { resource: :cpu, used: 82, limit: 80, cause: :growth("linear") }]
 }
 
 test "today and the last day both count, and the day after doesn't" {

@@ -1,0 +1,93 @@
+import headroom { Cause, Forecast, Migration, Plan, Pool, Resources, Workload, project }
+import ./helpers { arrival, cpu, decommission, move, outlooks, pool, workload }
+
+// Pool a has room for 10 more, and b has plenty.
+fn tight() -> Plan { Plan { pools: [pool("a", 90, 100), pool("b", 500, 1000)] } }
+
+// When pool a runs short of CPU, and why.
+fn verdict(plan: Plan, growth: F64 = 0.0) -> (Int, Cause) {
+  exhaustion = outlooks(plan, growth)[0].exhaustion else panic("pool a isn't exhausted")
+  (exhaustion.day, exhaustion.shortfalls[0].cause)
+}
+
+fn incoming(name: Str, load: F64, day: Int) -> Workload {
+  workload(name, "b", load, [move("a", day)])
+}
+
+test "growth is reported with the model that applies on that day" {
+  projection = project(tight(), 10, (each_pool, day) => Forecast {
+    model: "{each_pool.name} on day {day}",
+    demand: each_pool.used + cpu(3) * F64(day),
+  })
+
+  exhaustion = projection.pools[0].exhaustion else panic("102 is over 100")
+  expect exhaustion.shortfalls[0].cause == :growth("a on day 4")
+}
+
+test "a pool that's short now isn't blamed on today's changes, but one that isn't can be" {
+  plan = Plan { ..tight(), workloads: [incoming("x", 11, 0)] }
+  expect verdict(plan) == (0, :migration("x"))
+  expect verdict(Plan { ..plan, pools: [pool("a", 101, 100), pool("b", 11, 99)] })
+    == (0, :already_short)
+}
+
+test "an earlier change that left room isn't the cause" {
+  plan = Plan {
+    ..tight(),
+    workloads: [incoming("x", 3, 1)],
+    decommissions: [decommission("old", "a", 1, 3)],
+  }
+
+  expect verdict(plan, growth: 1) == (5, :growth("linear"))
+}
+
+test "a change isn't blamed on a day when growth would have been enough" {
+  plan = Plan { ..tight(), workloads: [incoming("x", 50, 4)] }
+  expect verdict(plan, growth: 3) == (4, :growth("linear"))
+  expect verdict(plan, growth: 2) == (4, :migration("x"))
+}
+
+test "of several changes on one day, the one that crosses the limit is blamed" {
+  plan = Plan {
+    ..tight(),
+    workloads: [incoming("x", 4, 1), incoming("y", 4, 1)],
+    decommissions: [decommission("one", "a", 1, 4), decommission("two", "a", 1, 4)],
+  }
+
+  expect verdict(plan, growth: 7) == (1, :migration("x"))
+  expect verdict(plan, growth: 3) == (1, :migration("y"))
+  expect verdict(plan) == (1, :decommission("one"))
+  expect verdict(Plan { ..plan, arrivals: [arrival("a", 1, 2)] }) == (1, :decommission("two"))
+}
+
+test "a removal that waited is blamed on the day that it happens" {
+  late = Migration { to: "b", due: 2, off_hosts: ["old"], progress: :late_until(7) }
+  plan = Plan {
+    ..tight(),
+    workloads: [workload("x", "a", 5, [late])],
+    decommissions: [decommission("old", "a", 3, 20)],
+  }
+
+  expect verdict(plan) == (7, :decommission("old"))
+}
+
+test "a move within the pool isn't blamed" {
+  plan = Plan { ..tight(), workloads: [workload("x", "a", 50, [move("a", 4)])] }
+  expect verdict(plan, growth: 3) == (4, :growth("linear"))
+}
+
+test "each resource has its own cause" {
+  full = Resources { cpu: 10, disk: 10 }
+  plan = Plan {
+    pools: [
+      Pool { ..pool("a", 0, 0), used: full, capacity: full },
+      Pool { ..pool("b", 0, 0), used: full, capacity: full },
+    ],
+    workloads: [Workload { ..incoming("x", 0, 2), load: Resources { disk: 1 } }],
+    decommissions: [decommission("old", "a", 2, 1)],
+  }
+
+  exhaustion = outlooks(plan)[0].exhaustion else panic("pool a was full")
+  expect exhaustion.shortfalls.map(each => "{each.resource.name}: {each.cause}")
+    == ["cpu: the decommission of old", "disk: the migration of x"]
+}
