@@ -15,6 +15,13 @@ pub data Forecast {
 // An outlook for each pool and a removal for each decommission, both in the plan's order.
 pub data Projection { pools: List<Outlook>, removals: List<Removal> }
 
+// The pools that run short, soonest first. Those that tie stay in the plan's order.
+pub fn Projection.soonest_first(self) -> List<(Text, Exhaustion)> {
+  var exhausted = @pools.filter_map(outlook => (outlook.pool, try outlook.exhaustion))
+  exhausted.sort_by(((_, exhaustion)) => exhaustion.day)
+  exhausted
+}
+
 // Steps each pool from today, which is day 0, through `last_day`. Today's demand is the pool's
 // current use, and `forecast` is asked once for each pool on each later day. If it fails, so does
 // this.

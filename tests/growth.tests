@@ -1,5 +1,5 @@
 import headroom { Forecast, Headroom, Plan, Pool, Resource, Resources, Shortfall, project }
-import ./helpers { cpu, exhaustion_days, outlooks, pool }
+import ./helpers { cpu, exhaustion_days, outlooks, pool, projection }
 
 test "a pool is exhausted when use exceeds the limit, and not when it reaches it" {
   plan = Plan { pools: [pool("web", 70, 100, margin: 20)] }
@@ -24,12 +24,12 @@ test "a spike of one day in any resource is found, though a later one is larger"
     :network => Resources { network: 1 }
   }
 
-  projection = project(Plan { pools: [pool("web", 0, 0)] }, 9, (_, day) => Forecast {
+  result = project(Plan { pools: [pool("web", 0, 0)] }, 9, (_, day) => Forecast {
     model: "seasonal",
     demand: if day == 3 or day == 7 { spike * F64(day) } else { Resources {} },
   })
 
-  exhaustion = projection.pools[0].exhaustion else panic("it has no capacity")
+  exhaustion = result.pools[0].exhaustion else panic("it has no capacity")
   expect exhaustion.day == 3 and exhaustion.shortfalls.map(each => each.resource) == [resource]
 }
 
@@ -43,6 +43,12 @@ test "resources that run short on the same day are all reported" {
 
 test "a float's error doesn't exhaust a pool a day early" {
   expect exhaustion_days(Plan { pools: [pool("web", 0, 0.3)] }, growth: 0.1) == [4]
+}
+
+test "the pools that run short are ranked by day, and then in the plan's order" {
+  plan = Plan { pools: [pool("z", 5, 9), pool("fine", 0, 99), pool("a", 5, 9), pool("m", 8, 9)] }
+  ranked = projection(plan, growth: 1).soonest_first()
+  expect ranked.map(((name, exhaustion)) => "{name} {exhaustion.day}") == ["m 2", "z 5", "a 5"]
 }
 
 port History {
