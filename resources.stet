@@ -28,12 +28,6 @@ pub fn Resources.times(self, factors: Resources) -> Resources {
   }
 }
 
-fn total(amounts: [Resources]) -> Resources {
-  var sum = Resources {}
-  for amount in amounts { sum += amount }
-  sum
-}
-
 fn Resources.is_finite(self) -> Bool { Resource.all.all(resource => @get(resource).is_finite()) }
 
 // Whether this could be a real amount, with nothing negative, infinite or NaN.

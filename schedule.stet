@@ -25,22 +25,37 @@ fn Plan.schedule_for(self, pool: Pool, removals: [Removal]) -> Schedule {
 }
 
 fn Plan.starting_load(self, pool: Str) -> Resources {
-  total(@workloads.filter(workload => workload.pool == pool).map(workload => workload.load))
+  var load = Resources {}
+  for workload in @workloads {
+    if workload.pool == pool { load += workload.load }
+  }
+
+  load
 }
 
 fn Schedule.capacity_on(self, day: Day) -> Resources {
-  arrived = @arrivals.filter(arrival => arrival.day <= day)
-  removed = @removals.filter(removal => removal.is_done_by(day))
-  @pool.capacity
-    + total(arrived.map(arrival => arrival.capacity))
-    - total(removed.map(removal => removal.decommission.capacity))
+  var arrived = Resources {}
+  for arrival in @arrivals {
+    if arrival.day <= day { arrived += arrival.capacity }
+  }
+
+  var removed = Resources {}
+  for removal in @removals {
+    if removal.is_done_by(day) { removed += removal.decommission.capacity }
+  }
+
+  @pool.capacity + arrived - removed
 }
 
 // Takes the plan's workloads out of the demand, and adds back those that are here on this day. If
 // the demand has fallen below their load, nothing else is left, and they still count in full.
 fn Schedule.used_on(self, day: Day, demand: Resources) -> Resources {
-  here = @workloads.filter(workload => workload.pool_on(day) == @pool.name)
-  demand.beyond(@starting_load) + total(here.map(workload => workload.load))
+  var load = Resources {}
+  for workload in @workloads {
+    if workload.pool_on(day) == @pool.name { load += workload.load }
+  }
+
+  demand.beyond(@starting_load) + load
 }
 
 // The one pool in which a workload's load is counted on a day.
