@@ -2,7 +2,7 @@
 
 pub module
 
-part resources, plan, checks, removals, schedule, outlook, causes
+part resources, plan, checks, removals, schedule, outlook, causes, rules
 
 // The planning tool's answer for one pool on one day.
 pub data Forecast {
@@ -30,6 +30,14 @@ pub fn project<E>(
   last_day: Size,
   forecast: readonly fn(Pool, Day) -> Forecast fails E,
 ) -> Projection fails Problem | E {
+  claim if succeeds {
+    result.pools.size == plan.pools.size and every at, outlook in result.pools {
+      outlook.pool == plan.pools[at].name
+        and outlook.days.size == last_day + 1
+        and reports_earliest_day(outlook)
+    }
+  }
+
   plan.check()
 
   removals = plan.removals()
@@ -48,6 +56,8 @@ fn forecasts_for<E>(
   last_day: Size,
   forecast: readonly fn(Pool, Day) -> Forecast fails E,
 ) -> List<Forecast> fails Problem | E {
+  claim if succeeds { result.size == last_day + 1 }
+
   var forecasts: List<Forecast> = [Forecast { model: "", demand: pool.used }]
   for yesterday in 0..last_day {
     day = yesterday + 1

@@ -30,6 +30,18 @@ fn Pool.level(self, used: Resources, capacity: Resources) -> Level {
 }
 
 fn project_pool(schedule: Schedule, forecasts: [Forecast]) -> Outlook fails Problem {
+  claim if succeeds {
+    result.pool == schedule.pool.name
+      and result.days.size == forecasts.size
+      and reports_earliest_day(result)
+  }
+
+  claim if succeeds {
+    every level in result.days {
+      identical(level.limit, capacity_minus_headroom(schedule.pool, level.capacity))
+    }
+  }
+
   pool = schedule.pool
   var days = List<Level>()
   for day, forecast in forecasts {
