@@ -2,7 +2,7 @@
 
 pub module
 
-part resources, plan, checks, removals, schedule, outlook, causes, rules
+part resources, plan, checks, removals, schedule, outlook, causes, rules, lemmas
 
 // The planning tool's answer for one pool on one day.
 pub data Forecast {
@@ -38,13 +38,18 @@ pub fn project<E>(
     }
   }
 
+  claim if succeeds { reports_removals(plan, result.removals) }
+  claim if succeeds {
+    every at, outlook in result.pools { follows_capacity(plan, plan.pools[at], outlook.days) }
+  }
+
   plan.check()
 
   removals = plan.removals()
   var pools = List<Outlook>()
   for pool in plan.pools {
     forecasts = forecasts_for(pool, last_day, forecast)
-    pools.push(project_pool(plan.schedule_for(pool, removals), forecasts))
+    pools.push(project_pool(plan, removals, pool, forecasts))
   }
 
   Projection { pools, removals }

@@ -29,22 +29,23 @@ fn Pool.level(self, used: Resources, capacity: Resources) -> Level {
   Level { used: used.rounded(), capacity: rounded, limit: @headroom.limit(rounded) }
 }
 
-fn project_pool(schedule: Schedule, forecasts: [Forecast]) -> Outlook fails Problem {
+fn project_pool(plan: Plan, removals: [Removal], pool: Pool, forecasts: [Forecast]) -> Outlook
+    fails Problem {
+  proved require reports_removals(plan, removals)
   claim if succeeds {
-    result.pool == schedule.pool.name
-      and result.days.size == forecasts.size
-      and reports_earliest_day(result)
+    result.pool == pool.name and result.days.size == forecasts.size
   }
 
-  claim if succeeds {
-    every level in result.days {
-      identical(level.limit, capacity_minus_headroom(schedule.pool, level.capacity))
-    }
-  }
+  claim if succeeds { reports_earliest_day(result) }
+  claim if succeeds { follows_capacity(plan, pool, result.days) }
 
-  pool = schedule.pool
+  schedule = plan.schedule_for(pool, removals)
   var days = List<Level>()
   for day, forecast in forecasts {
+    invariant days.size == day and follows_capacity(plan, pool, days)
+
+    proof other_arrivals_add_nothing(plan.arrivals, pool.name, day)
+    proof done_hosts_are_gone(plan, removals, removals.size, pool.name, day)
     level = pool.level(schedule.used_on(day, forecast.demand), schedule.capacity_on(day))
     level.check(pool.name, day)
     days.push(level)

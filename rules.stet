@@ -27,3 +27,62 @@ spec fn capacity_minus_headroom(pool: Pool, capacity: Resources) -> Resources {
     :fraction(fraction) => (capacity - capacity * fraction).rounded()
   }
 }
+
+// Whether a workload's migration number `at` has finished by a day, as have all those before it.
+spec fn has_finished(workload: Workload, at: Int, day: Int) -> Bool {
+  every earlier, migration in workload.migrations {
+    earlier > at or match migration.progress {
+      :on_time => migration.due <= day
+      :late_until(until) => until <= day
+      :stalled => false
+    }
+  }
+}
+
+spec fn has_left_host(workload: Workload, host: Str, day: Int) -> Bool {
+  every at, migration in workload.migrations {
+    if migration.off_hosts.has(host) { has_finished(workload, at, day) }
+  }
+}
+
+// A host is gone once its day has come and every migration off it has finished, and not before.
+spec fn is_gone(plan: Plan, decommission: Decommission, day: Int) -> Bool {
+  decommission.day <= day
+    and every workload in plan.workloads { has_left_host(workload, decommission.host, day) }
+}
+
+// Each removal's day is the first, from today on, on which its host is gone.
+spec fn reports_removals(plan: Plan, removals: [Removal]) -> Bool {
+  removals.size == plan.decommissions.size and every at, removal in removals {
+    identical(removal.decommission, plan.decommissions[at]) and every day: Day {
+      (removal.day is some(removed) and removed <= day)
+        == (day >= 0 and is_gone(plan, removal.decommission, day))
+    }
+  }
+}
+
+// Floats have to be added in a set order, so each of these totals follows the plan's.
+spec fn arrived_capacity(arrivals: [Arrival], pool: Str, day: Int) -> Resources {
+  last = arrivals.last() else return Resources {}
+  others = arrived_capacity(arrivals[..arrivals.size - 1], pool, day)
+  if last.pool == pool and last.day <= day { others + last.capacity } else { others }
+}
+
+spec fn removed_capacity(plan: Plan, hosts: [Decommission], pool: Str, day: Int) -> Resources {
+  last = hosts.last() else return Resources {}
+  others = removed_capacity(plan, hosts[..hosts.size - 1], pool, day)
+  if last.pool == pool and is_gone(plan, last, day) { others + last.capacity } else { others }
+}
+
+spec fn planned_capacity(plan: Plan, pool: Pool, day: Int) -> Resources {
+  pool.capacity
+    + arrived_capacity(plan.arrivals, pool.name, day)
+    - removed_capacity(plan, plan.decommissions, pool.name, day)
+}
+
+spec fn follows_capacity(plan: Plan, pool: Pool, days: [Level]) -> Bool {
+  every day, level in days {
+    identical(level.capacity, planned_capacity(plan, pool, day).rounded())
+      and identical(level.limit, capacity_minus_headroom(pool, level.capacity))
+  }
+}

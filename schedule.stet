@@ -34,13 +34,23 @@ fn Plan.starting_load(self, pool: Str) -> Resources {
 }
 
 fn Schedule.capacity_on(self, day: Day) -> Resources {
+  proved require every arrival in @arrivals { arrival.pool == @pool.name }
+  claim identical(
+    result,
+    @pool.capacity + arrived_capacity(@arrivals, @pool.name, day) - done_capacity(@removals, day),
+  )
+
   var arrived = Resources {}
-  for arrival in @arrivals {
+  for at, arrival in @arrivals {
+    invariant identical(arrived, arrived_capacity(@arrivals[..at], @pool.name, day))
+
     if arrival.day <= day { arrived += arrival.capacity }
   }
 
   var removed = Resources {}
-  for removal in @removals {
+  for at, removal in @removals {
+    invariant identical(removed, done_capacity(@removals[..at], day))
+
     if removal.is_done_by(day) { removed += removal.decommission.capacity }
   }
 

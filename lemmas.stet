@@ -1,0 +1,35 @@
+// A pool's schedule holds only part of the plan. These show that its totals are the whole plan's.
+
+part of headroom
+
+spec fn done_capacity(removals: [Removal], day: Int) -> Resources {
+  last = removals.last() else return Resources {}
+  others = done_capacity(removals[..removals.size - 1], day)
+  if last.day is some(removed) and removed <= day {
+    others + last.decommission.capacity
+  } else {
+    others
+  }
+}
+
+proof fn other_arrivals_add_nothing(arrivals: [Arrival], pool: Str, day: Int) {
+  claim identical(
+    arrived_capacity(arrivals.filter(arrival => arrival.pool == pool), pool, day),
+    arrived_capacity(arrivals, pool, day),
+  )
+
+  if arrivals.size > 0 {
+    other_arrivals_add_nothing(arrivals[..arrivals.size - 1], pool, day)
+  }
+}
+
+proof fn done_hosts_are_gone(plan: Plan, removals: [Removal], count: Int, pool: Str, day: Day) {
+  require reports_removals(plan, removals), 0 <= count <= removals.size, day >= 0
+  decreases count
+  claim identical(
+    done_capacity(removals[..count].filter(removal => removal.decommission.pool == pool), day),
+    removed_capacity(plan, plan.decommissions[..count], pool, day),
+  )
+
+  if count > 0 { done_hosts_are_gone(plan, removals, count - 1, pool, day) }
+}
