@@ -36,16 +36,35 @@ Problem is Shown {
 }
 
 fn Plan.check(self) fails Problem {
+  claim if succeeds {
+    every workload in @workloads {
+      every day: Day { is_in_one_pool(@pools, workload, day) }
+    }
+  }
+
   pools = @check_pools()
   @check_arrivals(pools)
   host_pools = @check_decommissions(pools)
   @check_workloads(pools, host_pools)
+  prove every workload in @workloads {
+    every day: Day { is_in_one_pool(@pools, workload, day) }
+  } by {
+    has_one_pool(@pools, workload, day)
+  }
 }
 
 // Returns the pools' names.
 fn Plan.check_pools(self) -> Set<Text> fails Problem {
+  claim if succeeds { has_distinct_names(@pools) }
+  claim if succeeds {
+    every name: Text { result.has(name) == has_pool(@pools, name) }
+  }
+
   var names = Set<Text>()
-  for pool in @pools {
+  for at, pool in @pools {
+    invariant has_distinct_names(@pools[..at])
+    invariant every name: Text { names.has(name) == has_pool(@pools[..at], name) }
+
     add_name(edit names, pool.name)
     check_amount(pool.name, pool.used)
     check_amount(pool.name, pool.capacity)
@@ -82,6 +101,13 @@ fn Plan.check_decommissions(self, pools: Set<Text>) -> Map<Text, Text> fails Pro
 }
 
 fn Plan.check_workloads(self, pools: Set<Text>, host_pools: Map<Text, Text>) fails Problem {
+  claim if succeeds {
+    every workload in @workloads {
+      pools.has(workload.pool)
+        and every migration in workload.migrations { pools.has(migration.to) }
+    }
+  }
+
   var names = Set<Text>()
   for workload in @workloads {
     add_name(edit names, workload.name)
@@ -98,6 +124,10 @@ fn Plan.check_workloads(self, pools: Set<Text>, host_pools: Map<Text, Text>) fai
 }
 
 fn Workload.check_migrations(self, pools: Set<Text>) fails Problem {
+  claim if succeeds {
+    every migration in @migrations { pools.has(migration.to) }
+  }
+
   if not @migrations.map(migration => migration.due).is_sorted() { fail :days_out_of_order(@name) }
   for migration in @migrations {
     if not pools.has(migration.to) { fail :unknown_pool(@name, migration.to) }

@@ -43,6 +43,12 @@ pub fn project<E>(
     every at, outlook in result.pools { follows_capacity(plan, plan.pools[at], outlook.days) }
   }
 
+  claim if succeeds {
+    every workload in plan.workloads {
+      every day: Day { is_in_one_pool(plan.pools, workload, day) }
+    }
+  }
+
   plan.check()
 
   removals = plan.removals()

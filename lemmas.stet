@@ -33,3 +33,37 @@ proof fn done_hosts_are_gone(plan: Plan, removals: [Removal], count: Int, pool: 
 
   if count > 0 { done_hosts_are_gone(plan, removals, count - 1, pool, day) }
 }
+
+proof fn other_workloads_add_nothing(workloads: [Workload], pool: Str, day: Int) {
+  claim identical(
+    load_on_day(workloads.filter(workload => workload.visits(pool)), pool, day),
+    load_on_day(workloads, pool, day),
+  )
+
+  if workloads.size > 0 {
+    other_workloads_add_nothing(workloads[..workloads.size - 1], pool, day)
+  }
+}
+
+spec fn has_pool(pools: [Pool], name: Str) -> Bool {
+  any pool in pools { pool.name == name }
+}
+
+spec fn has_distinct_names(pools: [Pool]) -> Bool {
+  every at, pool in pools {
+    every earlier in 0..at { pools[earlier].name != pool.name }
+  }
+}
+
+spec fn stays_within(pools: [Pool], workload: Workload) -> Bool {
+  has_pool(pools, workload.pool)
+    and every migration in workload.migrations { has_pool(pools, migration.to) }
+}
+
+proof fn has_one_pool(pools: [Pool], workload: Workload, day: Day) {
+  require has_distinct_names(pools), stays_within(pools, workload)
+  claim is_in_one_pool(pools, workload, day)
+
+  prove is_in(workload, workload.pool_on(day), day)
+  prove has_pool(pools, workload.pool_on(day))
+}

@@ -38,13 +38,16 @@ fn project_pool(plan: Plan, removals: [Removal], pool: Pool, forecasts: [Forecas
 
   claim if succeeds { reports_earliest_day(result) }
   claim if succeeds { follows_capacity(plan, pool, result.days) }
+  claim if succeeds { follows_use(plan, pool, forecasts, result.days) }
 
   schedule = plan.schedule_for(pool, removals)
   var days = List<Level>()
   for day, forecast in forecasts {
     invariant days.size == day and follows_capacity(plan, pool, days)
+    invariant follows_use(plan, pool, forecasts, days)
 
     proof other_arrivals_add_nothing(plan.arrivals, pool.name, day)
+    proof other_workloads_add_nothing(plan.workloads, pool.name, day)
     proof done_hosts_are_gone(plan, removals, removals.size, pool.name, day)
     level = pool.level(schedule.used_on(day, forecast.demand), schedule.capacity_on(day))
     level.check(pool.name, day)

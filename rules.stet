@@ -86,3 +86,44 @@ spec fn follows_capacity(plan: Plan, pool: Pool, days: [Level]) -> Bool {
       and identical(level.limit, capacity_minus_headroom(pool, level.capacity))
   }
 }
+
+// A workload is in the pool where it starts until its first migration has finished, and then in
+// each migration's destination until the next has finished.
+spec fn is_in(workload: Workload, pool: Str, day: Int) -> Bool {
+  count = workload.migrations.size
+  (workload.pool == pool and (count == 0 or not has_finished(workload, 0, day)))
+    or any at, migration in workload.migrations {
+      migration.to == pool
+        and has_finished(workload, at, day)
+        and (at + 1 == count or not has_finished(workload, at + 1, day))
+    }
+}
+
+// Nothing is lost, since some pool in the plan has it, and nothing is doubled, since no other does.
+spec fn is_in_one_pool(pools: [Pool], workload: Workload, day: Int) -> Bool {
+  (any pool in pools { is_in(workload, pool.name, day) }) and every at, pool in pools {
+    every earlier in 0..at {
+      not (is_in(workload, pool.name, day) and is_in(workload, pools[earlier].name, day))
+    }
+  }
+}
+
+spec fn load_at_start(workloads: [Workload], pool: Str) -> Resources {
+  last = workloads.last() else return Resources {}
+  others = load_at_start(workloads[..workloads.size - 1], pool)
+  if last.pool == pool { others + last.load } else { others }
+}
+
+spec fn load_on_day(workloads: [Workload], pool: Str, day: Int) -> Resources {
+  last = workloads.last() else return Resources {}
+  others = load_on_day(workloads[..workloads.size - 1], pool, day)
+  if is_in(last, pool, day) { others + last.load } else { others }
+}
+
+// A pool uses the demand of the work that never moves, plus the load of each workload that's in it.
+spec fn follows_use(plan: Plan, pool: Pool, forecasts: [Forecast], days: [Level]) -> Bool {
+  days.size <= forecasts.size and every day, level in days {
+    staying = forecasts[day].demand.beyond(load_at_start(plan.workloads, pool.name))
+    identical(level.used, (staying + load_on_day(plan.workloads, pool.name, day)).rounded())
+  }
+}

@@ -25,8 +25,12 @@ fn Plan.schedule_for(self, pool: Pool, removals: [Removal]) -> Schedule {
 }
 
 fn Plan.starting_load(self, pool: Str) -> Resources {
+  claim identical(result, load_at_start(@workloads, pool))
+
   var load = Resources {}
-  for workload in @workloads {
+  for at, workload in @workloads {
+    invariant identical(load, load_at_start(@workloads[..at], pool))
+
     if workload.pool == pool { load += workload.load }
   }
 
@@ -60,8 +64,12 @@ fn Schedule.capacity_on(self, day: Day) -> Resources {
 // Takes the plan's workloads out of the demand, and adds back those that are here on this day. If
 // the demand has fallen below their load, nothing else is left, and they still count in full.
 fn Schedule.used_on(self, day: Day, demand: Resources) -> Resources {
+  claim identical(result, demand.beyond(@starting_load) + load_on_day(@workloads, @pool.name, day))
+
   var load = Resources {}
-  for workload in @workloads {
+  for at, workload in @workloads {
+    invariant identical(load, load_on_day(@workloads[..at], @pool.name, day))
+
     if workload.pool_on(day) == @pool.name { load += workload.load }
   }
 
@@ -70,6 +78,11 @@ fn Schedule.used_on(self, day: Day, demand: Resources) -> Resources {
 
 // The one pool in which a workload's load is counted on a day.
 pub fn Workload.pool_on(self, day: Day) -> Str {
+  claim is_in(self, result, day)
+  claim every pool: Text {
+    if is_in(self, pool, day) { pool == result }
+  }
+
   finished = @finished_count(day)
   if finished == 0 { @pool } else { @migrations[finished - 1].to }
 }
