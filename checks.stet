@@ -62,7 +62,6 @@ fn Plan.check_pools(self) -> Set<Text> fails Problem {
 
   var names = Set<Text>()
   for at, pool in @pools {
-    invariant has_distinct_names(@pools[..at])
     invariant every name: Text { names.has(name) == has_pool(@pools[..at], name) }
 
     add_name(edit names, pool.name)

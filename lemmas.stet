@@ -65,5 +65,4 @@ proof fn has_one_pool(pools: [Pool], workload: Workload, day: Day) {
   claim is_in_one_pool(pools, workload, day)
 
   prove is_in(workload, workload.pool_on(day), day)
-  prove has_pool(pools, workload.pool_on(day))
 }

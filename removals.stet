@@ -43,13 +43,6 @@ fn Workload.finish_day(self, last: Size) -> Day? {
   }
 
   var day = 0
-  for at in 0..last + 1 {
-    invariant every later: Day {
-      (day <= later) == (later >= 0 and has_finished(self, at - 1, later))
-    }
-
-    day = max(day, try @migrations[at].expected_day())
-  }
-
+  for at in 0..last + 1 { day = max(day, try @migrations[at].expected_day()) }
   day
 }

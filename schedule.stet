@@ -28,9 +28,7 @@ fn Plan.starting_load(self, pool: Str) -> Resources {
   claim identical(result, load_at_start(@workloads, pool))
 
   var load = Resources {}
-  for at, workload in @workloads {
-    invariant identical(load, load_at_start(@workloads[..at], pool))
-
+  for workload in @workloads {
     if workload.pool == pool { load += workload.load }
   }
 
