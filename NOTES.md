@@ -10,8 +10,8 @@ The spec leaves these open. Each has the answer that the package goes by today.
 - **Does a migrating workload grow?** No. It carries a fixed load, and all growth stays in the pool
   whose model predicts it. So a fast-growing workload's destination needs that growth in its own
   model.
-- **Where is a workload while it's being migrated?** In the pool that it's leaving, until the day the
-  migration finishes. No room is reserved for a second copy.
+- **Where is a workload while it's being migrated?** In the pool that it's leaving, until the day
+  the migration finishes. No room is reserved for a second copy.
 - **Which cause is named when several things happen on the exhaustion day?** The one that tips the
   resource over, taking the day in this order: whatever makes room, growth, incoming workloads, and
   removed hosts. Changes of one kind go in the plan's order.
@@ -24,3 +24,20 @@ The spec leaves these open. Each has the answer that the package goes by today.
    headroom. If no day is reported, there's no such day within the horizon.
 4. The cause that's named really did push that resource over on that day.
 5. A plan or a forecast that makes no sense is refused. It never turns into an "all clear".
+
+## Other rules
+- A day's figures come after all of that day's changes, today's included. So a host can go on the
+  day that its last migration finishes, and hardware that arrives on a day prevents a shortage
+  on it.
+- A workload's migrations are listed by due day. One that's late or stalled holds up those after it,
+  and so their hosts too.
+- An arrival or a migration that should have finished before today is refused, since there's no
+  telling whether the pools' figures include it. A migration can be marked late or stalled instead.
+- A decommission whose day has passed happens today, or as soon as its migrations have finished.
+- Each host that a migration names has to be one that's decommissioned from the pool it leaves.
+- Pools, arrivals, workloads and hosts each need names that are unique among their kind.
+- A pool's workloads can't add up to more than it uses now. If its forecast later falls below their
+  load, they still count in full, and the rest of its demand counts as zero.
+- Removing more capacity than a pool has is refused, if it would happen by the last day.
+- A fixed headroom applies even to an empty pool, so one that's retired altogether is reported as
+  exhausted. With a percentage, it isn't.
