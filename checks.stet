@@ -25,9 +25,11 @@ Problem is Shown {
       :bad_forecast(pool, day) => "the forecast for {pool} on day {day} is negative or not finite"
       :unknown_pool(name, pool) => "{name} refers to the pool {pool}, which isn't in the plan"
       :overdue(name) => "{name} was due before today, so give it a new day or leave it out"
-      :days_out_of_order(workload) => "{workload} has a migration that's due before the previous one, or late until before it's due"
+      :days_out_of_order(workload) =>
+        "{workload} has migrations out of order, or one that's late until before it's due"
       :loads_exceed_use(pool) => "the workloads in {pool} add up to more than it uses"
-      :unknown_host(workload, host) => "{workload} migrates off {host}, which isn't being decommissioned from the pool that it leaves"
+      :unknown_host(workload, host) =>
+        "{workload} migrates off {host}, which isn't decommissioned from the pool that it leaves"
       :removes_too_much(pool, day) =>
         "by day {day}, more capacity is removed from {pool} than it has"
       :overflow(pool, day) => "the totals for {pool} on day {day} are too large for a float"

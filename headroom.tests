@@ -23,3 +23,10 @@ test "rounding drops a float's error and keeps a millionth" {
 test "rounding leaves a whole number alone" (whole: Size) {
   expect to_millionths(F64(whole)) == F64(whole)
 }
+
+test "a problem's message names what's at fault" {
+  expect "{Problem.unknown_host("search", "rack 9")}"
+    == "search migrates off rack 9, which isn't decommissioned from the pool that it leaves"
+  expect "{Problem.removes_too_much("web", 12)}"
+    == "by day 12, more capacity is removed from web than it has"
+}
