@@ -17,26 +17,55 @@ Cause is Shown {
   }
 }
 
-// `level` has to be the first that's short of the resource. A day is taken to go in this order:
-// whatever makes room, growth, incoming workloads, and removed hosts. This undoes those steps from
-// the last one back, and the step whose undoing ends the shortage is the one that began it.
-fn Schedule.cause(self, resource: Resource, day: Day, level: Level, model: Str) -> Cause {
-  var earlier = level
-  for removal in reverse @removals {
-    if removal.day != day { continue }
-    earlier = @pool.level(earlier.used, earlier.capacity + removal.decommission.capacity)
-    if not earlier.is_short_of(resource) { return :decommission(removal.decommission.host) }
+// The pool has to be short of the resource at the end of the day. A day is taken to go in this
+// order: whatever makes room, growth, a step for each workload, and a step for each removal. No
+// step makes room, so a binary search finds the one that began the shortage.
+fn Schedule.cause(self, resource: Resource, day: Day, forecast: Forecast) -> Cause {
+  if @level_after(0, day, forecast.demand).is_short_of(resource) {
+    return if day == 0 { :already_short } else { :growth(forecast.model) }
   }
 
-  for workload in reverse @workloads {
-    if not workload.enters(@pool.name, day) { continue }
-    earlier = @pool.level(earlier.used - workload.load, earlier.capacity)
-    if not earlier.is_short_of(resource) { return :migration(workload.name) }
+  var fits = 0, short = @workloads.size + @removals.size
+  while short - fits > 1 {
+    middle = fits + (short - fits) / 2
+    if @level_after(middle, day, forecast.demand).is_short_of(resource) {
+      short = middle
+    } else {
+      fits = middle
+    }
   }
 
-  if day == 0 { :already_short } else { :growth(model) }
+  if fits < @workloads.size { return :migration(@workloads[fits].name) }
+  :decommission(@removals[fits - @workloads.size].decommission.host)
 }
 
-fn Workload.enters(self, pool: Str, day: Day) -> Bool {
-  @pool_on(day) == pool and @pool_on(day - 1) != pool
+// The pool's figures after some of a day's steps. They're added up afresh, since taking a change
+// back out of a rounded total doesn't always give the figure from before it.
+fn Schedule.level_after(self, steps: Int, day: Day, demand: Resources) -> Level {
+  used = demand.beyond(@starting_load) + @load_after(steps, day)
+  removed = @removed_after(steps - @workloads.size, day)
+  @pool.level(used, @pool.capacity + @arrived_by(day) - removed)
+}
+
+// A workload that moves in on this day only counts if it's among the first `count`.
+fn Schedule.load_after(self, count: Int, day: Day) -> Resources {
+  var load = Resources {}
+  for at, workload in @workloads {
+    is_here = workload.pool_on(day) == @pool.name
+    if is_here and (at < count or workload.pool_on(day - 1) == @pool.name) { load += workload.load }
+  }
+
+  load
+}
+
+// A host that leaves on this day only counts if it's among the first `count`.
+fn Schedule.removed_after(self, count: Int, day: Day) -> Resources {
+  var removed = Resources {}
+  for at, removal in @removals {
+    if removal.is_done_by(if at < count { day } else { day - 1 }) {
+      removed += removal.decommission.capacity
+    }
+  }
+
+  removed
 }

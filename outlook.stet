@@ -57,15 +57,15 @@ fn project_pool(plan: Plan, removals: [Removal], pool: Pool, forecasts: [Forecas
   day = days.find_where(level => level.is_short())
     else return Outlook { pool: pool.name, days, exhaustion: none }
 
-  shortfalls = schedule.shortfalls(day, days[day], forecasts[day].model)
+  shortfalls = schedule.shortfalls(day, days[day], forecasts[day])
   Outlook { pool: pool.name, days, exhaustion: Exhaustion { day, shortfalls } }
 }
 
-fn Schedule.shortfalls(self, day: Day, level: Level, model: Str) -> List<Shortfall> {
+fn Schedule.shortfalls(self, day: Day, level: Level, forecast: Forecast) -> List<Shortfall> {
   Resource.all.filter(resource => level.is_short_of(resource)).map(resource => Shortfall {
     resource,
     used: level.used.get(resource),
     limit: level.limit.get(resource),
-    cause: @cause(resource, day, level, model),
+    cause: @cause(resource, day, forecast),
   })
 }

@@ -13,6 +13,7 @@ type Schedule {
   // The load of the workloads that start here, which every forecast for the pool includes.
   starting_load: Resources,
 }
+  claim every arrival in @arrivals { arrival.pool == @pool.name }
 
 fn Plan.schedule_for(self, pool: Pool, removals: [Removal]) -> Schedule {
   Schedule {
@@ -36,18 +37,10 @@ fn Plan.starting_load(self, pool: Str) -> Resources {
 }
 
 fn Schedule.capacity_on(self, day: Day) -> Resources {
-  proved require every arrival in @arrivals { arrival.pool == @pool.name }
   claim identical(
     result,
     @pool.capacity + arrived_capacity(@arrivals, @pool.name, day) - done_capacity(@removals, day),
   )
-
-  var arrived = Resources {}
-  for at, arrival in @arrivals {
-    invariant identical(arrived, arrived_capacity(@arrivals[..at], @pool.name, day))
-
-    if arrival.day <= day { arrived += arrival.capacity }
-  }
 
   var removed = Resources {}
   for at, removal in @removals {
@@ -56,7 +49,20 @@ fn Schedule.capacity_on(self, day: Day) -> Resources {
     if removal.is_done_by(day) { removed += removal.decommission.capacity }
   }
 
-  @pool.capacity + arrived - removed
+  @pool.capacity + @arrived_by(day) - removed
+}
+
+fn Schedule.arrived_by(self, day: Day) -> Resources {
+  claim identical(result, arrived_capacity(@arrivals, @pool.name, day))
+
+  var arrived = Resources {}
+  for at, arrival in @arrivals {
+    invariant identical(arrived, arrived_capacity(@arrivals[..at], @pool.name, day))
+
+    if arrival.day <= day { arrived += arrival.capacity }
+  }
+
+  arrived
 }
 
 // Takes the plan's workloads out of the demand, and adds back those that are here on this day. If

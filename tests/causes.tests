@@ -91,3 +91,20 @@ test "each resource has its own cause" {
   expect exhaustion.shortfalls.map(each => "{each.resource.name}: {each.cause}")
     == ["cpu: the decommission of old", "disk: the migration of x"]
 }
+
+// Undoing a change on the day's rounded figures left a millionth over, which was blamed on growth.
+test "a change is blamed even if its size has more than six decimals" {
+  third = 1.0 / 3
+  day = each(0, 2)
+  pools: List<Pool> = [pool("a", third, third), pool("b", 1, 1)]
+  expect verdict(Plan { pools, workloads: [incoming("x", third, day)] }) == (day, :migration("x"))
+
+  full = pool("a", 2 * third, 2 * third)
+  plan = Plan { pools: [full], decommissions: [decommission("old", "a", day, third)] }
+  expect verdict(plan) == (day, :decommission("old"))
+}
+
+test "a workload is blamed even if it dwarfs the pool" {
+  pools: List<Pool> = [pool("a", 0.3, 0.3), pool("b", 1e12, 1e12)]
+  expect verdict(Plan { pools, workloads: [incoming("x", 1e12, 2)] }) == (2, :migration("x"))
+}
