@@ -24,9 +24,9 @@ pub fn Level.is_short_of(self, resource: Resource) -> Bool {
 
 pub fn Level.is_short(self) -> Bool { Resource.all.any(resource => @is_short_of(resource)) }
 
+// Each figure is rounded just once. A limit from the rounded capacity could be a millionth too low.
 fn Pool.level(self, used: Resources, capacity: Resources) -> Level {
-  rounded = capacity.rounded()
-  Level { used: used.rounded(), capacity: rounded, limit: @headroom.limit(rounded) }
+  Level { used: used.rounded(), capacity: capacity.rounded(), limit: @headroom.limit(capacity) }
 }
 
 fn project_pool(plan: Plan, removals: [Removal], pool: Pool, forecasts: [Forecast]) -> Outlook

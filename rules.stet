@@ -82,8 +82,9 @@ spec fn planned_capacity(plan: Plan, pool: Pool, day: Int) -> Resources {
 
 spec fn follows_capacity(plan: Plan, pool: Pool, days: [Level]) -> Bool {
   every day, level in days {
-    identical(level.capacity, planned_capacity(plan, pool, day).rounded())
-      and identical(level.limit, capacity_minus_headroom(pool, level.capacity))
+    capacity = planned_capacity(plan, pool, day)
+    identical(level.capacity, capacity.rounded())
+      and identical(level.limit, capacity_minus_headroom(pool, capacity))
   }
 }
 

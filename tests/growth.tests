@@ -99,3 +99,10 @@ test "a percentage outside 0 to 100 is refused" {
 test "two pools can't share a name" {
   expect outlooks(Plan { pools: [pool("a", 1, 2), pool("a", 1, 2)] }) fails :duplicate_name("a")
 }
+
+// Rounding the capacity first, and then the limit, put the limit a millionth below the use.
+test "a pool that's just at its limit isn't short, even if its capacity has to be rounded" {
+  margin = each(Headroom.fixed(cpu(2.0 / 3)), Headroom.percent(50))
+  plan = Plan { pools: [Pool { ..pool("a", 2.0 / 3, 4.0 / 3), headroom: margin }] }
+  expect exhaustion_days(plan) == [none]
+}
