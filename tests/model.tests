@@ -1,9 +1,10 @@
 // Compares the package with a plain simulation on generated plans. The simulation keeps running
 // totals in whole numbers, follows one resource at a time, and shares no code with the package.
+// The package is given those numbers as wholes, thirds, sevenths or tenths.
 
 import headroom {
-  Arrival, Cause, Decommission, Forecast, Migration, Plan, Pool, Progress, Resource, Resources,
-  Workload, project,
+  Arrival, Cause, Decommission, Exhaustion, Forecast, Headroom, Level, Migration, Plan, Pool,
+  Progress, Resource, Resources, Projection, Shortfall, Workload, project,
 }
 
 const last_day = 12
@@ -16,55 +17,112 @@ type When = Int where 0 <= it <= 6
 type Amount = Int where 0 <= it <= 6
 type Mix = [Amount; 4]
 
-data DrawnHost { day: When, capacity: Mix }
-data DrawnPool { spare: Mix, margin: Mix, growth: Mix, hosts: [DrawnHost; host_count] }
+table Unit | per_whole: Int {
+  whole    | 1
+  third    | 3
+  seventh  | 7
+  tenth    | 10
+}
+
+data DrawnHost { day: When, is_past: Bool, capacity: Mix }
+
+// On the day of a slump there's no demand at all.
+data DrawnPool {
+  spare: Mix,
+  margin: Mix,
+  is_percent: Bool,
+  growth: Mix,
+  slump: When?,
+  hosts: [DrawnHost; host_count],
+}
+
 data DrawnArrival { pool: PoolIndex, day: When, capacity: Mix }
 data DrawnMove { to: PoolIndex, gap: When, delay: When?, is_off: [Bool; host_count] }
-data DrawnWorkload { pool: PoolIndex, load: Mix, moves: List<DrawnMove> }
+
+// The first move's gap is counted from `days_ago`, so moves may have been due before today.
+data DrawnWorkload { pool: PoolIndex, load: Mix, days_ago: When, moves: List<DrawnMove> }
 
 data Drawn {
+  unit: Unit,
   pools: [DrawnPool; pool_count],
   arrivals: List<DrawnArrival>,
   workloads: List<DrawnWorkload>,
 }
 
-fn Drawn.used(self, pool: Int, resource: Resource) -> Int {
+fn Drawn.starting_load(self, pool: Int, resource: Resource) -> Int {
   @workloads.filter(workload => workload.pool == pool).sum(workload => workload.load[Int(resource)])
-    + 12
 }
+
+fn Drawn.used(self, pool: Int, resource: Resource) -> Int { @starting_load(pool, resource) + 12 }
 
 fn Drawn.capacity(self, pool: Int, resource: Resource) -> Int {
   @used(pool, resource) + 4 * @pools[pool].spare[Int(resource)] + 5
 }
 
-// Demand may fall as well as rise.
-fn Drawn.daily_growth(self, pool: Int, resource: Resource) -> Int {
-  @pools[pool].growth[Int(resource)] / 2 - 1
+// Demand may fall as well as rise, and may fall below the load of the pool's workloads.
+fn Drawn.demand(self, pool: Int, resource: Resource, day: Int) -> Int {
+  if day > 0 and @pools[pool].slump == day { return 0 }
+  daily_growth = [-1, -1, 0, 0, 1, -2, 2][@pools[pool].growth[Int(resource)]]
+  max(@used(pool, resource) + daily_growth * day, 0)
 }
 
-fn DrawnWorkload.due(self, move: Int) -> Int { @moves[..move + 1].sum(each => each.gap) }
+fn DrawnPool.percent(self, resource: Resource) -> Int { 3 * @margin[Int(resource)] }
+
+// In hundredths of a unit, which makes a percentage exact.
+fn DrawnPool.limit(self, resource: Resource, capacity: Int) -> Int {
+  if @is_percent { return capacity * (100 - @percent(resource)) }
+  100 * (capacity - @margin[Int(resource)])
+}
+
+fn DrawnHost.due(self) -> Int {
+  if @is_past { -@day } else { @day }
+}
+
+fn DrawnWorkload.due(self, move: Int) -> Int {
+  @moves[..move + 1].sum(each => each.gap) - @days_ago
+}
+
+// A move that was due before today is late until today at least.
+fn DrawnWorkload.expected(self, move: Int) -> Int? {
+  delay = try @moves.get(move)?.delay
+  max(@due(move) + delay, 0)
+}
 
 fn DrawnWorkload.source(self, move: Int) -> Int {
   if move == 0 { @pool } else { @moves[move - 1].to }
 }
 
-fn mix(amount: fn(Resource) -> Int) -> Resources {
+fn mix(amount: fn(Resource) -> F64) -> Resources {
   Resources {
-    cpu: F64(amount(:cpu)),
-    memory: F64(amount(:memory)),
-    disk: F64(amount(:disk)),
-    network: F64(amount(:network)),
+    cpu: amount(:cpu),
+    memory: amount(:memory),
+    disk: amount(:disk),
+    network: amount(:network),
   }
 }
 
-fn resources(amounts: Mix) -> Resources { mix(resource => amounts[Int(resource)]) }
+fn Unit.given(self, units: fn(Resource) -> Int) -> Resources {
+  mix(resource => F64(units(resource)) / F64(@per_whole))
+}
+
+fn Unit.resources(self, amounts: Mix) -> Resources { @given(resource => amounts[Int(resource)]) }
+
+// The figure that should be reported for some hundredths of a unit, which is the nearest millionth.
+fn Unit.reported(self, hundredths: Int) -> F64 {
+  F64((20_000 * hundredths + @per_whole).floor_div(2 * @per_whole)) / 1e6
+}
+
+fn DrawnPool.headroom(self, unit: Unit) -> Headroom {
+  if not @is_percent { return :fixed(unit.resources(@margin)) }
+  :fraction(mix(resource => F64(@percent(resource)) / 100))
+}
 
 fn DrawnWorkload.migration(self, at: Int) -> Migration {
   move = @moves[at]
-  progress: Progress = match move.delay {
+  progress: Progress = match @expected(at) {
     none => :stalled
-    some(0) => :on_time
-    some(days) => :late_until(@due(at) + days)
+    some(day) if day == @due(at) => :on_time
+    some(day) => :late_until(day)
   }
 
   var off_hosts = List<Text>()
@@ -78,15 +136,15 @@ fn DrawnWorkload.migration(self, at: Int) -> Migration {
 fn Drawn.plan(self) -> Plan {
   var plan = Plan { pools: [] }
   for at, pool in @pools {
-    used = mix(resource => @used(at, resource))
-    capacity = mix(resource => @capacity(at, resource))
-    plan.pools.push(Pool { name: "{at}", used, capacity, headroom: :fixed(resources(pool.margin)) })
+    used = @unit.given(resource => @used(at, resource))
+    capacity = @unit.given(resource => @capacity(at, resource))
+    plan.pools.push(Pool { name: "{at}", used, capacity, headroom: pool.headroom(@unit) })
     for number, host in pool.hosts {
       plan.decommissions.push(Decommission {
         host: "{at}/{number}",
         pool: "{at}",
-        day: host.day,
-        capacity: resources(host.capacity),
+        day: host.due(),
+        capacity: @unit.resources(host.capacity),
       })
     }
   }
@@ -96,7 +154,7 @@ fn Drawn.plan(self) -> Plan {
       name: "{at}",
       pool: "{arrival.pool}",
       day: arrival.day,
-      capacity: resources(arrival.capacity),
+      capacity: @unit.resources(arrival.capacity),
     })
   }
 
@@ -105,7 +163,7 @@ fn Drawn.plan(self) -> Plan {
     plan.workloads.push(Workload {
       name: "{at}",
       pool: "{workload.pool}",
-      load: resources(workload.load),
+      load: @unit.resources(workload.load),
       migrations,
     })
   }
@@ -125,11 +183,18 @@ fn Drawn.is_clear(self, pool: Int, host: Int, finished: [Int]) -> Bool {
 }
 
 // The cause is none on a day that isn't short.
-data Simulated { used: Int, capacity: Int, cause: Cause? }
+data Simulated {
+  used: Int,
+  capacity: Int,
+  limit: Int,
+  is_removed: [Bool; host_count],
+  cause: Cause?,
+}
 
 fn Drawn.simulate_pool(self, pool: Int, resource: Resource) -> List<Simulated> {
   column = Int(resource)
-  margin = @pools[pool].margin[column]
+  drawn = @pools[pool]
+  var other_demand = @used(pool, resource) - @starting_load(pool, resource)
   var used = @used(pool, resource), capacity = @capacity(pool, resource)
   var finished = List.filled(@workloads.size, 0), is_removed = [false; host_count]
   var days = List<Simulated>()
@@ -141,8 +206,7 @@ fn Drawn.simulate_pool(self, pool: Int, resource: Resource) -> List<Simulated> {
     var incoming = List<Int>()
     for at, workload in @workloads {
       was_here = workload.source(finished[at]) == pool
-      while workload.moves.get(finished[at])?.delay is some(delay)
-          and workload.due(finished[at]) + delay <= day {
+      while workload.expected(finished[at]) is some(expected) and expected <= day {
         finished[at] += 1
       }
 
@@ -152,24 +216,39 @@ fn Drawn.simulate_pool(self, pool: Int, resource: Resource) -> List<Simulated> {
     }
 
     var cause: Cause? = none
-    if day > 0 { used += @daily_growth(pool, resource) }
-    if used > capacity - margin {
-      cause = if day == 0 { :already_short } else { :growth("linear") }
+    used -= other_demand
+    other_demand = max(@demand(pool, resource, day) - @starting_load(pool, resource), 0)
+    used += other_demand
+    if 100 * used > drawn.limit(resource, capacity) {
+      cause = if day == 0 { :already_short } else { :growth("{pool} on day {day}") }
     }
 
     for at in incoming {
       used += @workloads[at].load[column]
-      if cause is none and used > capacity - margin { cause = :migration("{at}") }
+      if cause is none and 100 * used > drawn.limit(resource, capacity) {
+        cause = :migration("{at}")
+      }
     }
 
-    for number, host in @pools[pool].hosts {
-      if is_removed[number] or day < host.day or not @is_clear(pool, number, finished) { continue }
+    for number, host in drawn.hosts {
+      if is_removed[number] or day < host.due() or not @is_clear(pool, number, finished) {
+        continue
+      }
+
       is_removed[number] = true
       capacity -= host.capacity[column]
-      if cause is none and used > capacity - margin { cause = :decommission("{pool}/{number}") }
+      if cause is none and 100 * used > drawn.limit(resource, capacity) {
+        cause = :decommission("{pool}/{number}")
+      }
     }
 
-    days.push(Simulated { used, capacity, cause })
+    days.push(Simulated {
+      used,
+      capacity,
+      limit: drawn.limit(resource, capacity),
+      is_removed,
+      cause,
+    })
   }
 
   days
@@ -177,40 +256,92 @@ fn Drawn.simulate_pool(self, pool: Int, resource: Resource) -> List<Simulated> {
 
 fn Drawn.forecast(self, pool: Pool, day: Int) -> Forecast {
   at = pool.name.to_int() else panic("a pool is named by its index")
-  growth = mix(resource => @daily_growth(at, resource))
-  Forecast { model: "linear", demand: pool.used + growth * F64(day) }
+  demand = @unit.given(resource => @demand(at, resource, day))
+  Forecast { model: "{pool.name} on day {day}", demand }
+}
+
+fn Drawn.projection(self) -> Projection {
+  project(@plan(), last_day, (pool, day) => @forecast(pool, day))
 }
 
 test "every figure, exhaustion day and cause agrees with the simulation" (drawn: Drawn) {
-  projection = project(drawn.plan(), last_day, (pool, day) => drawn.forecast(pool, day))
+  projection = drawn.projection()
+  unit = drawn.unit
   expect projection.pools.size == pool_count
   for pool, outlook in projection.pools {
     runs = Resource.all.map(resource => drawn.simulate_pool(pool, resource))
     var first_short: Int? = none
     for day in reverse 0..last_day + 1 {
-      expect outlook.days[day].used == mix(resource => runs[Int(resource)][day].used)
-      expect outlook.days[day].capacity == mix(resource => runs[Int(resource)][day].capacity)
+      expect outlook.days[day] == Level {
+        used: mix(resource => unit.reported(100 * runs[Int(resource)][day].used)),
+        capacity: mix(resource => unit.reported(100 * runs[Int(resource)][day].capacity)),
+        limit: mix(resource => unit.reported(runs[Int(resource)][day].limit)),
+      }
+
       if runs.any(run => run[day].cause is not none) { first_short = day }
     }
 
     expect outlook.exhaustion?.day == first_short
     exhaustion = outlook.exhaustion else continue
-    expect exhaustion.shortfalls.map(each => (each.resource, each.cause))
-      == Resource.all.filter_map(
-        resource => (resource, try runs[Int(resource)][exhaustion.day].cause)
-      )
+    expect exhaustion.shortfalls == Resource.all.filter_map(resource => {
+      Simulated { used, limit, cause, .. } = runs[Int(resource)][exhaustion.day]
+      Shortfall {
+        resource,
+        used: unit.reported(100 * used),
+        limit: unit.reported(limit),
+        cause: try cause,
+      }
+    })
   }
 }
 
-test "the pools together use just what's forecast, wherever the workloads are" (drawn: Drawn) {
-  plan = drawn.plan()
-  projection = project(plan, last_day, (pool, day) => drawn.forecast(pool, day))
-  for day in 0..=last_day {
-    var difference = Resources {}
-    for at, pool in plan.pools {
-      difference += projection.pools[at].days[day].used - drawn.forecast(pool, day).demand
+test "every removal day agrees with the simulation" (drawn: Drawn) {
+  removals = drawn.projection().removals
+  expect removals.size == pool_count * host_count
+  for pool in 0..pool_count {
+    for day, simulated in drawn.simulate_pool(pool, :cpu) {
+      for host, is_removed in simulated.is_removed {
+        expect is_removed == (removals[pool * host_count + host].day is some(from) and from <= day)
+      }
     }
+  }
+}
 
-    expect difference == Resources {}
+// Workloads count in full, so a forecast that's below their load is taken to be their load.
+test "the pools together use just what's forecast, wherever the workloads are" (drawn: Drawn) {
+  pools = drawn.projection().pools
+  for day in 0..=last_day {
+    for resource in Resource.all {
+      var difference = 0
+      for at, outlook in pools {
+        units = outlook.days[day].used.get(resource) * F64(drawn.unit.per_whole)
+        difference += units.round().to_int() else panic("the figures are small")
+        difference -= max(drawn.demand(at, resource, day), drawn.starting_load(at, resource))
+      }
+
+      expect difference == 0
+    }
+  }
+}
+
+// This doesn't depend on the order in which a day is taken to go.
+test "nothing is blamed for a shortage that it didn't add to" (drawn: Drawn) {
+  plan = drawn.plan()
+  for pool, outlook in drawn.projection().pools {
+    Exhaustion { day, shortfalls } = outlook.exhaustion else continue
+    for Shortfall { resource, cause, .. } in shortfalls {
+      match cause {
+        :already_short => expect day == 0
+          and 100 * drawn.used(pool, resource)
+            > drawn.pools[pool].limit(resource, drawn.capacity(pool, resource))
+        :growth(_) => expect day > 0
+          and drawn.demand(pool, resource, day) > drawn.demand(pool, resource, day - 1)
+        :migration(name) =>
+          expect plan.workloads.any(each => each.name == name and each.load.get(resource) > 0.0)
+        :decommission(host) => expect plan.decommissions.any(
+          each => each.host == host and each.capacity.get(resource) > 0.0
+        )
+      }
+    }
   }
 }
