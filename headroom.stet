@@ -44,6 +44,12 @@ pub fn project<E>(
   }
 
   claim if succeeds {
+    every at, outlook in result.pools {
+      every day, level in outlook.days { follows_lookup(plan, plan.pools[at], day, level) }
+    }
+  }
+
+  claim if succeeds {
     every workload in plan.workloads {
       every day: Day { is_in_one_pool(plan.pools, workload, day) }
     }
@@ -67,15 +73,31 @@ fn forecasts_for<E>(
   last_day: Size,
   forecast: readonly fn(Pool, Day) -> Forecast fails E,
 ) -> List<Forecast> fails Problem | E {
-  claim if succeeds { result.size == last_day + 1 }
+  claim if succeeds {
+    result.size == last_day + 1 and identical(result[0].demand, pool.used)
+  }
+
+  claim if succeeds {
+    every day in 1..last_day + 1 {
+      any ask(asked, when) returned answer {
+        identical(asked, pool) and when == day and identical(answer, result[day])
+      }
+    }
+  }
 
   var forecasts: List<Forecast> = [Forecast { model: "", demand: pool.used }]
   for yesterday in 0..last_day {
     day = yesterday + 1
-    answer = forecast(pool, day)
+    answer = ask(pool, day, forecast)
     if not answer.demand.is_amount() { fail Problem.bad_forecast(pool.name, day) }
     forecasts.push(answer)
   }
 
   forecasts
+}
+
+// A claim can't name a parameter's calls, so the planning tool is only ever asked through this.
+fn ask<E>(pool: Pool, day: Day, forecast: readonly fn(Pool, Day) -> Forecast fails E) -> Forecast
+    fails E {
+  forecast(pool, day)
 }

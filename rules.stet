@@ -122,9 +122,23 @@ spec fn load_on_day(workloads: [Workload], pool: Str, day: Int) -> Resources {
 }
 
 // A pool uses the demand of the work that never moves, plus the load of each workload that's in it.
+spec fn planned_use(plan: Plan, pool: Pool, day: Int, demand: Resources) -> Resources {
+  staying = demand.beyond(load_at_start(plan.workloads, pool.name))
+  (staying + load_on_day(plan.workloads, pool.name, day)).rounded()
+}
+
 spec fn follows_use(plan: Plan, pool: Pool, forecasts: [Forecast], days: [Level]) -> Bool {
   days.size <= forecasts.size and every day, level in days {
-    staying = forecasts[day].demand.beyond(load_at_start(plan.workloads, pool.name))
-    identical(level.used, (staying + load_on_day(plan.workloads, pool.name, day)).rounded())
+    identical(level.used, planned_use(plan, pool, day, forecasts[day].demand))
   }
+}
+
+// Today's demand is the pool's current use, and a later day's is what the planning tool answered.
+spec fn follows_lookup(plan: Plan, pool: Pool, day: Int, level: Level) -> Bool {
+  (day == 0 and identical(level.used, planned_use(plan, pool, 0, pool.used)))
+    or any ask(asked, when) returned answer {
+      identical(asked, pool)
+        and when == day
+        and identical(level.used, planned_use(plan, pool, day, answer.demand))
+    }
 }
