@@ -2,7 +2,7 @@
 
 pub module
 
-part resources, plan, checks, removals, schedule, outlook, causes, rules, lemmas
+part resources, plan, checks, removals, schedule, outlook, causes, rules, cause_rules, lemmas
 
 // The planning tool's answer for one pool on one day.
 pub data Forecast {
@@ -35,6 +35,7 @@ pub fn project<E>(
       outlook.pool == plan.pools[at].name
         and outlook.days.size == last_day + 1
         and reports_earliest_day(outlook)
+        and reports_shortfalls(outlook)
     }
   }
 

@@ -36,7 +36,7 @@ fn project_pool(plan: Plan, removals: [Removal], pool: Pool, forecasts: [Forecas
     result.pool == pool.name and result.days.size == forecasts.size
   }
 
-  claim if succeeds { reports_earliest_day(result) }
+  claim if succeeds { reports_earliest_day(result) and reports_shortfalls(result) }
   claim if succeeds { follows_capacity(plan, pool, result.days) }
   claim if succeeds { follows_use(plan, pool, forecasts, result.days) }
 
@@ -62,6 +62,8 @@ fn project_pool(plan: Plan, removals: [Removal], pool: Pool, forecasts: [Forecas
 }
 
 fn Schedule.shortfalls(self, day: Day, level: Level, forecast: Forecast) -> List<Shortfall> {
+  claim lists_shortfalls(level, result)
+
   Resource.all.filter(resource => level.is_short_of(resource)).map(resource => Shortfall {
     resource,
     used: level.used.get(resource),
