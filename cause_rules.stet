@@ -28,3 +28,99 @@ spec fn reports_shortfalls(outlook: Outlook) -> Bool {
   Exhaustion { day, shortfalls } = outlook.exhaustion else return true
   0 <= day < outlook.days.size and lists_shortfalls(outlook.days[day], shortfalls)
 }
+
+spec fn moves_in(workload: Workload, pool: Str, day: Int) -> Bool {
+  is_in(workload, pool, day) and not is_in(workload, pool, day - 1)
+}
+
+// The pools' capacities include every host, so none was gone before today, even if it was due.
+spec fn was_gone(plan: Plan, decommission: Decommission, day: Int) -> Bool {
+  day > 0 and is_gone(plan, decommission, day - 1)
+}
+
+// The load in a pool partway through a day, when only the first `count` workloads can have moved
+// in.
+spec fn load_partway(workloads: [Workload], pool: Str, day: Int, count: Int) -> Resources {
+  claim if count >= workloads.size { identical(result, load_on_day(workloads, pool, day)) }
+
+  last = workloads.last() else return Resources {}
+  others = load_partway(workloads[..workloads.size - 1], pool, day, count)
+  is_to_come = workloads.size > count and moves_in(last, pool, day)
+  if is_in(last, pool, day) and not is_to_come { others + last.load } else { others }
+}
+
+// The capacity that's gone partway through a day, when only the first `count` hosts can have left.
+spec fn removed_partway(
+  plan: Plan,
+  hosts: [Decommission],
+  pool: Str,
+  day: Int,
+  count: Int,
+) -> Resources {
+  last = hosts.last() else return Resources {}
+  others = removed_partway(plan, hosts[..hosts.size - 1], pool, day, count)
+  has_left = if hosts.size > count { was_gone(plan, last, day) } else { is_gone(plan, last, day) }
+  if last.pool == pool and has_left { others + last.capacity } else { others }
+}
+
+// One resource in one pool, on a day for which there's this forecast.
+spec data Shortage { plan: Plan, pool: Pool, resource: Resource, day: Int, forecast: Forecast }
+
+// Whether it has begun once the day has brought its growth, its new hardware and its departing
+// workloads, and then whatever the plan's first so many workloads and hosts do on that day.
+spec fn has_begun(shortage: Shortage, workloads: Int, hosts: Int) -> Bool {
+  Shortage { plan, pool, resource, day, forecast } = shortage
+  used = forecast.demand.beyond(load_at_start(plan.workloads, pool.name))
+    + load_partway(plan.workloads, pool.name, day, workloads)
+  capacity = pool.capacity
+    + arrived_capacity(plan.arrivals, pool.name, day)
+    - removed_partway(plan, plan.decommissions, pool.name, day, hosts)
+  amount_of(used.rounded(), resource) > amount_of(capacity_minus_headroom(pool, capacity), resource)
+}
+
+// A change is only blamed if it happens to that pool on that day, and the resource fits just before
+// it and is short just after. Growth or the current use is only blamed if it's short without any.
+spec fn is_cause(cause: Cause, shortage: Shortage) -> Bool {
+  Shortage { plan, pool, day, forecast, .. } = shortage
+  match cause {
+    :already_short => day == 0 and has_begun(shortage, 0, 0)
+    :growth(name) => day > 0 and name == forecast.model and has_begun(shortage, 0, 0)
+    :migration(name) => any at, workload in plan.workloads {
+      workload.name == name
+        and moves_in(workload, pool.name, day)
+        and not has_begun(shortage, at, 0)
+        and has_begun(shortage, at + 1, 0)
+    }
+    :decommission(name) => any at, host in plan.decommissions {
+      host.host == name
+        and host.pool == pool.name
+        and is_gone(plan, host, day)
+        and not was_gone(plan, host, day)
+        and not has_begun(shortage, plan.workloads.size, at)
+        and has_begun(shortage, plan.workloads.size, at + 1)
+    }
+  }
+}
+
+spec fn names_causes(plan: Plan, pool: Pool, exhaustion: Exhaustion, forecast: Forecast) -> Bool {
+  every shortfall in exhaustion.shortfalls {
+    is_cause(shortfall.cause, Shortage {
+      plan,
+      pool,
+      resource: shortfall.resource,
+      day: exhaustion.day,
+      forecast,
+    })
+  }
+}
+
+// Today's causes are judged by the pool's current use, and a later day's by the tool's answer.
+spec fn reports_causes(plan: Plan, pool: Pool, exhaustion: Exhaustion) -> Bool {
+  (exhaustion.day == 0
+      and names_causes(plan, pool, exhaustion, Forecast { model: "", demand: pool.used }))
+    or any ask(asked, when) returned answer {
+      identical(asked, pool)
+        and when == exhaustion.day
+        and names_causes(plan, pool, exhaustion, answer)
+    }
+}

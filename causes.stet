@@ -21,12 +21,22 @@ Cause is Shown {
 // order: whatever makes room, growth, a step for each workload, and a step for each removal. No
 // step makes room, so a binary search finds the one that began the shortage.
 fn Schedule.cause(self, resource: Resource, day: Day, forecast: Forecast) -> Cause {
+  proved require day >= 0
+  claim if is_short_after(self, resource, day, forecast.demand, @workloads.size + @removals.size) {
+    is_tipping_step(result, self, resource, day, forecast)
+  }
+
   if @level_after(0, day, forecast.demand).is_short_of(resource) {
     return if day == 0 { :already_short } else { :growth(forecast.model) }
   }
 
   var fits = 0, short = @workloads.size + @removals.size
   while short - fits > 1 {
+    invariant 0 <= fits <= short <= @workloads.size + @removals.size
+    invariant not is_short_after(self, resource, day, forecast.demand, fits)
+    invariant short == @workloads.size + @removals.size
+      or is_short_after(self, resource, day, forecast.demand, short)
+
     middle = fits + (short - fits) / 2
     if @level_after(middle, day, forecast.demand).is_short_of(resource) {
       short = middle
@@ -42,6 +52,10 @@ fn Schedule.cause(self, resource: Resource, day: Day, forecast: Forecast) -> Cau
 // The pool's figures after some of a day's steps. They're added up afresh, since taking a change
 // back out of a rounded total doesn't always give the figure from before it.
 fn Schedule.level_after(self, steps: Int, day: Day, demand: Resources) -> Level {
+  claim every resource: Resource {
+    result.is_short_of(resource) == is_short_after(self, resource, day, demand, steps)
+  }
+
   used = demand.beyond(@starting_load) + @load_after(steps, day)
   removed = @removed_after(steps - @workloads.size, day)
   @pool.level(used, @pool.capacity + @arrived_by(day) - removed)
@@ -49,8 +63,12 @@ fn Schedule.level_after(self, steps: Int, day: Day, demand: Resources) -> Level 
 
 // A workload that moves in on this day only counts if it's among the first `count`.
 fn Schedule.load_after(self, count: Int, day: Day) -> Resources {
+  claim identical(result, load_partway(@workloads, @pool.name, day, count))
+
   var load = Resources {}
   for at, workload in @workloads {
+    invariant identical(load, load_partway(@workloads[..at], @pool.name, day, count))
+
     is_here = workload.pool_on(day) == @pool.name
     if is_here and (at < count or workload.pool_on(day - 1) == @pool.name) { load += workload.load }
   }
@@ -60,8 +78,12 @@ fn Schedule.load_after(self, count: Int, day: Day) -> Resources {
 
 // A host that leaves on this day only counts if it's among the first `count`.
 fn Schedule.removed_after(self, count: Int, day: Day) -> Resources {
+  claim identical(result, done_partway(@removals, day, count))
+
   var removed = Resources {}
   for at, removal in @removals {
+    invariant identical(removed, done_partway(@removals[..at], day, count))
+
     if removal.is_done_by(if at < count { day } else { day - 1 }) {
       removed += removal.decommission.capacity
     }

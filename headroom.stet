@@ -2,7 +2,17 @@
 
 pub module
 
-part resources, plan, checks, removals, schedule, outlook, causes, rules, cause_rules, lemmas
+part resources
+part plan
+part checks
+part removals
+part schedule
+part outlook
+part causes
+part rules
+part cause_rules
+part lemmas
+part cause_lemmas
 
 // The planning tool's answer for one pool on one day.
 pub data Forecast {
@@ -51,6 +61,12 @@ pub fn project<E>(
   }
 
   claim if succeeds {
+    every at, outlook in result.pools {
+      if outlook.exhaustion is some(exhaustion) { reports_causes(plan, plan.pools[at], exhaustion) }
+    }
+  }
+
+  claim if succeeds {
     every workload in plan.workloads {
       every day: Day { is_in_one_pool(plan.pools, workload, day) }
     }
@@ -75,7 +91,7 @@ fn forecasts_for<E>(
   forecast: readonly fn(Pool, Day) -> Forecast fails E,
 ) -> List<Forecast> fails Problem | E {
   claim if succeeds {
-    result.size == last_day + 1 and identical(result[0].demand, pool.used)
+    result.size == last_day + 1 and identical(result[0], Forecast { model: "", demand: pool.used })
   }
 
   claim if succeeds {

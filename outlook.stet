@@ -39,6 +39,10 @@ fn project_pool(plan: Plan, removals: [Removal], pool: Pool, forecasts: [Forecas
   claim if succeeds { reports_earliest_day(result) and reports_shortfalls(result) }
   claim if succeeds { follows_capacity(plan, pool, result.days) }
   claim if succeeds { follows_use(plan, pool, forecasts, result.days) }
+  claim if succeeds and result.exhaustion is some(exhaustion) {
+    0 <= exhaustion.day < forecasts.size
+      and names_causes(plan, pool, exhaustion, forecasts[exhaustion.day])
+  }
 
   schedule = plan.schedule_for(pool, removals)
   var days = List<Level>()
@@ -58,11 +62,44 @@ fn project_pool(plan: Plan, removals: [Removal], pool: Pool, forecasts: [Forecas
     else return Outlook { pool: pool.name, days, exhaustion: none }
 
   shortfalls = schedule.shortfalls(day, days[day], forecasts[day])
+  prove every shortfall in shortfalls {
+    is_cause(shortfall.cause, Shortage {
+      plan,
+      pool,
+      resource: shortfall.resource,
+      day,
+      forecast: forecasts[day],
+    })
+  } by {
+    other_arrivals_add_nothing(plan.arrivals, pool.name, day)
+    other_workloads_add_nothing(plan.workloads, pool.name, day)
+    done_hosts_are_gone(plan, removals, removals.size, pool.name, day)
+    tipping_step_is_cause(shortfall.cause, schedule, removals, Shortage {
+      plan,
+      pool,
+      resource: shortfall.resource,
+      day,
+      forecast: forecasts[day],
+    })
+  }
+
   Outlook { pool: pool.name, days, exhaustion: Exhaustion { day, shortfalls } }
 }
 
 fn Schedule.shortfalls(self, day: Day, level: Level, forecast: Forecast) -> List<Shortfall> {
+  proved require day >= 0
   claim lists_shortfalls(level, result)
+  claim every shortfall in result {
+    if is_short_after(
+      self,
+      shortfall.resource,
+      day,
+      forecast.demand,
+      @workloads.size + @removals.size,
+    ) {
+      is_tipping_step(shortfall.cause, self, shortfall.resource, day, forecast)
+    }
+  }
 
   Resource.all.filter(resource => level.is_short_of(resource)).map(resource => Shortfall {
     resource,
