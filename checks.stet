@@ -38,6 +38,7 @@ Problem is Shown {
 }
 
 fn Plan.check(self) fails Problem {
+  claim succeeds == is_sensible(self)
   claim if succeeds {
     every workload in @workloads {
       every day: Day { is_in_one_pool(@pools, workload, day) }
@@ -57,14 +58,12 @@ fn Plan.check(self) fails Problem {
 
 // Returns the pools' names.
 fn Plan.check_pools(self) -> Set<Text> fails Problem {
-  claim if succeeds { has_distinct_names(@pools) }
-  claim if succeeds {
-    every name: Text { result.has(name) == has_pool(@pools, name) }
-  }
+  claim succeeds == are_sensible_pools(@pools)
+  claim if succeeds { names_pools(result, @pools) }
 
   var names = Set<Text>()
   for at, pool in @pools {
-    invariant every name: Text { names.has(name) == has_pool(@pools[..at], name) }
+    invariant are_sensible_pools(@pools[..at]) and names_pools(names, @pools[..at])
 
     add_name(edit names, pool.name)
     check_amount(pool.name, pool.used)
@@ -76,8 +75,16 @@ fn Plan.check_pools(self) -> Set<Text> fails Problem {
 }
 
 fn Plan.check_arrivals(self, pools: Set<Text>) fails Problem {
+  proved require names_pools(pools, @pools)
+  claim succeeds == are_sensible_arrivals(@arrivals, @pools)
+
   var names = Set<Text>()
-  for arrival in @arrivals {
+  for at, arrival in @arrivals {
+    invariant are_sensible_arrivals(@arrivals[..at], @pools)
+    invariant every name: Text {
+      names.has(name) == any earlier in @arrivals[..at] { earlier.name == name }
+    }
+
     add_name(edit names, arrival.name)
     check_amount(arrival.name, arrival.capacity)
     if not pools.has(arrival.pool) { fail :unknown_pool(arrival.name, arrival.pool) }
@@ -89,8 +96,15 @@ fn Plan.check_arrivals(self, pools: Set<Text>) fails Problem {
 
 // Returns the pool of each host.
 fn Plan.check_decommissions(self, pools: Set<Text>) -> Map<Text, Text> fails Problem {
+  proved require names_pools(pools, @pools)
+  claim succeeds == are_sensible_hosts(@decommissions, @pools)
+  claim if succeeds { places_hosts(result, @decommissions) }
+
   var host_pools = Map<Text, Text>()
-  for decommission in @decommissions {
+  for at, decommission in @decommissions {
+    invariant are_sensible_hosts(@decommissions[..at], @pools)
+    invariant places_hosts(host_pools, @decommissions[..at])
+
     Decommission { host, pool, capacity, .. } = decommission
     if host_pools.has(host) { fail :duplicate_name(host) }
     check_amount(host, capacity)
@@ -102,15 +116,17 @@ fn Plan.check_decommissions(self, pools: Set<Text>) -> Map<Text, Text> fails Pro
 }
 
 fn Plan.check_workloads(self, pools: Set<Text>, host_pools: Map<Text, Text>) fails Problem {
-  claim if succeeds {
-    every workload in @workloads {
-      pools.has(workload.pool)
-        and every migration in workload.migrations { pools.has(migration.to) }
-    }
-  }
+  proved require names_pools(pools, @pools), places_hosts(host_pools, @decommissions)
+  claim succeeds
+    == (are_sensible_workloads(@workloads, @pools, @decommissions) and loads_fit_use(self))
 
   var names = Set<Text>()
-  for workload in @workloads {
+  for at, workload in @workloads {
+    invariant are_sensible_workloads(@workloads[..at], @pools, @decommissions)
+    invariant every name: Text {
+      names.has(name) == any earlier in @workloads[..at] { earlier.name == name }
+    }
+
     add_name(edit names, workload.name)
     check_amount(workload.name, workload.load)
     if not pools.has(workload.pool) { fail :unknown_pool(workload.name, workload.pool) }
@@ -125,9 +141,8 @@ fn Plan.check_workloads(self, pools: Set<Text>, host_pools: Map<Text, Text>) fai
 }
 
 fn Workload.check_migrations(self, pools: Set<Text>) fails Problem {
-  claim if succeeds {
-    every migration in @migrations { pools.has(migration.to) }
-  }
+  claim succeeds
+    == (has_sensible_days(self) and every migration in @migrations { pools.has(migration.to) })
 
   if not @migrations.map(migration => migration.due).is_sorted() { fail :days_out_of_order(@name) }
   for migration in @migrations {
@@ -142,8 +157,14 @@ fn Workload.check_migrations(self, pools: Set<Text>) fails Problem {
 
 // If a misspelled host were let through, the real one wouldn't wait for its migration.
 fn Workload.check_hosts(self, host_pools: Map<Text, Text>) fails Problem {
+  claim succeeds == every at, migration in @migrations {
+    every host in migration.off_hosts { host_pools.get(host) == source(self, at) }
+  }
+
   var from: Str = @pool
-  for migration in @migrations {
+  for at, migration in @migrations {
+    invariant from == source(self, at)
+
     for host in migration.off_hosts {
       if host_pools.get(host) != from { fail :unknown_host(@name, host) }
     }

@@ -2,17 +2,8 @@
 
 pub module
 
-part resources
-part plan
-part checks
-part removals
-part schedule
-part outlook
-part causes
-part rules
-part cause_rules
-part lemmas
-part cause_lemmas
+part resources, plan, checks, removals, schedule, outlook, causes
+part rules, cause_rules, refusal_rules, lemmas, cause_lemmas
 
 // The planning tool's answer for one pool on one day.
 pub data Forecast {
@@ -71,6 +62,8 @@ pub fn project<E>(
       every day: Day { is_in_one_pool(plan.pools, workload, day) }
     }
   }
+
+  claim if succeeds { is_sensible(plan) }
 
   plan.check()
 

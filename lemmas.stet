@@ -45,23 +45,19 @@ proof fn other_workloads_add_nothing(workloads: [Workload], pool: Str, day: Int)
   }
 }
 
-spec fn has_pool(pools: [Pool], name: Str) -> Bool {
-  any pool in pools { pool.name == name }
+// Whether a set holds just the names of these pools.
+spec fn names_pools(names: Set<Text>, pools: [Pool]) -> Bool {
+  every name: Text { names.has(name) == has_pool(pools, name) }
 }
 
-spec fn has_distinct_names(pools: [Pool]) -> Bool {
-  every at, pool in pools {
-    every earlier in 0..at { pools[earlier].name != pool.name }
-  }
-}
-
-spec fn stays_within(pools: [Pool], workload: Workload) -> Bool {
-  has_pool(pools, workload.pool)
-    and every migration in workload.migrations { has_pool(pools, migration.to) }
+// Whether a map holds just these hosts, each with its pool.
+spec fn places_hosts(host_pools: Map<Text, Text>, hosts: [Decommission]) -> Bool {
+  (every host in hosts { host_pools.get(host.host) == host.pool })
+    and every name, pool in host_pools { has_host(hosts, name, pool) }
 }
 
 proof fn has_one_pool(pools: [Pool], workload: Workload, day: Day) {
-  require has_distinct_names(pools), stays_within(pools, workload)
+  require are_sensible_pools(pools), stays_within(pools, workload)
   claim is_in_one_pool(pools, workload, day)
 
   prove is_in(workload, workload.pool_on(day), day)

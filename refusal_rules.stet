@@ -1,0 +1,118 @@
+// Which plans and forecasts make sense, as terms for the claims. They follow the rules in NOTES.md.
+
+part of headroom
+
+spec fn is_finite_mix(mix: Resources) -> Bool {
+  mix.cpu.is_finite()
+    and mix.memory.is_finite()
+    and mix.disk.is_finite()
+    and mix.network.is_finite()
+}
+
+spec fn is_real_amount(mix: Resources) -> Bool {
+  is_finite_mix(mix)
+    and mix.cpu >= 0.0
+    and mix.memory >= 0.0
+    and mix.disk >= 0.0
+    and mix.network >= 0.0
+}
+
+spec fn is_sensible_headroom(headroom: Headroom) -> Bool {
+  match headroom {
+    :fixed(amount) => is_real_amount(amount)
+    :fraction(part) => 0.0 <= part.cpu <= 1.0
+      and 0.0 <= part.memory <= 1.0
+      and 0.0 <= part.disk <= 1.0
+      and 0.0 <= part.network <= 1.0
+  }
+}
+
+spec fn has_pool(pools: [Pool], name: Str) -> Bool {
+  any pool in pools { pool.name == name }
+}
+
+spec fn are_sensible_pools(pools: [Pool]) -> Bool {
+  every at, pool in pools {
+    is_real_amount(pool.used)
+      and is_real_amount(pool.capacity)
+      and is_sensible_headroom(pool.headroom)
+      and every earlier in 0..at { pools[earlier].name != pool.name }
+  }
+}
+
+spec fn are_sensible_arrivals(arrivals: [Arrival], pools: [Pool]) -> Bool {
+  every at, arrival in arrivals {
+    is_real_amount(arrival.capacity)
+      and has_pool(pools, arrival.pool)
+      and arrival.day >= 0
+      and every earlier in 0..at { arrivals[earlier].name != arrival.name }
+  }
+}
+
+spec fn are_sensible_hosts(hosts: [Decommission], pools: [Pool]) -> Bool {
+  every at, host in hosts {
+    is_real_amount(host.capacity)
+      and has_pool(pools, host.pool)
+      and every earlier in 0..at { hosts[earlier].host != host.host }
+  }
+}
+
+spec fn stays_within(pools: [Pool], workload: Workload) -> Bool {
+  has_pool(pools, workload.pool)
+    and every migration in workload.migrations { has_pool(pools, migration.to) }
+}
+
+// Migrations are listed by due day. None finishes before it's due, or before today.
+spec fn has_sensible_days(workload: Workload) -> Bool {
+  every at, migration in workload.migrations {
+    (at == 0 or workload.migrations[at - 1].due <= migration.due) and match migration.progress {
+      :on_time => migration.due >= 0
+      :late_until(day) => day >= migration.due and day >= 0
+      :stalled => true
+    }
+  }
+}
+
+spec fn has_host(hosts: [Decommission], name: Str, pool: Str) -> Bool {
+  any host in hosts { host.host == name and host.pool == pool }
+}
+
+// The pool that a workload's migration number `at` leaves.
+spec fn source(workload: Workload, at: Int) -> Str {
+  workload.migrations.get(at - 1)?.to else workload.pool
+}
+
+// Each host that a migration names is decommissioned from the pool that it leaves.
+spec fn leaves_known_hosts(workload: Workload, hosts: [Decommission]) -> Bool {
+  every at, migration in workload.migrations {
+    every name in migration.off_hosts { has_host(hosts, name, source(workload, at)) }
+  }
+}
+
+spec fn are_sensible_workloads(
+  workloads: [Workload],
+  pools: [Pool],
+  hosts: [Decommission],
+) -> Bool {
+  every at, workload in workloads {
+    is_real_amount(workload.load)
+      and stays_within(pools, workload)
+      and has_sensible_days(workload)
+      and leaves_known_hosts(workload, hosts)
+      and every earlier in 0..at { workloads[earlier].name != workload.name }
+  }
+}
+
+spec fn loads_fit_use(plan: Plan) -> Bool {
+  every pool in plan.pools {
+    is_real_amount((pool.used - load_at_start(plan.workloads, pool.name)).rounded())
+  }
+}
+
+spec fn is_sensible(plan: Plan) -> Bool {
+  are_sensible_pools(plan.pools)
+    and are_sensible_arrivals(plan.arrivals, plan.pools)
+    and are_sensible_hosts(plan.decommissions, plan.pools)
+    and are_sensible_workloads(plan.workloads, plan.pools, plan.decommissions)
+    and loads_fit_use(plan)
+}
