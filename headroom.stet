@@ -63,7 +63,13 @@ pub fn project<E>(
     }
   }
 
-  claim if succeeds { is_sensible(plan) }
+  claim if succeeds {
+    is_sensible(plan) and every pool in plan.pools { every_day_adds_up(plan, pool, last_day) }
+  }
+
+  claim if fails and is_sensible(plan) {
+    any pool in plan.pools { has_bad_day(plan, pool, last_day) }
+  }
 
   plan.check()
 
@@ -93,6 +99,17 @@ fn forecasts_for<E>(
         identical(asked, pool) and when == day and identical(answer, result[day])
       }
     }
+  }
+
+  claim if succeeds {
+    every day in 1..last_day + 1 { is_real_amount(result[day].demand) }
+  }
+
+  claim if fails {
+    (any ask(asked, day) failed _ { identical(asked, pool) and 1 <= day <= last_day })
+      or any ask(asked, day) returned answer {
+        identical(asked, pool) and 1 <= day <= last_day and not is_real_amount(answer.demand)
+      }
   }
 
   var forecasts: List<Forecast> = [Forecast { model: "", demand: pool.used }]

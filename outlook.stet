@@ -32,6 +32,8 @@ fn Pool.level(self, used: Resources, capacity: Resources) -> Level {
 fn project_pool(plan: Plan, removals: [Removal], pool: Pool, forecasts: [Forecast]) -> Outlook
     fails Problem {
   proved require reports_removals(plan, removals)
+  proved require every forecast in forecasts { is_real_amount(forecast.demand) }
+  claim succeeds == every day, forecast in forecasts { adds_up(plan, pool, day, forecast.demand) }
   claim if succeeds {
     result.pool == pool.name and result.days.size == forecasts.size
   }
@@ -49,6 +51,7 @@ fn project_pool(plan: Plan, removals: [Removal], pool: Pool, forecasts: [Forecas
   for day, forecast in forecasts {
     invariant days.size == day and follows_capacity(plan, pool, days)
     invariant follows_use(plan, pool, forecasts, days)
+    invariant every earlier in 0..day { adds_up(plan, pool, earlier, forecasts[earlier].demand) }
 
     proof other_arrivals_add_nothing(plan.arrivals, pool.name, day)
     proof other_workloads_add_nothing(plan.workloads, pool.name, day)
