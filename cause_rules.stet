@@ -2,15 +2,6 @@
 
 part of headroom
 
-spec fn amount_of(mix: Resources, resource: Resource) -> F64 {
-  match resource {
-    :cpu => mix.cpu
-    :memory => mix.memory
-    :disk => mix.disk
-    :network => mix.network
-  }
-}
-
 // Each resource that's over its limit is listed once, with its figures, and no other is.
 spec fn lists_shortfalls(level: Level, shortfalls: [Shortfall]) -> Bool {
   (every resource: Resource {

@@ -18,6 +18,14 @@ pub data Projection { pools: List<Outlook>, removals: List<Removal> }
 
 // The pools that run short, soonest first. Those that tie stay in the plan's order.
 pub fn Projection.soonest_first(self) -> List<(Text, Exhaustion)> {
+  claim every at in 1..result.size { result[at - 1].1.day <= result[at].1.day }
+  claim result.size == @pools.count(outlook => outlook.exhaustion is not none)
+  claim every outlook in @pools {
+    if outlook.exhaustion is some(exhaustion) {
+      any listed in result { listed.0 == outlook.pool and identical(listed.1, exhaustion) }
+    }
+  }
+
   var exhausted = @pools.filter_map(outlook => (outlook.pool, try outlook.exhaustion))
   exhausted.sort_by(((_, exhaustion)) => exhaustion.day)
   exhausted

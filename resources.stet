@@ -20,6 +20,10 @@ pub fn Resources.get(self, resource: Resource) -> F64 {
 
 // Multiplies each resource by its own factor. This is what `a * b` does.
 pub fn Resources.times(self, factors: Resources) -> Resources {
+  claim every resource: Resource {
+    identical(amount_of(result, resource), amount_of(self, resource) * amount_of(factors, resource))
+  }
+
   Resources {
     cpu: @cpu * factors.cpu,
     memory: @memory * factors.memory,
@@ -37,6 +41,12 @@ fn Resources.is_amount(self) -> Bool {
 
 // What's left of each resource after `part` is taken out, which is nothing if `part` is larger.
 fn Resources.beyond(self, part: Resources) -> Resources {
+  claim every resource: Resource {
+    left = amount_of(self, resource) - amount_of(part, resource)
+    (if left >= 0.0 { amount_of(result, resource) == left })
+      and (if left < 0.0 { amount_of(result, resource) == 0.0 })
+  }
+
   Resources {
     cpu: max(@cpu - part.cpu, 0.0),
     memory: max(@memory - part.memory, 0.0),
@@ -47,6 +57,10 @@ fn Resources.beyond(self, part: Resources) -> Resources {
 
 // Rounds to six decimal places. Without this, loads of 0.1 and 0.2 would exceed a limit of 0.3.
 fn Resources.rounded(self) -> Resources {
+  claim every resource: Resource {
+    is_close(amount_of(result, resource), amount_of(self, resource))
+  }
+
   Resources {
     cpu: to_millionths(@cpu),
     memory: to_millionths(@memory),
@@ -56,6 +70,8 @@ fn Resources.rounded(self) -> Resources {
 }
 
 fn to_millionths(amount: F64) -> F64 {
+  claim is_close(result, amount)
+
   // A larger float has no finer digits to drop, and scaling it could change a whole number.
   if amount.abs() >= 4e9 { return amount }
 

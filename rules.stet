@@ -3,6 +3,24 @@
 
 part of headroom
 
+spec fn amount_of(mix: Resources, resource: Resource) -> F64 {
+  match resource {
+    :cpu => mix.cpu
+    :memory => mix.memory
+    :disk => mix.disk
+    :network => mix.network
+  }
+}
+
+// Rounding can't hide a bad number, or make a good one negative. It moves a figure by about half a
+// millionth at most, though the float's own error adds to that in the billions.
+spec fn is_close(rounded: F64, exact: F64) -> Bool {
+  rounded.is_finite() == exact.is_finite()
+    and (if exact >= 0.0 { rounded >= 0.0 })
+    and (if exact.abs() <= 1e6 { (rounded - exact).abs() <= 0.501e-6 })
+    and (if exact.is_finite() { (rounded - exact).abs() <= 3e-6 })
+}
+
 spec fn exceeds_limit(level: Level) -> Bool {
   level.used.cpu > level.limit.cpu
     or level.used.memory > level.limit.memory
