@@ -7,7 +7,7 @@ import headroom {
   Progress, Resource, Resources, Projection, Shortfall, Workload, project,
 }
 
-const last_day = 12
+pub const last_day = 12
 const pool_count = 3
 const host_count = 2  // in each pool
 
@@ -42,7 +42,7 @@ data DrawnMove { to: PoolIndex, gap: When, delay: When?, is_off: [Bool; host_cou
 // The first move's gap is counted from `days_ago`, so moves may have been due before today.
 data DrawnWorkload { pool: PoolIndex, load: Mix, days_ago: When, moves: List<DrawnMove> }
 
-data Drawn {
+pub data Drawn {
   unit: Unit,
   pools: [DrawnPool; pool_count],
   arrivals: List<DrawnArrival>,
@@ -133,7 +133,7 @@ fn DrawnWorkload.migration(self, at: Int) -> Migration {
   Migration { to: "{move.to}", due: @due(at), off_hosts, progress }
 }
 
-fn Drawn.plan(self) -> Plan {
+pub fn Drawn.plan(self) -> Plan {
   var plan = Plan { pools: [] }
   for at, pool in @pools {
     used = @unit.given(resource => @used(at, resource))
@@ -254,7 +254,7 @@ fn Drawn.simulate_pool(self, pool: Int, resource: Resource) -> List<Simulated> {
   days
 }
 
-fn Drawn.forecast(self, pool: Pool, day: Int) -> Forecast {
+pub fn Drawn.forecast(self, pool: Pool, day: Int) -> Forecast {
   at = pool.name.to_int() else panic("a pool is named by its index")
   demand = @unit.given(resource => @demand(at, resource, day))
   Forecast { model: "{pool.name} on day {day}", demand }
