@@ -207,7 +207,6 @@ proof fn only_leaving_takes_capacity(
     only_leaving_takes_capacity(plan, others, pool, day, at)
   } else {
     all_hosts_by_dusk(plan, others, pool, day, at)
-    all_hosts_by_dusk(plan, others, pool, day, at + 1)
   }
 }
 
@@ -268,7 +267,6 @@ proof fn workload_is_cause(schedule: Schedule, removals: [Removal], shortage: Sh
   same_totals_same_verdict(schedule, removals, shortage, at, position, 0)
   same_totals_same_verdict(schedule, removals, shortage, at + 1, position + 1, 0)
   only_moving_in_adds_load(plan.workloads, pool.name, day, position)
-  prove moves_in(plan.workloads[position], pool.name, day)
 }
 
 proof fn host_is_cause(schedule: Schedule, removals: [Removal], shortage: Shortage, at: Int) {

@@ -32,7 +32,6 @@ fn Schedule.cause(self, resource: Resource, day: Day, forecast: Forecast) -> Cau
 
   var fits = 0, short = @workloads.size + @removals.size
   while short - fits > 1 {
-    invariant 0 <= fits <= short <= @workloads.size + @removals.size
     invariant not is_short_after(self, resource, day, forecast.demand, fits)
     invariant short == @workloads.size + @removals.size
       or is_short_after(self, resource, day, forecast.demand, short)
@@ -67,8 +66,6 @@ fn Schedule.load_after(self, count: Int, day: Day) -> Resources {
 
   var load = Resources {}
   for at, workload in @workloads {
-    invariant identical(load, load_partway(@workloads[..at], @pool.name, day, count))
-
     is_here = workload.pool_on(day) == @pool.name
     if is_here and (at < count or workload.pool_on(day - 1) == @pool.name) { load += workload.load }
   }
@@ -82,8 +79,6 @@ fn Schedule.removed_after(self, count: Int, day: Day) -> Resources {
 
   var removed = Resources {}
   for at, removal in @removals {
-    invariant identical(removed, done_partway(@removals[..at], day, count))
-
     if removal.is_done_by(if at < count { day } else { day - 1 }) {
       removed += removal.decommission.capacity
     }

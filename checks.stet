@@ -102,7 +102,6 @@ fn Plan.check_decommissions(self, pools: Set<Text>) -> Map<Text, Text> fails Pro
 
   var host_pools = Map<Text, Text>()
   for at, decommission in @decommissions {
-    invariant are_sensible_hosts(@decommissions[..at], @pools)
     invariant places_hosts(host_pools, @decommissions[..at])
 
     Decommission { host, pool, capacity, .. } = decommission

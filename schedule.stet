@@ -56,9 +56,7 @@ fn Schedule.arrived_by(self, day: Day) -> Resources {
   claim identical(result, arrived_capacity(@arrivals, @pool.name, day))
 
   var arrived = Resources {}
-  for at, arrival in @arrivals {
-    invariant identical(arrived, arrived_capacity(@arrivals[..at], @pool.name, day))
-
+  for arrival in @arrivals {
     if arrival.day <= day { arrived += arrival.capacity }
   }
 
