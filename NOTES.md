@@ -29,6 +29,8 @@ The spec leaves these open. Each has the answer that the package goes by today.
 - A day's figures come after all of that day's changes, today's included. So a host can go on the
   day that its last migration finishes, and hardware that arrives on a day prevents a shortage
   on it.
+- Use and the limit are each rounded to six decimals before they're compared, so an excess of less
+  than a millionth may not count as a shortage.
 - A workload's migrations are listed by due day. One that's late or stalled holds up those after it,
   and so their hosts too.
 - An arrival or a migration that should have finished before today is refused, since there's no

@@ -74,18 +74,43 @@ which says what's wrong. NOTES.md has the finer rules.
 Five years of 1,000 pools with 30,000 changes takes about 2 seconds and 250 MB.
 
 ## What's proved
-For every plan that's accepted:
-- A host's capacity is taken from its pool on just those days when its own day has come and every
-  migration off it has finished. The removal day that's reported is the first of them.
-- On every day, each workload is in exactly one of the plan's pools. Its load is added to that
-  pool's use, and to no other's.
-- The exhaustion day is the earliest on which some resource's use exceeds capacity minus headroom.
-  If none is reported, there's no such day up to the last one that you asked for.
+These are proved of `project` itself, for any plan and whatever your `forecast` answers:
+- **Removals.** A host's capacity is taken from its pool on just those days when its own day has
+  come and every migration off it has finished. The removal day that's reported is the first of them.
+- **Use.** On every day, each workload is in exactly one of the plan's pools. A pool's use is the
+  load of the workloads that are in it, plus whatever its forecast for that day has beyond the load
+  of those that started there.
+- **The exhaustion day** is the earliest on which some resource's use exceeds capacity minus
+  headroom. If none is reported, there's no such day up to the last one that you asked for.
+- **The shortfalls** are just the resources that are short on that day, each listed once, with that
+  day's use and limit.
+- **Causes.** A migration or a decommission that's named happens to that pool on that day, and the
+  resource fits just before it and is short just after, taking the day in the order that NOTES.md
+  gives. Growth, or today the current use, is named only if the resource is short before any of that
+  day's workloads move in or hosts leave. Growth has the name of that day's model.
+- **Refusals.** It fails if, and only if, the plan breaks one of the rules in refusal_rules.stet,
+  your `forecast` fails or gives a bad number, or by the last day a total overflows or a pool loses
+  more capacity than it has.
 
-The terms of those claims are in rules.stet. They hold for any list of forecasts, but share the
-code's arithmetic on `Resources`, including its rounding.
+It's also proved that `soonest_first` lists just the pools that run short, in order of day.
 
-These are only tested: that arithmetic, collecting the forecasts from your function, which
-shortfalls and causes are listed, the order of `soonest_first`, and which plans are refused. The
-tests compare each day's figures and the causes with a separate simulation, on generated plans.
-Bad numbers, and totals that overflow or go below zero, are checked for on every call.
+The claims' terms are in rules.stet, cause_rules.stet and refusal_rules.stet.
+
+### Where the proofs stop
+- They're about floats, added in the plan's order and then rounded, and not about exact sums.
+  Rounding is proved to move a figure by little more than half a millionth up to a million, and by
+  three millionths at most beyond that. The error of the sums themselves is only tested.
+- They follow your `forecast` from a one-line helper, `ask`. That it passes on the right pool and day
+  is only tested.
+- They don't rule out a panic. Six run-time guards remain, on indexes and subtractions in
+  causes.stet and schedule.stet, and no input should reach them.
+
+### Only tested
+- Which `Problem` a refusal gives, and that your `forecast`'s own failure is passed on unchanged.
+- That `forecast` is asked just once for each pool and day.
+- That growth is only blamed when demand rose, and that the pools' use adds up to what was forecast.
+- `Headroom.percent`, and the order of shortfalls and of pools that tie in `soonest_first`.
+
+The tests compare every figure, removal day and cause with a separate simulation in whole numbers.
+Its generated plans have fractions, percentages, late and stalled migrations, days before today, and
+forecasts that fall below the workloads' load.
