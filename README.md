@@ -71,7 +71,8 @@ which says what's wrong. NOTES.md has the finer rules.
 | `removals[i].day` | When a host really leaves, or none if it's waiting for a stalled migration. |
 | `soonest_first()` | The pools that run short, in order of urgency. |
 
-Five years of 1,000 pools with 30,000 changes takes about 2 seconds and 250 MB.
+The time grows with the plan's size times the number of days. Five years of 1,000 pools with 30,000
+changes takes about half a second and 250 MB, and a year with 400,000 workloads about 5 seconds.
 
 ## What's proved
 These are proved of `project` itself, for any plan and whatever your `forecast` answers:

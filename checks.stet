@@ -49,6 +49,7 @@ fn Plan.check(self) fails Problem {
   @check_arrivals(pools)
   host_pools = @check_decommissions(pools)
   @check_workloads(pools, host_pools)
+  @check_loads()
   prove every workload in @workloads {
     every day: Day { is_in_one_pool(@pools, workload, day) }
   } by {
@@ -116,8 +117,7 @@ fn Plan.check_decommissions(self, pools: Set<Text>) -> Map<Text, Text> fails Pro
 
 fn Plan.check_workloads(self, pools: Set<Text>, host_pools: Map<Text, Text>) fails Problem {
   proved require names_pools(pools, @pools), places_hosts(host_pools, @decommissions)
-  claim succeeds
-    == (are_sensible_workloads(@workloads, @pools, @decommissions) and loads_fit_use(self))
+  claim succeeds == are_sensible_workloads(@workloads, @pools, @decommissions)
 
   var names = Set<Text>()
   for at, workload in @workloads {
@@ -132,9 +132,19 @@ fn Plan.check_workloads(self, pools: Set<Text>, host_pools: Map<Text, Text>) fai
     workload.check_migrations(pools)
     workload.check_hosts(host_pools)
   }
+}
 
-  for pool in @pools {
-    spare = (pool.used - @starting_load(pool.name)).rounded()
+fn Plan.check_loads(self) fails Problem {
+  claim succeeds == every pool in @pools { loads_fit_use(self, pool) }
+
+  starters = @workloads.group_by(workload => workload.pool)
+  for at, pool in @pools {
+    invariant every earlier in @pools[..at] { loads_fit_use(self, earlier) }
+
+    own = starters.get(pool.name) else []
+    prove identical(own, @workloads.filter(workload => workload.pool == pool.name))
+    proof only_starters_have_starting_load(@workloads, pool.name)
+    spare = (pool.used - starting_load(own, pool.name)).rounded()
     if not spare.is_amount() { fail :loads_exceed_use(pool.name) }
   }
 }

@@ -82,10 +82,12 @@ pub fn project<E>(
   plan.check()
 
   removals = plan.removals()
+  changes = plan.changes(removals)
   var pools = List<Outlook>()
   for pool in plan.pools {
     forecasts = forecasts_for(pool, last_day, forecast)
-    pools.push(project_pool(plan, removals, pool, forecasts))
+    proof only_visitors_have_starting_load(plan.workloads, pool.name)
+    pools.push(project_pool(plan, removals, changes.schedule_for(pool), forecasts))
   }
 
   Projection { pools, removals }

@@ -2,6 +2,10 @@
 
 part of headroom
 
+spec fn Workload.visits(self, pool: Str) -> Bool {
+  @pool == pool or @migrations.any(migration => migration.to == pool)
+}
+
 spec fn done_capacity(removals: [Removal], day: Int) -> Resources {
   last = removals.last() else return Resources {}
   others = done_capacity(removals[..removals.size - 1], day)
@@ -61,4 +65,39 @@ proof fn has_one_pool(pools: [Pool], workload: Workload, day: Day) {
   claim is_in_one_pool(pools, workload, day)
 
   prove is_in(workload, workload.pool_on(day), day)
+}
+
+spec fn has_come(day: Day?, by: Int) -> Bool { day is some(due) and due <= by }
+
+spec fn is_clear(waits: Waits, host: Str, day: Int) -> Bool { has_come(waits.day_clear(host), day) }
+
+// Whether each pool's changes are just those that a search of the whole plan would find.
+spec fn lists_changes(changes: Changes, plan: Plan, removals: [Removal]) -> Bool {
+  every pool: Text {
+    identical(
+      changes.arrivals.get(pool) else [],
+      plan.arrivals.filter(arrival => arrival.pool == pool),
+    )
+      and identical(changes.removals.get(pool) else [], removals_from(removals, pool))
+      and identical(changes.workloads.get(pool) else [], visitors(plan.workloads, pool))
+  }
+}
+
+proof fn only_starters_have_starting_load(workloads: [Workload], pool: Str) {
+  claim identical(
+    load_at_start(workloads.filter(workload => workload.pool == pool), pool),
+    load_at_start(workloads, pool),
+  )
+
+  if workloads.size > 0 {
+    only_starters_have_starting_load(workloads[..workloads.size - 1], pool)
+  }
+}
+
+proof fn only_visitors_have_starting_load(workloads: [Workload], pool: Str) {
+  claim identical(load_at_start(visitors(workloads, pool), pool), load_at_start(workloads, pool))
+
+  if workloads.size > 0 {
+    only_visitors_have_starting_load(workloads[..workloads.size - 1], pool)
+  }
 }

@@ -29,24 +29,30 @@ fn Pool.level(self, used: Resources, capacity: Resources) -> Level {
   Level { used: used.rounded(), capacity: capacity.rounded(), limit: @headroom.limit(capacity) }
 }
 
-fn project_pool(plan: Plan, removals: [Removal], pool: Pool, forecasts: [Forecast]) -> Outlook
-    fails Problem {
-  proved require reports_removals(plan, removals)
+// The plan and its removals are only here for the claims.
+fn project_pool(
+  plan: Plan,
+  removals: [Removal],
+  schedule: Schedule,
+  forecasts: [Forecast],
+) -> Outlook fails Problem {
+  proved require is_schedule_for(schedule, plan, removals)
   proved require every forecast in forecasts { is_real_amount(forecast.demand) }
-  claim succeeds == every day, forecast in forecasts { adds_up(plan, pool, day, forecast.demand) }
+  claim succeeds
+    == every day, forecast in forecasts { adds_up(plan, schedule.pool, day, forecast.demand) }
   claim if succeeds {
-    result.pool == pool.name and result.days.size == forecasts.size
+    result.pool == schedule.pool.name and result.days.size == forecasts.size
   }
 
   claim if succeeds { reports_earliest_day(result) and reports_shortfalls(result) }
-  claim if succeeds { follows_capacity(plan, pool, result.days) }
-  claim if succeeds { follows_use(plan, pool, forecasts, result.days) }
+  claim if succeeds { follows_capacity(plan, schedule.pool, result.days) }
+  claim if succeeds { follows_use(plan, schedule.pool, forecasts, result.days) }
   claim if succeeds and result.exhaustion is some(exhaustion) {
     0 <= exhaustion.day < forecasts.size
-      and names_causes(plan, pool, exhaustion, forecasts[exhaustion.day])
+      and names_causes(plan, schedule.pool, exhaustion, forecasts[exhaustion.day])
   }
 
-  schedule = plan.schedule_for(pool, removals)
+  pool = schedule.pool
   var days = List<Level>()
   for day, forecast in forecasts {
     invariant days.size == day and follows_capacity(plan, pool, days)

@@ -103,10 +103,8 @@ spec fn are_sensible_workloads(
   }
 }
 
-spec fn loads_fit_use(plan: Plan) -> Bool {
-  every pool in plan.pools {
-    is_real_amount((pool.used - load_at_start(plan.workloads, pool.name)).rounded())
-  }
+spec fn loads_fit_use(plan: Plan, pool: Pool) -> Bool {
+  is_real_amount((pool.used - load_at_start(plan.workloads, pool.name)).rounded())
 }
 
 spec fn is_sensible(plan: Plan) -> Bool {
@@ -114,7 +112,7 @@ spec fn is_sensible(plan: Plan) -> Bool {
     and are_sensible_arrivals(plan.arrivals, plan.pools)
     and are_sensible_hosts(plan.decommissions, plan.pools)
     and are_sensible_workloads(plan.workloads, plan.pools, plan.decommissions)
-    and loads_fit_use(plan)
+    and every pool in plan.pools { loads_fit_use(plan, pool) }
 }
 
 // What can still go wrong on one day: a demand that isn't an amount, a total that overflows, or

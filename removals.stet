@@ -11,38 +11,91 @@ fn Removal.is_done_by(self, day: Day) -> Bool { @day is some(removed) and remove
 fn Plan.removals(self) -> List<Removal> {
   claim reports_removals(self, result)
 
-  @decommissions.map(decommission => Removal { decommission, day: @removal_day(decommission) })
-}
+  var waits = Waits {}
+  for at, workload in @workloads {
+    invariant every host: Text {
+      every day: Day {
+        if day >= 0 {
+          is_clear(waits, host, day)
+            == every earlier in @workloads[..at] { has_left_host(earlier, host, day) }
+        }
+      }
+    }
 
-fn Plan.removal_day(self, decommission: Decommission) -> Day? {
-  claim every later: Day {
-    (result is some(removed) and removed <= later)
-      == (later >= 0 and is_gone(self, decommission, later))
+    waits.add_migrations(workload)
   }
 
-  var day = max(decommission.day, 0)
-  for workload in @workloads { day = max(day, try workload.day_clear_of(decommission.host)) }
-  day
+  @decommissions.map(decommission => Removal {
+    decommission,
+    day: later_of(max(decommission.day, 0), waits.day_clear(decommission.host)),
+  })
 }
 
-// The first day, from today on, by which all of a workload's migrations off a host have finished.
-fn Workload.day_clear_of(self, host: Str) -> Day? {
-  claim every later: Day {
-    (result is some(clear) and clear <= later) == (later >= 0 and has_left_host(self, host, later))
+// The day by which the migrations off each host have finished, or none if one of them never does.
+type Waits { days: Map<Text, Day?> = Map() }
+
+fn Waits.day_clear(self, host: Str) -> Day? {
+  if @days.get(host) is some(day) { day } else { 0 }
+}
+
+fn Waits.add_migrations(edit self, workload: Workload) {
+  claim every host: Text {
+    every day: Day {
+      if day >= 0 {
+        is_clear(self, host, day)
+          == (is_clear(old self, host, day) and has_left_host(workload, host, day))
+      }
+    }
   }
 
-  last = @migrations.find_last_where(migration => migration.off_hosts.has(host)) else return 0
-  @finish_day(last)
+  // A migration can't finish before those that come before it.
+  var finish: Day? = 0
+  for at, migration in workload.migrations {
+    invariant every day: Day {
+      if day >= 0 { has_come(finish, day) == has_finished(workload, at - 1, day) }
+    }
+
+    invariant every host: Text {
+      every day: Day {
+        if day >= 0 {
+          is_clear(self, host, day)
+            == (is_clear(old self, host, day) and every earlier in 0..at {
+              if workload.migrations[earlier].off_hosts.has(host) {
+                has_finished(workload, earlier, day)
+              }
+            })
+        }
+      }
+    }
+
+    finish = later_of(finish, migration.expected_day())
+    @add(migration.off_hosts, finish)
+  }
 }
 
-// The day on which a workload's migration number `last` finishes, allowing for those before it.
-fn Workload.finish_day(self, last: Size) -> Day? {
-  require last < @migrations.size
-  claim every later: Day {
-    (result is some(finish) and finish <= later) == (later >= 0 and has_finished(self, last, later))
+fn Waits.add(edit self, hosts: [Text], until: Day?) {
+  claim every host: Text {
+    @day_clear(host)
+      == if hosts.has(host) {
+        later_of((old self).day_clear(host), until)
+      } else {
+        (old self).day_clear(host)
+      }
   }
 
-  var day = 0
-  for at in 0..last + 1 { day = max(day, try @migrations[at].expected_day()) }
-  day
+  for at, host in hosts {
+    invariant every name: Text {
+      @day_clear(name)
+        == if hosts[..at].has(name) {
+          later_of((old self).day_clear(name), until)
+        } else {
+          (old self).day_clear(name)
+        }
+    }
+
+    @days[host] = later_of(@day_clear(host), until)
+  }
 }
+
+// A day that's none never comes.
+fn later_of(one: Day?, other: Day?) -> Day? { max(try one, try other) }

@@ -15,21 +15,69 @@ type Schedule {
 }
   claim every arrival in @arrivals { arrival.pool == @pool.name }
 
-fn Plan.schedule_for(self, pool: Pool, removals: [Removal]) -> Schedule {
-  Schedule {
-    pool,
-    arrivals: @arrivals.filter(arrival => arrival.pool == pool.name),
-    removals: removals.filter(removal => removal.decommission.pool == pool.name),
-    workloads: @workloads.filter(workload => workload.visits(pool.name)),
-    starting_load: @starting_load(pool.name),
+// A plan's changes by the name of each pool that they touch, in the plan's order.
+type Changes {
+  arrivals: Map<Text, List<Arrival>>,
+  removals: Map<Text, List<Removal>>,
+  workloads: Map<Text, List<read Workload>>,
+}
+  claim every pool, group in @arrivals {
+    every arrival in group { arrival.pool == pool }
+  }
+
+fn Plan.changes(self, removals: [Removal]) -> Changes {
+  claim lists_changes(result, self, removals)
+
+  Changes {
+    arrivals: @arrivals.group_by(arrival => arrival.pool),
+    removals: removals.group_by(removal => removal.decommission.pool),
+    workloads: @visitors_by_pool(),
   }
 }
 
-fn Plan.starting_load(self, pool: Str) -> Resources {
-  claim identical(result, load_at_start(@workloads, pool))
+fn Plan.visitors_by_pool(self) -> Map<Text, List<read Workload>> {
+  claim every pool: Text {
+    identical(result.get(pool) else [], visitors(@workloads, pool))
+  }
+
+  var groups = Map<Text, List<read Workload>>()
+  for at, workload in @workloads {
+    invariant every pool: Text {
+      identical(groups.get(pool) else [], visitors(@workloads[..at], pool))
+    }
+
+    pools = workload.pools()
+    for done, pool in pools {
+      invariant every name: Text {
+        identical(
+          groups.get(name) else [],
+          visitors(@workloads[..if pools[..done].has(name) { at + 1 } else { at }], name),
+        )
+      }
+
+      groups.get_or_insert(pool, []).push(workload)
+    }
+  }
+
+  groups
+}
+
+fn Changes.schedule_for(self, pool: Pool) -> Schedule {
+  workloads: List<Workload> = (@workloads.get(pool.name) else []).map(workload => workload)
+  Schedule {
+    pool,
+    arrivals: @arrivals.get(pool.name) else [],
+    removals: @removals.get(pool.name) else [],
+    starting_load: starting_load(workloads, pool.name),
+    workloads,
+  }
+}
+
+fn starting_load(workloads: [Workload], pool: Str) -> Resources {
+  claim identical(result, load_at_start(workloads, pool))
 
   var load = Resources {}
-  for workload in @workloads {
+  for workload in workloads {
     if workload.pool == pool { load += workload.load }
   }
 
@@ -94,8 +142,14 @@ fn Workload.finished_count(self, day: Day) -> Int {
   @migrations.find_where(migration => not migration.can_finish_by(day)) else @migrations.size
 }
 
-fn Workload.visits(self, pool: Str) -> Bool {
-  @pool == pool or @migrations.any(migration => migration.to == pool)
+// Each pool that a workload is ever meant to be in, listed once.
+fn Workload.pools(self) -> List<Text> {
+  claim every pool: Text { result.has(pool) == @visits(pool) }
+  claim every at, pool in result { not result[..at].has(pool) }
+
+  var pools = Set.of(@migrations.map(migration => migration.to))
+  pools.add(@pool)
+  pools.keys()
 }
 
 // When a migration finishes, if no earlier one holds it up. It's none if it's stalled.
