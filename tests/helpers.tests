@@ -1,11 +1,20 @@
-// Shorthand for plans in which only CPU matters.
+// Shorthand for plans in which only one resource matters, which is usually CPU.
 
 import headroom {
   Arrival, Day, Decommission, Forecast, Migration, Outlook, Plan, Pool, Progress, Projection,
-  Resources, Workload,
+  Resource, Resources, Workload,
 }
 
 pub fn cpu(amount: F64) -> Resources { Resources { cpu: amount } }
+
+pub fn only(resource: Resource, amount: F64) -> Resources {
+  match resource {
+    :cpu => Resources { cpu: amount }
+    :memory => Resources { memory: amount }
+    :disk => Resources { disk: amount }
+    :network => Resources { network: amount }
+  }
+}
 
 pub fn pool(name: Str, used: F64, capacity: F64, margin: F64 = 0.0) -> Pool {
   Pool { name, used: cpu(used), capacity: cpu(capacity), headroom: :fixed(cpu(margin)) }

@@ -5,22 +5,13 @@ import headroom {
   Arrival, Decommission, Forecast, Migration, Plan, Pool, Problem, Resource, Resources, Workload,
   project,
 }
-import ./helpers { decommission, move, workload }
+import ./helpers { decommission, move, only, workload }
 import ./model { Drawn, last_day }
 
 table BadNumber   | value: F64 {
   barely_negative | -1e-9
   infinite        | F64.infinity()
   not_a_number    | 0.0 / 0.0
-}
-
-fn only(resource: Resource, amount: F64) -> Resources {
-  match resource {
-    :cpu => Resources { cpu: amount }
-    :memory => Resources { memory: amount }
-    :disk => Resources { disk: amount }
-    :network => Resources { network: amount }
-  }
 }
 
 fn problem_with(plan: Plan, drawn: Drawn) -> Problem? {

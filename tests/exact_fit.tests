@@ -1,0 +1,113 @@
+// Plans that are built to fit exactly, from one host to thousands and in awkward units. A float's
+// error mustn't make one short or get it refused, and a slight real excess mustn't be missed.
+
+import headroom {
+  Arrival, Cause, Decommission, Forecast, Headroom, Migration, Plan, Pool, Resource, Resources,
+  Workload, project,
+}
+import ./helpers { only }
+
+// With the last two, many figures lie halfway between two millionths.
+table Unit   | per_whole: F64 {
+  whole      | 1
+  third      | 3
+  tenth      | 10
+  tie        | 640
+  gib_in_tib | 1024
+}
+
+table Count | hosts: Size {
+  one       | 1
+  few       | 3
+  hundreds  | 300
+  thousands | 3000
+}
+
+type HostSize = Int where 1 <= it <= 200_000
+type Percent = Int where 0 <= it < 100
+
+// On day 1 each host of the pool "old" is replaced by one in "new", and its workload follows. Some
+// more hosts may stay behind with their load. Both pools are just at their limit on every day.
+data Fleet {
+  resource: Resource,
+  unit: Unit,
+  size: HostSize,
+  moved: Count,
+  kept: Count?,
+  percent: Percent,
+  // Whether the planner's totals come from adding up an inventory, or from multiplying.
+  is_summed: Bool,
+}
+
+fn Fleet.host(self) -> Resources { only(@resource, F64(@size) / @unit.per_whole) }
+
+fn Fleet.load(self) -> Resources {
+  only(@resource, F64(@size * (100 - @percent)) / (100 * @unit.per_whole))
+}
+
+fn Fleet.total(self, each_host: Resources) -> Resources {
+  kept = each_host * F64(@kept?.hosts else 0)
+  if not @is_summed { return kept + each_host * F64(@moved.hosts) }
+  var total = kept
+  for _ in 0..@moved.hosts { total += each_host }
+  total
+}
+
+// Two millionths, and a ten-billionth of the fleet's capacity.
+fn Fleet.slight_excess(self) -> Resources { only(@resource, 2e-6) + @total(@host()) * 1e-10 }
+
+fn Fleet.plan(self) -> Plan {
+  margin = Headroom.percent(F64(@percent))
+  names = List.filled_by(@moved.hosts, at => "{at}")
+  Plan {
+    pools: [
+      Pool { name: "old", used: @total(@load()), capacity: @total(@host()), headroom: margin },
+      Pool { name: "new", used: Resources {}, capacity: Resources {}, headroom: margin },
+    ],
+    arrivals: names.map(name => Arrival { name, pool: "new", day: 1, capacity: @host() }),
+    workloads: names.map(name => Workload {
+      name,
+      pool: "old",
+      load: @load(),
+      migrations: [Migration { to: "new", due: 1, off_hosts: [name] }],
+    }),
+    decommissions: names.map(host => Decommission { host, pool: "old", day: 1, capacity: @host() }),
+  }
+}
+
+// Each pool's exhaustion day and its cause, if demand is flat until it grows on day 2.
+fn verdicts(plan: Plan, growth: Resources = Resources {}) -> List<(Int, Cause)?> {
+  projection = project(plan, 2, (pool, day) => Forecast {
+    model: "step",
+    demand: if day < 2 { pool.used } else { pool.used + growth },
+  })
+
+  projection.pools.map(outlook => outlook.exhaustion.map(it => (it.day, it.shortfalls[0].cause)))
+}
+
+test "a plan that fits exactly is accepted, and no pool is short" (fleet: Fleet) {
+  expect verdicts(fleet.plan()) == [none, none]
+}
+
+test "slight growth after an exact fit exhausts both pools" (fleet: Fleet) {
+  verdict = (2, Cause.growth("step"))
+  expect verdicts(fleet.plan(), growth: fleet.slight_excess()) == [verdict, verdict]
+}
+
+test "a slight workload after an exact fit is blamed" (fleet: Fleet) {
+  var plan = fleet.plan()
+  load = fleet.slight_excess()
+  plan.pools.push(Pool { name: "spare", used: load, capacity: load, headroom: :fixed(load * 0) })
+  move = Migration { to: "new", due: 1, off_hosts: [] }
+  plan.workloads.push(Workload { name: "straw", pool: "spare", load, migrations: [move] })
+  expect verdicts(plan) == [none, (1, Cause.migration("straw")), none]
+}
+
+test "slightly more than a pool has can't be taken from it" (fleet: Fleet) {
+  whole_pool = Fleet { ..fleet, kept: none }
+  var plan = whole_pool.plan()
+  plan.decommissions[0].capacity += whole_pool.slight_excess()
+  expect verdicts(plan) fails :removes_too_much("old", 1)
+  plan.workloads[0].load += whole_pool.slight_excess()
+  expect verdicts(plan) fails :loads_exceed_use("old")
+}
