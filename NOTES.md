@@ -31,6 +31,11 @@ The spec leaves these open. Each has the answer that the package goes by today.
   on it.
 - Use and the limit are each rounded to six decimals before they're compared, so an excess of less
   than a millionth may not count as a shortage.
+- Nor does an excess that a float's error could explain, and the limit is then reported as equal to
+  the use. That allowance is 2^-52 of the pool's totals for each of its changes, and for eight more.
+  Its totals are its capacity with all arrivals so far, plus the load of the workloads that start in
+  it. Removals that slightly exceed the capacity get the same allowance, and workloads that slightly
+  exceed the current use get a like one, which goes by that use.
 - A workload's migrations are listed by due day. One that's late or stalled holds up those after it,
   and so their hosts too.
 - An arrival or a migration that should have finished before today is refused, since there's no

@@ -100,7 +100,10 @@ The claims' terms are in rules.stet, cause_rules.stet and refusal_rules.stet.
 ### Where the proofs stop
 - They're about floats, added in the plan's order and then rounded, and not about exact sums.
   Rounding is proved to move a figure by little more than half a millionth up to a million, and by
-  three millionths at most beyond that. The error of the sums themselves is only tested.
+  three millionths at most beyond that.
+- An excess that a float's error could explain isn't a shortage, or a reason to refuse a plan. With
+  1,000 changes to a pool, that's under a trillionth of its totals (NOTES.md has the rule). That
+  this is enough to cover the error is only tested.
 - They follow your `forecast` from a one-line helper, `ask`. That it passes on the right pool and day
   is only tested.
 - They don't rule out a panic. Six run-time guards remain, on indexes and subtractions in
@@ -114,4 +117,5 @@ The claims' terms are in rules.stet, cause_rules.stet and refusal_rules.stet.
 
 The tests compare every figure, removal day and cause with a separate simulation in whole numbers.
 Its generated plans have fractions, percentages, late and stalled migrations, days before today, and
-forecasts that fall below the workloads' load.
+forecasts that fall below the workloads' load. Other plans, of up to thousands of hosts, are built to
+fit exactly or to be just over.

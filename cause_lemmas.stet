@@ -45,7 +45,8 @@ spec fn is_short_after(
   capacity = pool.capacity
     + arrived_capacity(schedule.arrivals, pool.name, day)
     - done_partway(schedule.removals, day, steps - schedule.workloads.size)
-  amount_of(used.rounded(), resource) > amount_of(capacity_minus_headroom(pool, capacity), resource)
+  limit = limit_for(pool, capacity, used.rounded(), scheduled_error(schedule, day))
+  amount_of(used.rounded(), resource) > amount_of(limit, resource)
 }
 
 // The same as `is_cause`, but in a schedule's own steps.
@@ -245,6 +246,7 @@ proof fn same_totals_same_verdict(
   claim is_short_at(schedule, shortage, steps) == has_begun(shortage, workloads, hosts)
 
   other_arrivals_add_nothing(plan.arrivals, pool, day)
+  same_error(schedule, plan, removals, day)
 }
 
 proof fn workload_is_cause(schedule: Schedule, removals: [Removal], shortage: Shortage, at: Int) {

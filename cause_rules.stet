@@ -66,7 +66,8 @@ spec fn has_begun(shortage: Shortage, workloads: Int, hosts: Int) -> Bool {
   capacity = pool.capacity
     + arrived_capacity(plan.arrivals, pool.name, day)
     - removed_partway(plan, plan.decommissions, pool.name, day, hosts)
-  amount_of(used.rounded(), resource) > amount_of(capacity_minus_headroom(pool, capacity), resource)
+  limit = limit_for(pool, capacity, used.rounded(), allowed_error(plan, pool, day))
+  amount_of(used.rounded(), resource) > amount_of(limit, resource)
 }
 
 // A change is only blamed if it happens to that pool on that day, and the resource fits just before

@@ -57,7 +57,7 @@ fn Schedule.level_after(self, steps: Int, day: Day, demand: Resources) -> Level 
 
   used = demand.beyond(@starting_load) + @load_after(steps, day)
   removed = @removed_after(steps - @workloads.size, day)
-  @pool.level(used, @pool.capacity + @arrived_by(day) - removed)
+  @pool.level(used, @pool.capacity + @arrived_by(day) - removed, @error_on(day))
 }
 
 // A workload that moves in on this day only counts if it's among the first `count`.

@@ -144,7 +144,10 @@ fn Plan.check_loads(self) fails Problem {
     own = starters.get(pool.name) else []
     prove identical(own, @workloads.filter(workload => workload.pool == pool.name))
     proof only_starters_have_starting_load(@workloads, pool.name)
-    spare = (pool.used - starting_load(own, pool.name)).rounded()
+    spare = (pool.used - starting_load(own, pool.name)).rounded_to_meet(
+      Resources {},
+      pool.used.float_error(own.size),
+    )
     if not spare.is_amount() { fail :loads_exceed_use(pool.name) }
   }
 }
@@ -184,6 +187,8 @@ fn Workload.check_hosts(self, host_pools: Map<Text, Text>) fails Problem {
 
 // Catches what only shows once a day's changes have been added up.
 fn Level.check(self, pool: Str, day: Day) fails Problem {
+  claim succeeds == (is_finite_mix(@used) and is_real_amount(@capacity))
+
   if not (@used.is_finite() and @capacity.is_finite()) { fail :overflow(pool, day) }
   if not @capacity.is_amount() { fail :removes_too_much(pool, day) }
 }

@@ -2,10 +2,6 @@
 
 part of headroom
 
-spec fn Workload.visits(self, pool: Str) -> Bool {
-  @pool == pool or @migrations.any(migration => migration.to == pool)
-}
-
 spec fn done_capacity(removals: [Removal], day: Int) -> Resources {
   last = removals.last() else return Resources {}
   others = done_capacity(removals[..removals.size - 1], day)
@@ -100,4 +96,28 @@ proof fn only_visitors_have_starting_load(workloads: [Workload], pool: Str) {
   if workloads.size > 0 {
     only_visitors_have_starting_load(workloads[..workloads.size - 1], pool)
   }
+}
+
+spec fn scheduled_error(schedule: Schedule, day: Int) -> Resources {
+  Schedule { pool, arrivals, removals, workloads, starting_load } = schedule
+  count = arrivals.size + removals.size + workloads.size
+  error_in(pool.capacity + arrived_capacity(arrivals, pool.name, day), count)
+    + error_in(starting_load, count)
+}
+
+proof fn same_host_count(plan: Plan, removals: [Removal], count: Int, pool: Str) {
+  require reports_removals(plan, removals), 0 <= count <= removals.size
+  decreases count
+  claim removals_from(removals[..count], pool).size
+    == plan.decommissions[..count].filter(host => host.pool == pool).size
+
+  if count > 0 { same_host_count(plan, removals, count - 1, pool) }
+}
+
+proof fn same_error(schedule: Schedule, plan: Plan, removals: [Removal], day: Int) {
+  require is_schedule_for(schedule, plan, removals)
+  claim identical(scheduled_error(schedule, day), allowed_error(plan, schedule.pool, day))
+
+  other_arrivals_add_nothing(plan.arrivals, schedule.pool.name, day)
+  same_host_count(plan, removals, removals.size, schedule.pool.name)
 }

@@ -19,14 +19,25 @@ pub data Exhaustion { day: Day, shortfalls: List<Shortfall> }
 pub data Shortfall { resource: Resource, used: F64, limit: F64, cause: Cause }
 
 pub fn Level.is_short_of(self, resource: Resource) -> Bool {
+  claim result == (amount_of(@used, resource) > amount_of(@limit, resource))
+
   @used.get(resource) > @limit.get(resource)
 }
 
 pub fn Level.is_short(self) -> Bool { Resource.all.any(resource => @is_short_of(resource)) }
 
 // Each figure is rounded just once. A limit from the rounded capacity could be a millionth too low.
-fn Pool.level(self, used: Resources, capacity: Resources) -> Level {
-  Level { used: used.rounded(), capacity: capacity.rounded(), limit: @headroom.limit(capacity) }
+fn Pool.level(self, load: Resources, capacity: Resources, error: Resources) -> Level {
+  claim identical(result.used, load.rounded())
+  claim identical(result.capacity, capacity.rounded_to_meet(Resources {}, error))
+  claim identical(result.limit, limit_for(self, capacity, result.used, error))
+
+  used = load.rounded()
+  Level {
+    used,
+    capacity: capacity.rounded_to_meet(Resources {}, error),
+    limit: @headroom.limit(capacity).rounded_to_meet(used, error),
+  }
 }
 
 // The plan and its removals are only here for the claims.
@@ -62,7 +73,20 @@ fn project_pool(
     proof other_arrivals_add_nothing(plan.arrivals, pool.name, day)
     proof other_workloads_add_nothing(plan.workloads, pool.name, day)
     proof done_hosts_are_gone(plan, removals, removals.size, pool.name, day)
-    level = pool.level(schedule.used_on(day, forecast.demand), schedule.capacity_on(day))
+    proof same_error(schedule, plan, removals, day)
+    level = pool.level(
+      schedule.used_on(day, forecast.demand),
+      schedule.capacity_on(day),
+      schedule.error_on(day),
+    )
+    prove identical(level.used, planned_use(plan, pool, day, forecast.demand))
+    prove identical(
+      level.capacity,
+      planned_capacity(plan, pool, day)
+        .rounded_to_meet(Resources {}, allowed_error(plan, pool, day)),
+    )
+    prove adds_up(plan, pool, day, forecast.demand)
+      == (is_finite_mix(level.used) and is_real_amount(level.capacity))
     level.check(pool.name, day)
     days.push(level)
   }
@@ -83,6 +107,7 @@ fn project_pool(
     other_arrivals_add_nothing(plan.arrivals, pool.name, day)
     other_workloads_add_nothing(plan.workloads, pool.name, day)
     done_hosts_are_gone(plan, removals, removals.size, pool.name, day)
+    same_error(schedule, plan, removals, day)
     tipping_step_is_cause(shortfall.cause, schedule, removals, Shortage {
       plan,
       pool,

@@ -54,5 +54,5 @@ fn Headroom.limit(self, capacity: Resources) -> Resources {
     :fraction(fraction) => capacity * fraction
   }
 
-  (capacity - margin).rounded()
+  capacity - margin
 }

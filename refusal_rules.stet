@@ -104,7 +104,9 @@ spec fn are_sensible_workloads(
 }
 
 spec fn loads_fit_use(plan: Plan, pool: Pool) -> Bool {
-  is_real_amount((pool.used - load_at_start(plan.workloads, pool.name)).rounded())
+  spare = pool.used - load_at_start(plan.workloads, pool.name)
+  count = plan.workloads.filter(workload => workload.pool == pool.name).size
+  is_real_amount(spare.rounded_to_meet(Resources {}, error_in(pool.used, count)))
 }
 
 spec fn is_sensible(plan: Plan) -> Bool {
@@ -120,7 +122,10 @@ spec fn is_sensible(plan: Plan) -> Bool {
 spec fn adds_up(plan: Plan, pool: Pool, day: Int, demand: Resources) -> Bool {
   is_real_amount(demand)
     and is_finite_mix(planned_use(plan, pool, day, demand))
-    and is_real_amount(planned_capacity(plan, pool, day).rounded())
+    and is_real_amount(
+      planned_capacity(plan, pool, day)
+        .rounded_to_meet(Resources {}, allowed_error(plan, pool, day))
+    )
 }
 
 spec fn every_day_adds_up(plan: Plan, pool: Pool, last_day: Int) -> Bool {

@@ -39,10 +39,34 @@ spec fn reports_earliest_day(outlook: Outlook) -> Bool {
   }
 }
 
-spec fn capacity_minus_headroom(pool: Pool, capacity: Resources) -> Resources {
+// What's put down to a float's error, in a total of `count` amounts. The factor is 2^-52.
+spec fn error_in(total: Resources, count: Int) -> Resources {
+  total * ((F64(count) + 8.0) * 2.220446049250313e-16)
+}
+
+spec fn Workload.visits(self, pool: Str) -> Bool {
+  @pool == pool or @migrations.any(migration => migration.to == pool)
+}
+
+// A pool's error goes by its own changes, all the capacity it has had, and its workloads' first
+// load.
+spec fn allowed_error(plan: Plan, pool: Pool, day: Int) -> Resources {
+  opaque
+
+  count = plan.arrivals.filter(arrival => arrival.pool == pool.name).size
+    + plan.decommissions.filter(host => host.pool == pool.name).size
+    + plan.workloads.filter(workload => workload.visits(pool.name)).size
+  error_in(pool.capacity + arrived_capacity(plan.arrivals, pool.name, day), count)
+    + error_in(load_at_start(plan.workloads, pool.name), count)
+}
+
+// The limit is capacity minus headroom, or the use if that's above it by no more than the error.
+spec fn limit_for(pool: Pool, capacity: Resources, used: Resources, error: Resources) -> Resources {
+  opaque
+
   match pool.headroom {
-    :fixed(amount) => (capacity - amount).rounded()
-    :fraction(fraction) => (capacity - capacity * fraction).rounded()
+    :fixed(amount) => (capacity - amount).rounded_to_meet(used, error)
+    :fraction(fraction) => (capacity - capacity * fraction).rounded_to_meet(used, error)
   }
 }
 
@@ -101,8 +125,9 @@ spec fn planned_capacity(plan: Plan, pool: Pool, day: Int) -> Resources {
 spec fn follows_capacity(plan: Plan, pool: Pool, days: [Level]) -> Bool {
   every day, level in days {
     capacity = planned_capacity(plan, pool, day)
-    identical(level.capacity, capacity.rounded())
-      and identical(level.limit, capacity_minus_headroom(pool, capacity))
+    error = allowed_error(plan, pool, day)
+    identical(level.capacity, capacity.rounded_to_meet(Resources {}, error))
+      and identical(level.limit, limit_for(pool, capacity, level.used, error))
   }
 }
 

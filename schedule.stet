@@ -111,6 +111,15 @@ fn Schedule.arrived_by(self, day: Day) -> Resources {
   arrived
 }
 
+// How far out a day's figures could be. Subtracting leaves the error of a large total in a small
+// result, so this goes by the totals from before any host or workload has left.
+fn Schedule.error_on(self, day: Day) -> Resources {
+  claim identical(result, scheduled_error(self, day))
+
+  count = @arrivals.size + @removals.size + @workloads.size
+  (@pool.capacity + @arrived_by(day)).float_error(count) + @starting_load.float_error(count)
+}
+
 // Takes the plan's workloads out of the demand, and adds back those that are here on this day. If
 // the demand has fallen below their load, nothing else is left, and they still count in full.
 fn Schedule.used_on(self, day: Day, demand: Resources) -> Resources {
