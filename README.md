@@ -93,7 +93,8 @@ These are proved of `project` itself, for any plan and whatever your `forecast` 
   your `forecast` fails or gives a bad number, or by the last day a total overflows or a pool loses
   more capacity than it has.
 
-It's also proved that `soonest_first` lists just the pools that run short, in order of day.
+It's also proved that `soonest_first` lists just the pools that run short, in order of day, and
+that `Headroom.percent` gives every resource that percentage.
 
 The claims' terms are in rules.stet, cause_rules.stet and refusal_rules.stet.
 
@@ -105,7 +106,7 @@ The claims' terms are in rules.stet, cause_rules.stet and refusal_rules.stet.
   1,000 changes to a pool, that's under a trillionth of its totals (NOTES.md has the rule). That
   this is enough to cover the error is only tested.
 - They follow your `forecast` from a one-line helper, `ask`. That it passes on the right pool and day
-  is only tested.
+  is proved for the forecasts in the demo and the scripts, and only tested for one that reads a port.
 - They don't rule out a panic. Six run-time guards remain, on indexes and subtractions in
   causes.stet and schedule.stet, and no input should reach them.
 
@@ -113,7 +114,7 @@ The claims' terms are in rules.stet, cause_rules.stet and refusal_rules.stet.
 - Which `Problem` a refusal gives, and that your `forecast`'s own failure is passed on unchanged.
 - That `forecast` is asked just once for each pool and day.
 - That growth is only blamed when demand rose, and that the pools' use adds up to what was forecast.
-- `Headroom.percent`, and the order of shortfalls and of pools that tie in `soonest_first`.
+- The order of shortfalls, and of pools that tie in `soonest_first`.
 
 The tests compare every figure, removal day and cause with a separate simulation in whole numbers.
 Its generated plans have fractions, percentages, late and stalled migrations, days before today, and

@@ -136,5 +136,8 @@ fn forecasts_for<E>(
 // A claim can't name a parameter's calls, so the planning tool is only ever asked through this.
 fn ask<E>(pool: Pool, day: Day, forecast: readonly fn(Pool, Day) -> Forecast fails E) -> Forecast
     fails E {
+  // This can only be said of a `forecast` that uses no ports, since others may change their answer.
+  claim if succeeds { identical(result, forecast(pool, day)) }
+
   forecast(pool, day)
 }

@@ -29,4 +29,18 @@ test "a problem's message names what's at fault" {
     == "search migrates off rack 9, which isn't decommissioned from the pool that it leaves"
   expect "{Problem.removes_too_much("web", 12)}"
     == "by day 12, more capacity is removed from web than it has"
+  expect "{Problem.duplicate_name("web")}" == "web is in the plan twice"
+  expect "{Problem.bad_amount("web")}" == "web has an amount that's negative or not finite"
+  expect "{Problem.bad_headroom("web")}"
+    == "web needs a headroom that's an amount, or a fraction from 0 to 1"
+  expect "{Problem.bad_forecast("web", 12)}"
+    == "the forecast for web on day 12 is negative or not finite"
+  expect "{Problem.unknown_pool("search", "web")}"
+    == "search refers to the pool web, which isn't in the plan"
+  expect "{Problem.overdue("search")}"
+    == "search was due before today, so give it a new day or leave it out"
+  expect "{Problem.days_out_of_order("search")}"
+    == "search has migrations out of order, or one that's late until before it's due"
+  expect "{Problem.loads_exceed_use("web")}" == "the workloads in web add up to more than it uses"
+  expect "{Problem.overflow("web", 12)}" == "the totals for web on day 12 are too large for a float"
 }

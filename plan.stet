@@ -44,6 +44,9 @@ pub data Decommission { host: Text, pool: Text, day: Day, capacity: Resources }
 
 // The same percentage of every resource.
 pub fn Headroom.percent(percent: F64) -> Headroom {
+  claim result is :fraction(part)
+    and every resource: Resource { identical(amount_of(part, resource), percent / 100.0) }
+
   :fraction(Resources { cpu: percent, memory: percent, disk: percent, network: percent } / 100)
 }
 
