@@ -9,12 +9,19 @@ The spec leaves these open. Each has the answer that the package goes by today.
   if no workload moved, and the package does the moving.
 - **Does a migrating workload grow?** No. It carries a fixed load, and all growth stays in the pool
   whose model predicts it. So a fast-growing workload's destination needs that growth in its own
-  model.
+  model, or it can get a false "all clear". A load of 50 that doubles in a year, and moves to an empty
+  pool with a limit of 80, is never reported. And if its old pool is retired, that one is reported as
+  exhausted by the growth that was left behind. The alternative is a forecast for each workload.
 - **Where is a workload while it's being migrated?** In the pool that it's leaving, until the day
   the migration finishes. No room is reserved for a second copy.
 - **Which cause is named when several things happen on the exhaustion day?** The one that tips the
   resource over, taking the day in this order: whatever makes room, growth, incoming workloads, and
   removed hosts. Changes of one kind go in the plan's order.
+- **Is a pool that's retired altogether exhausted?** With a fixed headroom it is, since it can't keep
+  that much free, and so it ranks among the pools that need hardware. With a percentage, it isn't.
+  The alternative is that a pool with no use and no capacity is never short.
+- **Is a removal after the last day checked against the capacity?** No. Removing more than a pool has
+  is only refused if it would happen by the last day, so a short projection can miss that mistake.
 
 ## Rules that must always hold
 1. A host's capacity never leaves its pool before every migration off it has finished. If one runs
@@ -45,6 +52,3 @@ The spec leaves these open. Each has the answer that the package goes by today.
 - Pools, arrivals, workloads and hosts each need names that are unique among their kind.
 - A pool's workloads can't add up to more than it uses now. If its forecast later falls below their
   load, they still count in full, and the rest of its demand counts as zero.
-- Removing more capacity than a pool has is refused, if it would happen by the last day.
-- A fixed headroom applies even to an empty pool, so one that's retired altogether is reported as
-  exhausted. With a percentage, it isn't.

@@ -59,9 +59,12 @@ decimal places. Past about a billion a float can't hold those, so count in GiB a
 
 `project(plan, last_day, forecast)` calls your `forecast` for each pool and each day after today.
 Return the pool's **whole demand, as if no workload migrated**, and the name of the growth model.
-It may read your history through `readonly` port operations, but can't change anything. If it fails,
-`project` passes the failure on. A plan or a forecast that makes no sense fails with a `Problem`,
-which says what's wrong. NOTES.md has the finer rules.
+A workload's load is fixed, so **its growth doesn't move with it**. To count that growth in the pool
+that it moves to, put it in that pool's forecast, and leave it out of the old one's.
+
+`forecast` may read your history through `readonly` port operations, but can't change anything. If
+it fails, `project` passes the failure on. A plan or a forecast that makes no sense fails with a
+`Problem`, which says what's wrong. NOTES.md has the finer rules.
 
 ## What comes out
 | In a `Projection` | What it says |
