@@ -84,7 +84,10 @@ pub fn project<E>(
   removals = plan.removals()
   changes = plan.changes(removals)
   var pools = List<Outlook>()
-  for pool in plan.pools {
+  for at, pool in plan.pools {
+    // Without this, the proof only just passes.
+    invariant every earlier in 0..at { every_day_adds_up(plan, plan.pools[earlier], last_day) }
+
     forecasts = forecasts_for(pool, last_day, forecast)
     proof only_visitors_have_starting_load(plan.workloads, pool.name)
     pools.push(project_pool(plan, removals, changes.schedule_for(pool), forecasts))
