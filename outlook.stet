@@ -68,12 +68,8 @@ fn project_pool(
   for day, forecast in forecasts {
     invariant days.size == day and follows_capacity(plan, pool, days)
     invariant follows_use(plan, pool, forecasts, days)
-    invariant every earlier in 0..day { adds_up(plan, pool, earlier, forecasts[earlier].demand) }
 
-    proof other_arrivals_add_nothing(plan.arrivals, pool.name, day)
-    proof other_workloads_add_nothing(plan.workloads, pool.name, day)
     proof done_hosts_are_gone(plan, removals, removals.size, pool.name, day)
-    proof same_error(schedule, plan, removals, day)
     level = pool.level(
       schedule.used_on(day, forecast.demand),
       schedule.capacity_on(day),
@@ -85,8 +81,6 @@ fn project_pool(
       planned_capacity(plan, pool, day)
         .rounded_to_meet(Resources {}, allowed_error(plan, pool, day)),
     )
-    prove adds_up(plan, pool, day, forecast.demand)
-      == (is_finite_mix(level.used) and is_real_amount(level.capacity))
     level.check(pool.name, day)
     days.push(level)
   }

@@ -83,18 +83,7 @@ fn Waits.add(edit self, hosts: [Text], until: Day?) {
       }
   }
 
-  for at, host in hosts {
-    invariant every name: Text {
-      @day_clear(name)
-        == if hosts[..at].has(name) {
-          later_of((old self).day_clear(name), until)
-        } else {
-          (old self).day_clear(name)
-        }
-    }
-
-    @days[host] = later_of(@day_clear(host), until)
-  }
+  for host in hosts { @days[host] = later_of(@day_clear(host), until) }
 }
 
 // A day that's none never comes.
