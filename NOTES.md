@@ -1,38 +1,45 @@
 # Notes
 
 ## Open questions
-The spec leaves these open. Each has the answer that the package goes by today.
+The spec and the ticket leave these open. Each has the answer that the package goes by today.
 
-- **Is the headroom margin an amount or a percentage?** A pool may give either. A percentage is of
-  that day's capacity, so it moves as hardware comes and goes.
-- **Does the lookup's demand allow for the planned migrations?** No. It's the pool's whole demand as
-  if no workload moved, and the package does the moving.
-- **Does a migrating workload grow?** No. It carries a fixed load, and all growth stays in the pool
-  whose model predicts it. So a fast-growing workload's destination needs that growth in its own
-  model, or it can get a false "all clear". A load of 50 that doubles in a year, and moves to an empty
-  pool with a limit of 80, is never reported. And if its old pool is retired, that one is reported as
-  exhausted by the growth that was left behind. The alternative is a forecast for each workload.
-- **Where is a workload while it's being migrated?** In the pool that it's leaving, until the day
-  the migration finishes. No room is reserved for a second copy.
-- **Which cause is named when several things happen on the exhaustion day?** The one that tips the
-  resource over, taking the day in this order: whatever makes room, growth, incoming workloads, and
-  removed hosts. Changes of one kind go in the plan's order.
-- **Is a pool that's retired altogether exhausted?** With a fixed headroom it is, since it can't keep
-  that much free, and so it ranks among the pools that need hardware. With a percentage, it isn't.
-  The alternative is that a pool with no use and no capacity is never short.
-- **Is a removal after the last day checked against the capacity?** No. Removing more than a pool has
-  is only refused if it would happen by the last day, so a short projection can miss that mistake.
+- **Which model is named if a workload rose on a day for which it has no forecast?** None. Its load
+  is then back at the plan's, which is a rise if the day before had a lower forecast. That reads
+  "the growth of search (no forecast)".
+- **What's named if every rise is zero to six decimals?** Something that did rise, by however little.
+  A pool or a workload that didn't takes no part in a tie. A rise in the pool's remaining demand that
+  a float's error could explain only counts if no workload rose.
+- **Which day's load does the allowance for a float's error go by?** The highest so far. Today's
+  would be too little once the workloads have grown. That day's would shrink with them, so a pool
+  could run short on a day when nothing rose.
 
 ## Rules that must always hold
 1. A host's capacity never leaves its pool before every migration off it has finished. If one runs
    late, the removal waits.
-2. A migrating workload is counted in exactly one pool every day. It's never lost or doubled.
-3. The exhaustion day is the earliest day on which some resource's use exceeds capacity minus
-   headroom. If no day is reported, there's no such day within the horizon.
+2. Each workload's load for the day, growth included, is counted in exactly one pool every day,
+   however late its migrations run. It's never lost or doubled.
+3. The exhaustion day is the earliest day on which some resource's use exceeds its limit. If no day
+   is reported, there's no such day within the horizon.
 4. The cause that's named really did push that resource over on that day.
-5. A plan or a forecast that makes no sense is refused. It never turns into an "all clear".
+5. Growth is only blamed on a pool or a workload whose demand for that resource rose on that day.
+6. A plan or a forecast that makes no sense is refused. It never turns into an "all clear".
 
 ## Other rules
+- A headroom is an amount or a percentage. A percentage is of that day's capacity, so it moves as
+  hardware comes and goes. An amount counts, in each resource, as at most that day's capacity.
+- A pool's forecast is its whole demand as if nothing migrated, so it includes the growth of the
+  workloads that start there. Its remaining demand is that forecast less those workloads' loads for
+  the day, and never below zero. Its use is that plus the day's load of each workload that's in it.
+- A workload's load is the plan's today, and on any day for which it has no forecast. Its lookup is
+  asked at most once for each workload and day. A load that's negative or not finite is refused.
+- A workload is in the pool that it's leaving until the day its migration finishes. No room is
+  reserved for a second copy.
+- The cause is whatever tips the resource over, taking the day in this order: whatever makes room,
+  growth, incoming workloads with that day's load, and removed hosts. Changes of one kind go in the
+  plan's order.
+- Where growth is the cause, what's named is whatever rose most in that resource since the day
+  before, with each rise rounded to six decimals. That's the pool's remaining demand, or a workload
+  that was in the pool on both days. Ties go to the pool, and then by the plan's order.
 - A day's figures come after all of that day's changes, today's included. So a host can go on the
   day that its last migration finishes, and hardware that arrives on a day prevents a shortage
   on it.
@@ -40,15 +47,15 @@ The spec leaves these open. Each has the answer that the package goes by today.
   than a millionth may not count as a shortage.
 - Nor does an excess that a float's error could explain, and the limit is then reported as equal to
   the use. That allowance is 2^-52 of the pool's totals for each of its changes, and for eight more.
-  Its totals are its capacity with all arrivals so far, plus the load of the workloads that start in
-  it. Removals that slightly exceed the capacity get the same allowance, and workloads that slightly
-  exceed the current use get a like one, which goes by that use.
+  Its totals are its capacity with all arrivals so far, plus the highest load so far of the workloads
+  that start in it. Removals that slightly exceed the capacity get the same allowance, and workloads
+  that slightly exceed the current use get a like one, which goes by that use.
 - A workload's migrations are listed by due day. One that's late or stalled holds up those after it,
   and so their hosts too.
 - An arrival or a migration that should have finished before today is refused, since there's no
   telling whether the pools' figures include it. A migration can be marked late or stalled instead.
 - A decommission whose day has passed happens today, or as soon as its migrations have finished.
+- Removing more than a pool has is only refused if it would happen by the last day.
 - Each host that a migration names has to be one that's decommissioned from the pool it leaves.
 - Pools, arrivals, workloads and hosts each need names that are unique among their kind.
-- A pool's workloads can't add up to more than it uses now. If its forecast later falls below their
-  load, they still count in full, and the rest of its demand counts as zero.
+- A pool's workloads can't add up to more than it uses now.
