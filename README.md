@@ -57,6 +57,10 @@ decimal places. Past about a billion a float can't hold those, so count in GiB a
 | `Migration` | Where a workload goes, when it's due, and which decommissioned hosts wait for it. It's `:on_time`, `:late_until(day)` or `:stalled`. |
 | `Decommission` | A host's capacity, and the earliest day on which it leaves its pool. |
 
+A pool can't keep more free than it has, so a fixed headroom counts, in each resource, as at most
+that day's capacity. A resource that isn't used is then never short, and any use beyond the limit
+still is. So **a standby pool's reserve has to be given as use**, and not as headroom.
+
 `project(plan, last_day, forecast)` calls your `forecast` for each pool and each day after today.
 Return the pool's **whole demand, as if no workload migrated**, and the name of the growth model.
 A workload's load is fixed, so **its growth doesn't move with it**. To count that growth in the pool

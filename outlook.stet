@@ -10,7 +10,8 @@ pub data Outlook {
   exhaustion: Exhaustion?,
 }
 
-// A pool's figures after all of one day's changes. The limit is the capacity minus the headroom.
+// A pool's figures after all of one day's changes. The limit is the capacity minus the headroom,
+// and is never below zero.
 pub data Level { used: Resources, capacity: Resources, limit: Resources }
 
 // The first day on which a pool is short, with every resource that's short on that day.

@@ -50,12 +50,13 @@ pub fn Headroom.percent(percent: F64) -> Headroom {
   :fraction(Resources { cpu: percent, memory: percent, disk: percent, network: percent } / 100)
 }
 
-// The most that a pool of this capacity can use without falling inside its headroom.
+// The most that a pool of this capacity can use without falling inside its headroom. It can't
+// keep more free than it has, so this is never below zero.
 fn Headroom.limit(self, capacity: Resources) -> Resources {
   margin = match self {
     :fixed(amount) => amount
     :fraction(fraction) => capacity * fraction
   }
 
-  capacity - margin
+  capacity.beyond(margin)
 }

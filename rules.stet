@@ -60,13 +60,14 @@ spec fn allowed_error(plan: Plan, pool: Pool, day: Int) -> Resources {
     + error_in(load_at_start(plan.workloads, pool.name), count)
 }
 
-// The limit is capacity minus headroom, or the use if that's above it by no more than the error.
+// The limit is whatever capacity there is beyond the headroom, or the use if that's above it by no
+// more than the error.
 spec fn limit_for(pool: Pool, capacity: Resources, used: Resources, error: Resources) -> Resources {
   opaque
 
   match pool.headroom {
-    :fixed(amount) => (capacity - amount).rounded_to_meet(used, error)
-    :fraction(fraction) => (capacity - capacity * fraction).rounded_to_meet(used, error)
+    :fixed(amount) => capacity.beyond(amount).rounded_to_meet(used, error)
+    :fraction(fraction) => capacity.beyond(capacity * fraction).rounded_to_meet(used, error)
   }
 }
 

@@ -71,7 +71,7 @@ fn DrawnPool.percent(self, resource: Resource) -> Int { 3 * @margin[Int(resource
 // In hundredths of a unit, which makes a percentage exact.
 fn DrawnPool.limit(self, resource: Resource, capacity: Int) -> Int {
   if @is_percent { return capacity * (100 - @percent(resource)) }
-  100 * (capacity - @margin[Int(resource)])
+  100 * (capacity - min(@margin[Int(resource)], capacity))
 }
 
 fn DrawnHost.due(self) -> Int {
