@@ -9,7 +9,6 @@ spec fn is_schedule_for(schedule: Schedule, plan: Plan, removals: [Removal]) -> 
     and identical(schedule.arrivals, plan.arrivals.filter(arrival => arrival.pool == pool))
     and identical(schedule.removals, removals_from(removals, pool))
     and identical(schedule.workloads, visitors(plan.workloads, pool))
-    and identical(schedule.starting_load, load_at_start(plan.workloads, pool))
 }
 
 spec fn visitors(workloads: [Workload], pool: Str) -> [Workload] {
@@ -40,8 +39,8 @@ spec fn is_short_after(
   steps: Int,
 ) -> Bool {
   pool = schedule.pool
-  used =
-    demand.beyond(schedule.starting_load) + load_partway(schedule.workloads, pool.name, day, steps)
+  used = remaining_demand(schedule.workloads, schedule.answers, pool.name, day, demand)
+    + load_partway(schedule.workloads, schedule.answers, pool.name, day, steps)
   capacity = pool.capacity
     + arrived_capacity(schedule.arrivals, pool.name, day)
     - done_partway(schedule.removals, day, steps - schedule.workloads.size)
@@ -93,45 +92,57 @@ spec fn removal_position(removals: [Removal], pool: Str, at: Int) -> Int {
   }
 }
 
-proof fn same_load_at_dawn(workloads: [Workload], pool: Str, day: Int) {
+proof fn same_load_at_dawn(workloads: [Workload], answers: Answers, pool: Str, day: Int) {
   claim identical(
-    load_partway(visitors(workloads, pool), pool, day, 0),
-    load_partway(workloads, pool, day, 0),
+    load_partway(visitors(workloads, pool), answers, pool, day, 0),
+    load_partway(workloads, answers, pool, day, 0),
   )
 
   if workloads.size > 0 {
-    same_load_at_dawn(workloads[..workloads.size - 1], pool, day)
+    same_load_at_dawn(workloads[..workloads.size - 1], answers, pool, day)
   }
 }
 
-proof fn same_workload_step(workloads: [Workload], pool: Str, day: Int, at: Int) {
+proof fn same_workload_step(workloads: [Workload], answers: Answers, pool: Str, day: Int, at: Int) {
   spec own = visitors(workloads, pool)
   spec position = workload_position(workloads, pool, at)
 
   require 0 <= at < visitors(workloads, pool).size
 
   claim 0 <= position < workloads.size and identical(workloads[position], own[at])
-  claim identical(load_partway(own, pool, day, at), load_partway(workloads, pool, day, position))
   claim identical(
-    load_partway(own, pool, day, at + 1),
-    load_partway(workloads, pool, day, position + 1),
+    load_partway(own, answers, pool, day, at),
+    load_partway(workloads, answers, pool, day, position),
+  )
+  claim identical(
+    load_partway(own, answers, pool, day, at + 1),
+    load_partway(workloads, answers, pool, day, position + 1),
   )
 
   others = workloads[..workloads.size - 1]
   if at < visitors(others, pool).size {
-    same_workload_step(others, pool, day, at)
+    same_workload_step(others, answers, pool, day, at)
   } else {
-    other_workloads_add_nothing(others, pool, day)
+    other_workloads_add_nothing(others, answers, pool, day)
   }
 }
 
-proof fn only_moving_in_adds_load(workloads: [Workload], pool: Str, day: Int, at: Int) {
+proof fn only_moving_in_adds_load(
+  workloads: [Workload],
+  answers: Answers,
+  pool: Str,
+  day: Int,
+  at: Int,
+) {
   require 0 <= at < workloads.size
   claim moves_in(workloads[at], pool, day)
-    or identical(load_partway(workloads, pool, day, at), load_partway(workloads, pool, day, at + 1))
+    or identical(
+      load_partway(workloads, answers, pool, day, at),
+      load_partway(workloads, answers, pool, day, at + 1),
+    )
 
   if at < workloads.size - 1 {
-    only_moving_in_adds_load(workloads[..workloads.size - 1], pool, day, at)
+    only_moving_in_adds_load(workloads[..workloads.size - 1], answers, pool, day, at)
   }
 }
 
@@ -214,6 +225,7 @@ proof fn only_leaving_takes_capacity(
 spec fn is_search_for(schedule: Schedule, removals: [Removal], shortage: Shortage) -> Bool {
   is_schedule_for(schedule, shortage.plan, removals)
     and identical(schedule.pool, shortage.pool)
+    and identical(schedule.answers, shortage.answers)
     and 0 <= shortage.day <= Int.max_value()
 }
 
@@ -235,8 +247,8 @@ proof fn same_totals_same_verdict(
 
   require is_search_for(schedule, removals, shortage)
   require identical(
-    load_partway(schedule.workloads, pool, day, steps),
-    load_partway(plan.workloads, pool, day, workloads),
+    load_partway(schedule.workloads, shortage.answers, pool, day, steps),
+    load_partway(plan.workloads, shortage.answers, pool, day, workloads),
   )
   require identical(
     done_partway(schedule.removals, day, steps - schedule.workloads.size),
@@ -254,9 +266,9 @@ proof fn workload_is_cause(schedule: Schedule, removals: [Removal], shortage: Sh
   require not is_short_at(schedule, shortage, at), is_short_at(schedule, shortage, at + 1)
   claim is_cause(:migration(schedule.workloads[at].name), shortage)
 
-  Shortage { plan, pool, day, .. } = shortage
+  Shortage { plan, answers, pool, day, .. } = shortage
   position = workload_position(plan.workloads, pool.name, at)
-  same_workload_step(plan.workloads, pool.name, day, at)
+  same_workload_step(plan.workloads, answers, pool.name, day, at)
   same_hosts_at_dawn(plan, removals, removals.size, pool.name, day, at - schedule.workloads.size)
   same_hosts_at_dawn(
     plan,
@@ -268,7 +280,7 @@ proof fn workload_is_cause(schedule: Schedule, removals: [Removal], shortage: Sh
   )
   same_totals_same_verdict(schedule, removals, shortage, at, position, 0)
   same_totals_same_verdict(schedule, removals, shortage, at + 1, position + 1, 0)
-  only_moving_in_adds_load(plan.workloads, pool.name, day, position)
+  only_moving_in_adds_load(plan.workloads, answers, pool.name, day, position)
 }
 
 proof fn host_is_cause(schedule: Schedule, removals: [Removal], shortage: Shortage, at: Int) {
@@ -279,10 +291,10 @@ proof fn host_is_cause(schedule: Schedule, removals: [Removal], shortage: Shorta
 
   claim is_cause(:decommission(schedule.removals[at].decommission.host), shortage)
 
-  Shortage { plan, pool, day, .. } = shortage
+  Shortage { plan, answers, pool, day, .. } = shortage
   position = removal_position(removals, pool.name, at)
   same_host_step(plan, removals, removals.size, pool.name, day, at)
-  other_workloads_add_nothing(plan.workloads, pool.name, day)
+  other_workloads_add_nothing(plan.workloads, answers, pool.name, day)
   same_totals_same_verdict(schedule, removals, shortage, step, plan.workloads.size, position)
   same_totals_same_verdict(
     schedule,
@@ -306,11 +318,11 @@ proof fn tipping_step_is_cause(
   require is_tipping_step(cause, schedule, shortage.resource, shortage.day, shortage.forecast)
   claim is_cause(cause, shortage)
 
-  Shortage { plan, pool, day, .. } = shortage
+  Shortage { plan, answers, pool, day, .. } = shortage
   moves = schedule.workloads.size
   match cause {
     :already_short | :growth(_) => {
-      same_load_at_dawn(plan.workloads, pool.name, day)
+      same_load_at_dawn(plan.workloads, answers, pool.name, day)
       same_hosts_at_dawn(plan, removals, removals.size, pool.name, day, -moves)
       same_totals_same_verdict(schedule, removals, shortage, 0, 0, 0)
     }

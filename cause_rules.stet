@@ -31,13 +31,25 @@ spec fn was_gone(plan: Plan, decommission: Decommission, day: Int) -> Bool {
 
 // The load in a pool partway through a day, when only the first `count` workloads can have moved
 // in.
-spec fn load_partway(workloads: [Workload], pool: Str, day: Int, count: Int) -> Resources {
-  claim if count >= workloads.size { identical(result, load_on_day(workloads, pool, day)) }
+spec fn load_partway(
+  workloads: [Workload],
+  answers: Answers,
+  pool: Str,
+  day: Int,
+  count: Int,
+) -> Resources {
+  claim if count >= workloads.size {
+    identical(result, load_on_day(workloads, answers, pool, day))
+  }
 
   last = workloads.last() else return Resources {}
-  others = load_partway(workloads[..workloads.size - 1], pool, day, count)
+  others = load_partway(workloads[..workloads.size - 1], answers, pool, day, count)
   is_to_come = workloads.size > count and moves_in(last, pool, day)
-  if is_in(last, pool, day) and not is_to_come { others + last.load } else { others }
+  if is_in(last, pool, day) and not is_to_come {
+    others + load_of(last, answers, day)
+  } else {
+    others
+  }
 }
 
 // The capacity that's gone partway through a day, when only the first `count` hosts can have left.
@@ -55,18 +67,25 @@ spec fn removed_partway(
 }
 
 // One resource in one pool, on a day for which there's this forecast.
-spec data Shortage { plan: Plan, pool: Pool, resource: Resource, day: Int, forecast: Forecast }
+spec data Shortage {
+  plan: Plan,
+  answers: Answers,
+  pool: Pool,
+  resource: Resource,
+  day: Int,
+  forecast: Forecast,
+}
 
 // Whether it has begun once the day has brought its growth, its new hardware and its departing
 // workloads, and then whatever the plan's first so many workloads and hosts do on that day.
 spec fn has_begun(shortage: Shortage, workloads: Int, hosts: Int) -> Bool {
-  Shortage { plan, pool, resource, day, forecast } = shortage
-  used = forecast.demand.beyond(load_at_start(plan.workloads, pool.name))
-    + load_partway(plan.workloads, pool.name, day, workloads)
+  Shortage { plan, answers, pool, resource, day, forecast } = shortage
+  used = remaining_demand(plan.workloads, answers, pool.name, day, forecast.demand)
+    + load_partway(plan.workloads, answers, pool.name, day, workloads)
   capacity = pool.capacity
     + arrived_capacity(plan.arrivals, pool.name, day)
     - removed_partway(plan, plan.decommissions, pool.name, day, hosts)
-  limit = limit_for(pool, capacity, used.rounded(), allowed_error(plan, pool, day))
+  limit = limit_for(pool, capacity, used.rounded(), allowed_error(plan, answers, pool, day))
   amount_of(used.rounded(), resource) > amount_of(limit, resource)
 }
 
@@ -94,10 +113,17 @@ spec fn is_cause(cause: Cause, shortage: Shortage) -> Bool {
   }
 }
 
-spec fn names_causes(plan: Plan, pool: Pool, exhaustion: Exhaustion, forecast: Forecast) -> Bool {
+spec fn names_causes(
+  plan: Plan,
+  answers: Answers,
+  pool: Pool,
+  exhaustion: Exhaustion,
+  forecast: Forecast,
+) -> Bool {
   every shortfall in exhaustion.shortfalls {
     is_cause(shortfall.cause, Shortage {
       plan,
+      answers,
       pool,
       resource: shortfall.resource,
       day: exhaustion.day,
@@ -107,12 +133,12 @@ spec fn names_causes(plan: Plan, pool: Pool, exhaustion: Exhaustion, forecast: F
 }
 
 // Today's causes are judged by the pool's current use, and a later day's by the tool's answer.
-spec fn reports_causes(plan: Plan, pool: Pool, exhaustion: Exhaustion) -> Bool {
+spec fn reports_causes(plan: Plan, answers: Answers, pool: Pool, exhaustion: Exhaustion) -> Bool {
   (exhaustion.day == 0
-      and names_causes(plan, pool, exhaustion, Forecast { model: "", demand: pool.used }))
+      and names_causes(plan, answers, pool, exhaustion, Forecast { model: "", demand: pool.used }))
     or any ask(asked, when) returned answer {
       identical(asked, pool)
         and when == exhaustion.day
-        and names_causes(plan, pool, exhaustion, answer)
+        and names_causes(plan, answers, pool, exhaustion, answer)
     }
 }

@@ -55,19 +55,21 @@ fn Schedule.level_after(self, steps: Int, day: Day, demand: Resources) -> Level 
     result.is_short_of(resource) == is_short_after(self, resource, day, demand, steps)
   }
 
-  used = demand.beyond(@starting_load) + @load_after(steps, day)
+  used = @remaining_on(day, demand) + @load_after(steps, day)
   removed = @removed_after(steps - @workloads.size, day)
   @pool.level(used, @pool.capacity + @arrived_by(day) - removed, @error_on(day))
 }
 
 // A workload that moves in on this day only counts if it's among the first `count`.
 fn Schedule.load_after(self, count: Int, day: Day) -> Resources {
-  claim identical(result, load_partway(@workloads, @pool.name, day, count))
+  claim identical(result, load_partway(@workloads, @answers, @pool.name, day, count))
 
   var load = Resources {}
   for at, workload in @workloads {
     is_here = workload.pool_on(day) == @pool.name
-    if is_here and (at < count or workload.pool_on(day - 1) == @pool.name) { load += workload.load }
+    if is_here and (at < count or workload.pool_on(day - 1) == @pool.name) {
+      load += workload.load_on(day, @forecasts[at])
+    }
   }
 
   load

@@ -2,14 +2,15 @@
 
 pub module
 
-part resources, plan, checks, removals, schedule, outlook, causes
+part resources, plan, checks, removals, growth, schedule, outlook, causes
 part rules, cause_rules, refusal_rules, lemmas, cause_lemmas
 
-// The planning tool's answer for one pool on one day.
+// The planning tool's answer for one pool or one workload on one day.
 pub data Forecast {
-  // The name of the growth model, which is reported if growth exhausts the pool.
+  // The name of the growth model, which is reported if this growth exhausts a pool.
   model: Text,
-  // The pool's whole demand, and not just its increase, as if no workload ever migrated.
+  // The whole demand or load, and not just its increase. A pool's is as if no workload ever
+  // migrated.
   demand: Resources,
 }
 
@@ -32,12 +33,14 @@ pub fn Projection.soonest_first(self) -> List<(Text, Exhaustion)> {
 }
 
 // Steps each pool from today, which is day 0, through `last_day`. Today's demand is the pool's
-// current use, and `forecast` is asked once for each pool on each later day. If it fails, so does
-// this.
+// current use, and `forecast` is asked once for each pool on each later day. A workload has the
+// plan's load today, and `workload_forecast` is asked once for each workload on each later day. If
+// it returns none, the load is the plan's on that day too. If either of them fails, so does this.
 pub fn project<E>(
   plan: Plan,
   last_day: Size,
   forecast: readonly fn(Pool, Day) -> Forecast fails E,
+  workload_forecast: readonly fn(Workload, Day) -> Forecast? fails E = no_forecast,
 ) -> Projection fails Problem | E {
   claim if succeeds {
     result.pools.size == plan.pools.size and every at, outlook in result.pools {
@@ -50,18 +53,30 @@ pub fn project<E>(
 
   claim if succeeds { reports_removals(plan, result.removals) }
   claim if succeeds {
-    every at, outlook in result.pools { follows_capacity(plan, plan.pools[at], outlook.days) }
-  }
-
-  claim if succeeds {
-    every at, outlook in result.pools {
-      every day, level in outlook.days { follows_lookup(plan, plan.pools[at], day, level) }
+    any answers_for returned answers {
+      every at, outlook in result.pools {
+        follows_capacity(plan, answers, plan.pools[at], outlook.days)
+      }
     }
   }
 
   claim if succeeds {
-    every at, outlook in result.pools {
-      if outlook.exhaustion is some(exhaustion) { reports_causes(plan, plan.pools[at], exhaustion) }
+    any answers_for returned answers {
+      every at, outlook in result.pools {
+        every day, level in outlook.days {
+          follows_lookup(plan, answers, plan.pools[at], day, level)
+        }
+      }
+    }
+  }
+
+  claim if succeeds {
+    any answers_for returned answers {
+      every at, outlook in result.pools {
+        if outlook.exhaustion is some(exhaustion) {
+          reports_causes(plan, answers, plan.pools[at], exhaustion)
+        }
+      }
     }
   }
 
@@ -72,25 +87,32 @@ pub fn project<E>(
   }
 
   claim if succeeds {
-    is_sensible(plan) and every pool in plan.pools { every_day_adds_up(plan, pool, last_day) }
+    is_sensible(plan) and any answers_for returned answers {
+      every pool in plan.pools { every_day_adds_up(plan, answers, pool, last_day) }
+    }
   }
 
   claim if fails and is_sensible(plan) {
-    any pool in plan.pools { has_bad_day(plan, pool, last_day) }
+    answers_for failed _ or any answers_for returned answers {
+      any pool in plan.pools { has_bad_day(plan, answers, pool, last_day) }
+    }
   }
 
   plan.check()
 
+  answers = answers_for(plan.workloads, last_day, workload_forecast)
   removals = plan.removals()
   changes = plan.changes(removals)
   var pools = List<Outlook>()
   for at, pool in plan.pools {
     // Without this, the proof only just passes.
-    invariant every earlier in 0..at { every_day_adds_up(plan, plan.pools[earlier], last_day) }
+    invariant every earlier in 0..at {
+      every_day_adds_up(plan, answers, plan.pools[earlier], last_day)
+    }
 
     forecasts = forecasts_for(pool, last_day, forecast)
-    proof only_visitors_have_starting_load(plan.workloads, pool.name)
-    pools.push(project_pool(plan, removals, changes.schedule_for(pool), forecasts))
+    schedule = changes.schedule_for(pool, answers, forecasts.size)
+    pools.push(project_pool(plan, removals, schedule, forecasts))
   }
 
   Projection { pools, removals }

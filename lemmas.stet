@@ -34,14 +34,14 @@ proof fn done_hosts_are_gone(plan: Plan, removals: [Removal], count: Int, pool: 
   if count > 0 { done_hosts_are_gone(plan, removals, count - 1, pool, day) }
 }
 
-proof fn other_workloads_add_nothing(workloads: [Workload], pool: Str, day: Int) {
+proof fn other_workloads_add_nothing(workloads: [Workload], answers: Answers, pool: Str, day: Int) {
   claim identical(
-    load_on_day(workloads.filter(workload => workload.visits(pool)), pool, day),
-    load_on_day(workloads, pool, day),
+    load_on_day(workloads.filter(workload => workload.visits(pool)), answers, pool, day),
+    load_on_day(workloads, answers, pool, day),
   )
 
   if workloads.size > 0 {
-    other_workloads_add_nothing(workloads[..workloads.size - 1], pool, day)
+    other_workloads_add_nothing(workloads[..workloads.size - 1], answers, pool, day)
   }
 }
 
@@ -90,19 +90,34 @@ proof fn only_starters_have_starting_load(workloads: [Workload], pool: Str) {
   }
 }
 
-proof fn only_visitors_have_starting_load(workloads: [Workload], pool: Str) {
-  claim identical(load_at_start(visitors(workloads, pool), pool), load_at_start(workloads, pool))
+proof fn only_visitors_have_starting_load(
+  workloads: [Workload],
+  answers: Answers,
+  pool: Str,
+  day: Int,
+) {
+  claim identical(
+    starters_load(visitors(workloads, pool), answers, pool, day),
+    starters_load(workloads, answers, pool, day),
+  )
 
   if workloads.size > 0 {
-    only_visitors_have_starting_load(workloads[..workloads.size - 1], pool)
+    only_visitors_have_starting_load(workloads[..workloads.size - 1], answers, pool, day)
+  }
+}
+
+// Whether each workload's own forecasts are at the same position as it is.
+spec fn lists_forecasts(forecasts: [[Forecast?]], workloads: [Workload], answers: Answers) -> Bool {
+  forecasts.size == workloads.size and every at, workload in workloads {
+    identical(forecasts[at], answers.get(workload.name) else [])
   }
 }
 
 spec fn scheduled_error(schedule: Schedule, day: Int) -> Resources {
-  Schedule { pool, arrivals, removals, workloads, starting_load } = schedule
+  Schedule { pool, arrivals, removals, workloads, answers, .. } = schedule
   count = arrivals.size + removals.size + workloads.size
   error_in(pool.capacity + arrived_capacity(arrivals, pool.name, day), count)
-    + error_in(starting_load, count)
+    + error_in(starters_load(workloads, answers, pool.name, 0), count)
 }
 
 proof fn same_host_count(plan: Plan, removals: [Removal], count: Int, pool: Str) {
@@ -116,7 +131,10 @@ proof fn same_host_count(plan: Plan, removals: [Removal], count: Int, pool: Str)
 
 proof fn same_error(schedule: Schedule, plan: Plan, removals: [Removal], day: Int) {
   require is_schedule_for(schedule, plan, removals)
-  claim identical(scheduled_error(schedule, day), allowed_error(plan, schedule.pool, day))
+  claim identical(
+    scheduled_error(schedule, day),
+    allowed_error(plan, schedule.answers, schedule.pool, day),
+  )
 
   other_arrivals_add_nothing(plan.arrivals, schedule.pool.name, day)
   same_host_count(plan, removals, removals.size, schedule.pool.name)

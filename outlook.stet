@@ -48,27 +48,35 @@ fn project_pool(
   schedule: Schedule,
   forecasts: [Forecast],
 ) -> Outlook fails Problem {
+  spec answers = schedule.answers
+
   proved require is_schedule_for(schedule, plan, removals)
+  proved require forecasts.size == schedule.starting_loads.size
   proved require every forecast in forecasts { is_real_amount(forecast.demand) }
-  claim succeeds
-    == every day, forecast in forecasts { adds_up(plan, schedule.pool, day, forecast.demand) }
+  claim succeeds == every day, forecast in forecasts {
+    adds_up(plan, answers, schedule.pool, day, forecast.demand)
+  }
+
   claim if succeeds {
     result.pool == schedule.pool.name and result.days.size == forecasts.size
   }
 
   claim if succeeds { reports_earliest_day(result) and reports_shortfalls(result) }
-  claim if succeeds { follows_capacity(plan, schedule.pool, result.days) }
-  claim if succeeds { follows_use(plan, schedule.pool, forecasts, result.days) }
+  claim if succeeds { follows_capacity(plan, answers, schedule.pool, result.days) }
+  claim if succeeds {
+    follows_use(plan, answers, schedule.pool, forecasts, result.days)
+  }
+
   claim if succeeds and result.exhaustion is some(exhaustion) {
     0 <= exhaustion.day < forecasts.size
-      and names_causes(plan, schedule.pool, exhaustion, forecasts[exhaustion.day])
+      and names_causes(plan, answers, schedule.pool, exhaustion, forecasts[exhaustion.day])
   }
 
   pool = schedule.pool
   var days = List<Level>()
   for day, forecast in forecasts {
-    invariant days.size == day and follows_capacity(plan, pool, days)
-    invariant follows_use(plan, pool, forecasts, days)
+    invariant days.size == day and follows_capacity(plan, answers, pool, days)
+    invariant follows_use(plan, answers, pool, forecasts, days)
 
     proof done_hosts_are_gone(plan, removals, removals.size, pool.name, day)
     level = pool.level(
@@ -76,11 +84,11 @@ fn project_pool(
       schedule.capacity_on(day),
       schedule.error_on(day),
     )
-    prove identical(level.used, planned_use(plan, pool, day, forecast.demand))
+    prove identical(level.used, planned_use(plan, answers, pool, day, forecast.demand))
     prove identical(
       level.capacity,
       planned_capacity(plan, pool, day)
-        .rounded_to_meet(Resources {}, allowed_error(plan, pool, day)),
+        .rounded_to_meet(Resources {}, allowed_error(plan, answers, pool, day)),
     )
     level.check(pool.name, day)
     days.push(level)
@@ -93,6 +101,7 @@ fn project_pool(
   prove every shortfall in shortfalls {
     is_cause(shortfall.cause, Shortage {
       plan,
+      answers,
       pool,
       resource: shortfall.resource,
       day,
@@ -100,11 +109,12 @@ fn project_pool(
     })
   } by {
     other_arrivals_add_nothing(plan.arrivals, pool.name, day)
-    other_workloads_add_nothing(plan.workloads, pool.name, day)
+    other_workloads_add_nothing(plan.workloads, answers, pool.name, day)
     done_hosts_are_gone(plan, removals, removals.size, pool.name, day)
     same_error(schedule, plan, removals, day)
     tipping_step_is_cause(shortfall.cause, schedule, removals, Shortage {
       plan,
+      answers,
       pool,
       resource: shortfall.resource,
       day,

@@ -119,30 +119,30 @@ spec fn is_sensible(plan: Plan) -> Bool {
 
 // What can still go wrong on one day: a demand that isn't an amount, a total that overflows, or
 // more capacity removed than there is.
-spec fn adds_up(plan: Plan, pool: Pool, day: Int, demand: Resources) -> Bool {
+spec fn adds_up(plan: Plan, answers: Answers, pool: Pool, day: Int, demand: Resources) -> Bool {
   is_real_amount(demand)
-    and is_finite_mix(planned_use(plan, pool, day, demand))
+    and is_finite_mix(planned_use(plan, answers, pool, day, demand))
     and is_real_amount(
       planned_capacity(plan, pool, day)
-        .rounded_to_meet(Resources {}, allowed_error(plan, pool, day))
+        .rounded_to_meet(Resources {}, allowed_error(plan, answers, pool, day))
     )
 }
 
-spec fn every_day_adds_up(plan: Plan, pool: Pool, last_day: Int) -> Bool {
-  adds_up(plan, pool, 0, pool.used) and every day in 1..last_day + 1 {
+spec fn every_day_adds_up(plan: Plan, answers: Answers, pool: Pool, last_day: Int) -> Bool {
+  adds_up(plan, answers, pool, 0, pool.used) and every day in 1..last_day + 1 {
     any ask(asked, when) returned answer {
-      identical(asked, pool) and when == day and adds_up(plan, pool, day, answer.demand)
+      identical(asked, pool) and when == day and adds_up(plan, answers, pool, day, answer.demand)
     }
   }
 }
 
 // Either a day that was asked for doesn't add up, or the planning tool failed on it.
-spec fn has_bad_day(plan: Plan, pool: Pool, last_day: Int) -> Bool {
-  not adds_up(plan, pool, 0, pool.used)
+spec fn has_bad_day(plan: Plan, answers: Answers, pool: Pool, last_day: Int) -> Bool {
+  not adds_up(plan, answers, pool, 0, pool.used)
     or (any ask(asked, day) failed _ { identical(asked, pool) and 1 <= day <= last_day })
     or any ask(asked, day) returned answer {
       identical(asked, pool)
         and 1 <= day <= last_day
-        and not adds_up(plan, pool, day, answer.demand)
+        and not adds_up(plan, answers, pool, day, answer.demand)
     }
 }

@@ -50,14 +50,14 @@ spec fn Workload.visits(self, pool: Str) -> Bool {
 
 // A pool's error goes by its own changes, all the capacity it has had, and its workloads' first
 // load.
-spec fn allowed_error(plan: Plan, pool: Pool, day: Int) -> Resources {
+spec fn allowed_error(plan: Plan, answers: Answers, pool: Pool, day: Int) -> Resources {
   opaque
 
   count = plan.arrivals.filter(arrival => arrival.pool == pool.name).size
     + plan.decommissions.filter(host => host.pool == pool.name).size
     + plan.workloads.filter(workload => workload.visits(pool.name)).size
   error_in(pool.capacity + arrived_capacity(plan.arrivals, pool.name, day), count)
-    + error_in(load_at_start(plan.workloads, pool.name), count)
+    + error_in(starters_load(plan.workloads, answers, pool.name, 0), count)
 }
 
 // The limit is whatever capacity there is beyond the headroom, or the use if that's above it by no
@@ -123,10 +123,10 @@ spec fn planned_capacity(plan: Plan, pool: Pool, day: Int) -> Resources {
     - removed_capacity(plan, plan.decommissions, pool.name, day)
 }
 
-spec fn follows_capacity(plan: Plan, pool: Pool, days: [Level]) -> Bool {
+spec fn follows_capacity(plan: Plan, answers: Answers, pool: Pool, days: [Level]) -> Bool {
   every day, level in days {
     capacity = planned_capacity(plan, pool, day)
-    error = allowed_error(plan, pool, day)
+    error = allowed_error(plan, answers, pool, day)
     identical(level.capacity, capacity.rounded_to_meet(Resources {}, error))
       and identical(level.limit, limit_for(pool, capacity, level.used, error))
   }
@@ -159,30 +159,69 @@ spec fn load_at_start(workloads: [Workload], pool: Str) -> Resources {
   if last.pool == pool { others + last.load } else { others }
 }
 
-spec fn load_on_day(workloads: [Workload], pool: Str, day: Int) -> Resources {
+spec fn answer_for(workload: Workload, answers: Answers, day: Int) -> Forecast? {
+  forecasts = try answers.get(workload.name)
+  if 0 <= day < forecasts.size { forecasts[day] } else { none }
+}
+
+// A workload's load is its forecast for the day, or the plan's if there's none.
+spec fn load_of(workload: Workload, answers: Answers, day: Int) -> Resources {
+  if answer_for(workload, answers, day) is some(answer) { answer.demand } else { workload.load }
+}
+
+// One day's load of the workloads that start in a pool, wherever they are by then.
+spec fn starters_load(workloads: [Workload], answers: Answers, pool: Str, day: Int) -> Resources {
   last = workloads.last() else return Resources {}
-  others = load_on_day(workloads[..workloads.size - 1], pool, day)
-  if is_in(last, pool, day) { others + last.load } else { others }
+  others = starters_load(workloads[..workloads.size - 1], answers, pool, day)
+  if last.pool == pool { others + load_of(last, answers, day) } else { others }
 }
 
-// A pool uses the demand of the work that never moves, plus the load of each workload that's in it.
-spec fn planned_use(plan: Plan, pool: Pool, day: Int, demand: Resources) -> Resources {
-  staying = demand.beyond(load_at_start(plan.workloads, pool.name))
-  (staying + load_on_day(plan.workloads, pool.name, day)).rounded()
+spec fn remaining_demand(
+  workloads: [Workload],
+  answers: Answers,
+  pool: Str,
+  day: Int,
+  demand: Resources,
+) -> Resources {
+  demand.beyond(starters_load(workloads, answers, pool, day))
 }
 
-spec fn follows_use(plan: Plan, pool: Pool, forecasts: [Forecast], days: [Level]) -> Bool {
+spec fn load_on_day(workloads: [Workload], answers: Answers, pool: Str, day: Int) -> Resources {
+  last = workloads.last() else return Resources {}
+  others = load_on_day(workloads[..workloads.size - 1], answers, pool, day)
+  if is_in(last, pool, day) { others + load_of(last, answers, day) } else { others }
+}
+
+// A pool uses its remaining demand, plus that day's load of each workload that's in it.
+spec fn planned_use(
+  plan: Plan,
+  answers: Answers,
+  pool: Pool,
+  day: Int,
+  demand: Resources,
+) -> Resources {
+  remaining = remaining_demand(plan.workloads, answers, pool.name, day, demand)
+  (remaining + load_on_day(plan.workloads, answers, pool.name, day)).rounded()
+}
+
+spec fn follows_use(
+  plan: Plan,
+  answers: Answers,
+  pool: Pool,
+  forecasts: [Forecast],
+  days: [Level],
+) -> Bool {
   days.size <= forecasts.size and every day, level in days {
-    identical(level.used, planned_use(plan, pool, day, forecasts[day].demand))
+    identical(level.used, planned_use(plan, answers, pool, day, forecasts[day].demand))
   }
 }
 
 // Today's demand is the pool's current use, and a later day's is what the planning tool answered.
-spec fn follows_lookup(plan: Plan, pool: Pool, day: Int, level: Level) -> Bool {
-  (day == 0 and identical(level.used, planned_use(plan, pool, 0, pool.used)))
+spec fn follows_lookup(plan: Plan, answers: Answers, pool: Pool, day: Int, level: Level) -> Bool {
+  (day == 0 and identical(level.used, planned_use(plan, answers, pool, 0, pool.used)))
     or any ask(asked, when) returned answer {
       identical(asked, pool)
         and when == day
-        and identical(level.used, planned_use(plan, pool, day, answer.demand))
+        and identical(level.used, planned_use(plan, answers, pool, day, answer.demand))
     }
 }

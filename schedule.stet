@@ -10,10 +10,17 @@ type Schedule {
   removals: List<Removal>,
   // Those that are in the pool at any time.
   workloads: List<Workload>,
-  // The load of the workloads that start here, which every forecast for the pool includes.
-  starting_load: Resources,
+  // Each of those workloads' forecasts, so that they needn't be found in `answers` every day.
+  forecasts: List<[Forecast?]>,
+  answers: ProofOnly<Answers>,
+  // Each day's load of the workloads that start here, which the pool's own forecast includes.
+  starting_loads: List<Resources>,
 }
   claim every arrival in @arrivals { arrival.pool == @pool.name }
+  claim lists_forecasts(@forecasts, @workloads, @answers)
+  claim every day, load in @starting_loads {
+    identical(load, starters_load(@workloads, @answers, @pool.name, day))
+  }
 
 // A plan's changes by the name of each pool that they touch, in the plan's order.
 type Changes {
@@ -62,15 +69,37 @@ fn Plan.visitors_by_pool(self) -> Map<Text, List<read Workload>> {
   groups
 }
 
-fn Changes.schedule_for(self, pool: Pool) -> Schedule {
+fn Changes.schedule_for(self, pool: Pool, answers: Answers, day_count: Size) -> Schedule {
   workloads: List<Workload> = (@workloads.get(pool.name) else []).map(workload => workload)
+  forecasts: List<[Forecast?]> = workloads.map(workload => answers.get(workload.name) else [])
   Schedule {
     pool,
     arrivals: @arrivals.get(pool.name) else [],
     removals: @removals.get(pool.name) else [],
-    starting_load: starting_load(workloads, pool.name),
+    starting_loads: starting_loads(workloads, forecasts, pool.name, day_count),
     workloads,
+    forecasts,
+    answers: proof_only(answers),
   }
+}
+
+fn starting_loads(
+  workloads: [Workload],
+  forecasts: [[Forecast?]],
+  pool: Str,
+  day_count: Size,
+) -> List<Resources> {
+  if forecasts.all(own => own.is_empty()) {
+    return List.filled(day_count, starting_load(workloads, pool))
+  }
+
+  var loads = List.filled(day_count, Resources {})
+  for at, workload in workloads {
+    if workload.pool != pool { continue }
+    for day in 0..day_count { loads[day] += workload.load_on(day, forecasts[at]) }
+  }
+
+  loads
 }
 
 fn starting_load(workloads: [Workload], pool: Str) -> Resources {
@@ -117,22 +146,30 @@ fn Schedule.error_on(self, day: Day) -> Resources {
   claim identical(result, scheduled_error(self, day))
 
   count = @arrivals.size + @removals.size + @workloads.size
-  (@pool.capacity + @arrived_by(day)).float_error(count) + @starting_load.float_error(count)
+  (@pool.capacity + @arrived_by(day)).float_error(count) + @starting_loads[0].float_error(count)
 }
 
-// Takes the plan's workloads out of the demand, and adds back those that are here on this day. If
-// the demand has fallen below their load, nothing else is left, and they still count in full.
+// The pool's demand without the workloads that start here. If it's below their load, nothing else
+// is left, and they still count in full.
+fn Schedule.remaining_on(self, day: Day, demand: Resources) -> Resources {
+  demand.beyond(@starting_loads[day])
+}
+
 fn Schedule.used_on(self, day: Day, demand: Resources) -> Resources {
-  claim identical(result, demand.beyond(@starting_load) + load_on_day(@workloads, @pool.name, day))
+  claim identical(
+    result,
+    remaining_demand(@workloads, @answers, @pool.name, day, demand)
+      + load_on_day(@workloads, @answers, @pool.name, day),
+  )
 
   var load = Resources {}
   for at, workload in @workloads {
-    invariant identical(load, load_on_day(@workloads[..at], @pool.name, day))
+    invariant identical(load, load_on_day(@workloads[..at], @answers, @pool.name, day))
 
-    if workload.pool_on(day) == @pool.name { load += workload.load }
+    if workload.pool_on(day) == @pool.name { load += workload.load_on(day, @forecasts[at]) }
   }
 
-  demand.beyond(@starting_load) + load
+  @remaining_on(day, demand) + load
 }
 
 // The one pool in which a workload's load is counted on a day.
