@@ -68,7 +68,7 @@ fn Schedule.load_after(self, count: Int, day: Day) -> Resources {
   for at, workload in @workloads {
     is_here = workload.pool_on(day) == @pool.name
     if is_here and (at < count or workload.pool_on(day - 1) == @pool.name) {
-      load += workload.load_on(day, @forecasts[at])
+      load += workload.load_on(day, @loads[at])
     }
   }
 

@@ -2,9 +2,23 @@
 
 part of headroom
 
-// Each workload's forecasts, by its name and then by day. They're kept because several pools may
-// need the same one. A list stops at its last forecast, and a workload that has none isn't listed.
-type Answers = Map<Text, List<Forecast?>>
+// Each workload's growth, by its name. It's kept because several pools may need the same answer. A
+// workload that has no forecast on any day isn't listed, so it takes no room.
+type Answers = Map<Text, Growth>
+
+type Growth {
+  // Indexed by day.
+  loads: List<Resources> = [],
+  // Only the days on which the model changes, since a name for every day would double the memory.
+  models: List<ModelChange> = [],
+}
+
+// The model is none if there's no forecast from this day on.
+type ModelChange { day: Day, model: Text? }
+
+fn Growth.model_on(self, day: Day) -> Text? {
+  try @models.last_where(change => change.day <= day)?.model
+}
 
 // The lookup for a program that gives none. Every workload keeps the load that it has in the plan.
 pub fn no_forecast(_workload: Workload, _day: Day) -> Forecast? { none }
@@ -16,28 +30,33 @@ fn answers_for<E>(
 ) -> Answers fails Problem | E {
   var answers = Answers()
   for workload in workloads {
-    forecasts = workload_forecasts(workload, last_day, forecast)
-    if not forecasts.is_empty() { answers[workload.name] = forecasts }
+    growth = growth_of(workload, last_day, forecast)
+    if not growth.loads.is_empty() { answers[workload.name] = growth }
   }
 
   answers
 }
 
-fn workload_forecasts<E>(
+fn growth_of<E>(
   workload: Workload,
   last_day: Size,
   forecast: readonly fn(Workload, Day) -> Forecast? fails E,
-) -> List<Forecast?> fails Problem | E {
-  var forecasts = List<Forecast?>()
+) -> Growth fails Problem | E {
+  var growth = Growth {}
   for yesterday in 0..last_day {
     day = yesterday + 1
-    answer = ask_workload(workload, day, forecast) else continue
-    if not answer.demand.is_amount() { fail Problem.bad_forecast(workload.name, day) }
-    forecasts.grow_to(day, none)
-    forecasts.push(answer)
+    answer = ask_workload(workload, day, forecast)
+    if answer?.model != growth.model_on(day) {
+      growth.models.push(ModelChange { day, model: answer?.model })
+    }
+
+    load = answer?.demand else continue
+    if not load.is_amount() { fail Problem.bad_forecast(workload.name, day) }
+    growth.loads.grow_to(last_day + 1, workload.load)
+    growth.loads[day] = load
   }
 
-  forecasts
+  growth
 }
 
 // As with `ask`, the planning tool is only ever asked about a workload through this.
@@ -51,7 +70,5 @@ fn ask_workload<E>(
   forecast(workload, day)
 }
 
-// A workload's load on a day, given its own forecasts.
-fn Workload.load_on(self, day: Day, forecasts: [Forecast?]) -> Resources {
-  if forecasts.get(day) is some(some(forecast)) { forecast.demand } else { @load }
-}
+// A workload's load on a day, given its own loads, of which there are none if it has no forecast.
+fn Workload.load_on(self, day: Day, loads: [Resources]) -> Resources { loads.get(day) else @load }

@@ -106,10 +106,10 @@ proof fn only_visitors_have_starting_load(
   }
 }
 
-// Whether each workload's own forecasts are at the same position as it is.
-spec fn lists_forecasts(forecasts: [[Forecast?]], workloads: [Workload], answers: Answers) -> Bool {
-  forecasts.size == workloads.size and every at, workload in workloads {
-    identical(forecasts[at], answers.get(workload.name) else [])
+// Whether each workload's own loads are at the same position as it is.
+spec fn lists_loads(loads: [[Resources]], workloads: [Workload], answers: Answers) -> Bool {
+  loads.size == workloads.size and every at, workload in workloads {
+    identical(loads[at], answers.get(workload.name)?.loads else [])
   }
 }
 

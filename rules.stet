@@ -159,14 +159,10 @@ spec fn load_at_start(workloads: [Workload], pool: Str) -> Resources {
   if last.pool == pool { others + last.load } else { others }
 }
 
-spec fn answer_for(workload: Workload, answers: Answers, day: Int) -> Forecast? {
-  forecasts = try answers.get(workload.name)
-  if 0 <= day < forecasts.size { forecasts[day] } else { none }
-}
-
 // A workload's load is its forecast for the day, or the plan's if there's none.
 spec fn load_of(workload: Workload, answers: Answers, day: Int) -> Resources {
-  if answer_for(workload, answers, day) is some(answer) { answer.demand } else { workload.load }
+  growth = answers.get(workload.name) else return workload.load
+  if 0 <= day < growth.loads.size { growth.loads[day] } else { workload.load }
 }
 
 // One day's load of the workloads that start in a pool, wherever they are by then.

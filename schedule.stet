@@ -10,14 +10,14 @@ type Schedule {
   removals: List<Removal>,
   // Those that are in the pool at any time.
   workloads: List<Workload>,
-  // Each of those workloads' forecasts, so that they needn't be found in `answers` every day.
-  forecasts: List<[Forecast?]>,
-  answers: ProofOnly<Answers>,
+  answers: read Answers,
+  // Each of those workloads' loads, so that they needn't be found in `answers` every day.
+  loads: List<[Resources]>,
   // Each day's load of the workloads that start here, which the pool's own forecast includes.
   starting_loads: List<Resources>,
 }
   claim every arrival in @arrivals { arrival.pool == @pool.name }
-  claim lists_forecasts(@forecasts, @workloads, @answers)
+  claim lists_loads(@loads, @workloads, @answers)
   claim every day, load in @starting_loads {
     identical(load, starters_load(@workloads, @answers, @pool.name, day))
   }
@@ -71,35 +71,35 @@ fn Plan.visitors_by_pool(self) -> Map<Text, List<read Workload>> {
 
 fn Changes.schedule_for(self, pool: Pool, answers: Answers, day_count: Size) -> Schedule {
   workloads: List<Workload> = (@workloads.get(pool.name) else []).map(workload => workload)
-  forecasts: List<[Forecast?]> = workloads.map(workload => answers.get(workload.name) else [])
+  loads: List<[Resources]> = workloads.map(workload => answers.get(workload.name)?.loads else [])
   Schedule {
     pool,
     arrivals: @arrivals.get(pool.name) else [],
     removals: @removals.get(pool.name) else [],
-    starting_loads: starting_loads(workloads, forecasts, pool.name, day_count),
+    starting_loads: starting_loads(workloads, loads, pool.name, day_count),
     workloads,
-    forecasts,
-    answers: proof_only(answers),
+    answers,
+    loads,
   }
 }
 
 fn starting_loads(
   workloads: [Workload],
-  forecasts: [[Forecast?]],
+  loads: [[Resources]],
   pool: Str,
   day_count: Size,
 ) -> List<Resources> {
-  if forecasts.all(own => own.is_empty()) {
+  if loads.all(own => own.is_empty()) {
     return List.filled(day_count, starting_load(workloads, pool))
   }
 
-  var loads = List.filled(day_count, Resources {})
+  var totals = List.filled(day_count, Resources {})
   for at, workload in workloads {
     if workload.pool != pool { continue }
-    for day in 0..day_count { loads[day] += workload.load_on(day, forecasts[at]) }
+    for day in 0..day_count { totals[day] += workload.load_on(day, loads[at]) }
   }
 
-  loads
+  totals
 }
 
 fn starting_load(workloads: [Workload], pool: Str) -> Resources {
@@ -166,7 +166,7 @@ fn Schedule.used_on(self, day: Day, demand: Resources) -> Resources {
   for at, workload in @workloads {
     invariant identical(load, load_on_day(@workloads[..at], @answers, @pool.name, day))
 
-    if workload.pool_on(day) == @pool.name { load += workload.load_on(day, @forecasts[at]) }
+    if workload.pool_on(day) == @pool.name { load += workload.load_on(day, @loads[at]) }
   }
 
   @remaining_on(day, demand) + load
