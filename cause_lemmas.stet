@@ -61,6 +61,7 @@ spec fn is_tipping_step(
     :already_short => day == 0 and is_short_after(schedule, resource, day, demand, 0)
     :growth(name) =>
       day > 0 and name == forecast.model and is_short_after(schedule, resource, day, demand, 0)
+    :workload_growth(_, _) => day > 0 and is_short_after(schedule, resource, day, demand, 0)
     :migration(name) => any at, workload in schedule.workloads {
       workload.name == name
         and not is_short_after(schedule, resource, day, demand, at)
@@ -321,7 +322,7 @@ proof fn tipping_step_is_cause(
   Shortage { plan, answers, pool, day, .. } = shortage
   moves = schedule.workloads.size
   match cause {
-    :already_short | :growth(_) => {
+    :already_short | :growth(_) | :workload_growth(_, _) => {
       same_load_at_dawn(plan.workloads, answers, pool.name, day)
       same_hosts_at_dawn(plan, removals, removals.size, pool.name, day, -moves)
       same_totals_same_verdict(schedule, removals, shortage, 0, 0, 0)
@@ -342,4 +343,29 @@ proof fn tipping_step_is_cause(
       host_is_cause(schedule, removals, shortage, at)
     }
   }
+}
+
+// The same as `rose_most`, but from a schedule's own figures.
+spec fn is_scheduled_riser(
+  cause: Cause,
+  schedule: Schedule,
+  resource: Resource,
+  day: Int,
+  forecasts: [Forecast],
+) -> Bool {
+  Schedule { pool, workloads, answers, .. } = schedule
+  rises = Rises { answers, pool: pool.name, resource, day }
+  0 < day < forecasts.size
+    and rose_most(
+      cause,
+      rises,
+      workloads,
+      rises.of_pool(workloads, forecasts[day - 1].demand, forecasts[day].demand),
+      scheduled_error(schedule, day),
+    )
+}
+
+spec fn is_top_riser(riser: Riser?, rises: Rises, workloads: [Workload]) -> Bool {
+  top = rises.top(workloads) else return riser is none
+  riser is some(found) and found.name == top.name and identical(found.rise, rises.rounded(top))
 }

@@ -96,6 +96,7 @@ spec fn is_cause(cause: Cause, shortage: Shortage) -> Bool {
   match cause {
     :already_short => day == 0 and has_begun(shortage, 0, 0)
     :growth(name) => day > 0 and name == forecast.model and has_begun(shortage, 0, 0)
+    :workload_growth(_, _) => day > 0 and has_begun(shortage, 0, 0)
     :migration(name) => any at, workload in plan.workloads {
       workload.name == name
         and moves_in(workload, pool.name, day)

@@ -2,9 +2,16 @@
 
 part of headroom
 
-// `already_short` means that the pool's current use was enough. The other cases name the growth
-// model, the workload that moved in, or the host that was removed.
-pub type Cause = already_short | growth(Text) | migration(Text) | decommission(Text)
+// `already_short` means that the pool's current use was enough. The other cases name the pool's
+// growth model, the workload that moved in, the host that was removed, or the workload that grew
+// and its model. It has none if it rose by going back to the plan's load, on a day without a
+// forecast.
+pub type Cause =
+  | already_short
+  | growth(Text)
+  | migration(Text)
+  | decommission(Text)
+  | workload_growth(Text, Text?)
 
 Cause is Shown {
   fn text(self) -> Text {
@@ -13,6 +20,7 @@ Cause is Shown {
       :growth(model) => "growth ({model})"
       :migration(workload) => "the migration of {workload}"
       :decommission(host) => "the decommission of {host}"
+      :workload_growth(workload, model) => "the growth of {workload} ({model else "no forecast"})"
     }
   }
 }
@@ -20,14 +28,23 @@ Cause is Shown {
 // The pool has to be short of the resource at the end of the day. A day is taken to go in this
 // order: whatever makes room, growth, a step for each workload, and a step for each removal. No
 // step makes room, so a binary search finds the one that began the shortage.
-fn Schedule.cause(self, resource: Resource, day: Day, forecast: Forecast) -> Cause {
-  proved require day >= 0
-  claim if is_short_after(self, resource, day, forecast.demand, @workloads.size + @removals.size) {
-    is_tipping_step(result, self, resource, day, forecast)
+fn Schedule.cause(self, resource: Resource, day: Day, forecasts: [Forecast]) -> Cause {
+  proved require 0 <= day < forecasts.size
+  claim if is_short_after(
+    self,
+    resource,
+    day,
+    forecasts[day].demand,
+    @workloads.size + @removals.size,
+  ) {
+    is_tipping_step(result, self, resource, day, forecasts[day])
   }
 
+  claim if day > 0 { is_scheduled_riser(result, self, resource, day, forecasts) }
+
+  forecast = forecasts[day]
   if @level_after(0, day, forecast.demand).is_short_of(resource) {
-    return if day == 0 { :already_short } else { :growth(forecast.model) }
+    return if day == 0 { :already_short } else { @growth_cause(resource, day, forecasts) }
   }
 
   var fits = 0, short = @workloads.size + @removals.size
@@ -46,6 +63,49 @@ fn Schedule.cause(self, resource: Resource, day: Day, forecast: Forecast) -> Cau
 
   if fits < @workloads.size { return :migration(@workloads[fits].name) }
   :decommission(@removals[fits - @workloads.size].decommission.host)
+}
+
+// Names what rose most since the day before. Rises that round to zero tie with no rise at all, so
+// the pool only takes part if it rose, and by more than the error of taking its workloads out.
+fn Schedule.growth_cause(self, resource: Resource, day: Day, forecasts: [Forecast]) -> Cause {
+  proved require 0 < day < forecasts.size
+  claim result is :workload_growth(_, _) or result == :growth(forecasts[day].model)
+  claim is_scheduled_riser(result, self, resource, day, forecasts)
+
+  own = Cause.growth(forecasts[day].model)
+  Riser { name, rise } = @top_riser(resource, day) else return own
+  own_rise = @remaining_on(day, forecasts[day].demand).get(resource)
+    - @remaining_on(day - 1, forecasts[day - 1].demand).get(resource)
+  if own_rise > @error_on(day).get(resource) and to_millionths(own_rise) >= rise { return own }
+  :workload_growth(name, @answers.get(name)?.model_on(day))
+}
+
+// A workload, and how much its load rose, to six decimals.
+type Riser { name: Str, rise: F64 }
+
+// Of the workloads that were here yesterday too, the first that rose most, or none if none rose.
+fn Schedule.top_riser(self, resource: Resource, day: Day) -> Riser? {
+  spec rises = Rises { answers: @answers, pool: @pool.name, resource, day }
+
+  proved require day > 0
+  claim is_top_riser(result, rises, @workloads)
+
+  var top: Riser? = none
+  for at, workload in @workloads {
+    invariant is_top_riser(top, rises, @workloads[..at])
+
+    rise = workload.load_on(day, @loads[at]).get(resource)
+      - workload.load_on(day - 1, @loads[at]).get(resource)
+    if rise > 0.0
+        and workload.pool_on(day) == @pool.name
+        and workload.pool_on(day - 1) == @pool.name {
+      riser = Riser { name: workload.name, rise: to_millionths(rise) }
+      if top is some(leader) and leader.rise >= riser.rise { continue }
+      top = riser
+    }
+  }
+
+  top
 }
 
 // The pool's figures after some of a day's steps. They're added up afresh, since taking a change

@@ -3,7 +3,7 @@
 pub module
 
 part resources, plan, checks, removals, growth, schedule, outlook, causes
-part rules, cause_rules, refusal_rules, lemmas, cause_lemmas
+part rules, cause_rules, growth_rules, refusal_rules, lemmas, cause_lemmas
 
 // The planning tool's answer for one pool or one workload on one day.
 pub data Forecast {
@@ -75,6 +75,16 @@ pub fn project<E>(
       every at, outlook in result.pools {
         if outlook.exhaustion is some(exhaustion) {
           reports_causes(plan, answers, plan.pools[at], exhaustion)
+        }
+      }
+    }
+  }
+
+  claim if succeeds {
+    any answers_for returned answers {
+      every at, outlook in result.pools {
+        if outlook.exhaustion is some(exhaustion) {
+          reports_risers(plan, answers, plan.pools[at], exhaustion)
         }
       }
     }

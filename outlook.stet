@@ -72,6 +72,18 @@ fn project_pool(
       and names_causes(plan, answers, schedule.pool, exhaustion, forecasts[exhaustion.day])
   }
 
+  claim if succeeds and result.exhaustion is some(exhaustion) and exhaustion.day > 0 {
+    exhaustion.day < forecasts.size
+      and names_risers(
+        plan,
+        answers,
+        schedule.pool,
+        exhaustion,
+        forecasts[exhaustion.day - 1].demand,
+        forecasts[exhaustion.day].demand,
+      )
+  }
+
   pool = schedule.pool
   var days = List<Level>()
   for day, forecast in forecasts {
@@ -97,7 +109,7 @@ fn project_pool(
   day = days.find_where(level => level.is_short())
     else return Outlook { pool: pool.name, days, exhaustion: none }
 
-  shortfalls = schedule.shortfalls(day, days[day], forecasts[day])
+  shortfalls = schedule.shortfalls(day, days[day], forecasts)
   prove every shortfall in shortfalls {
     is_cause(shortfall.cause, Shortage {
       plan,
@@ -125,18 +137,24 @@ fn project_pool(
   Outlook { pool: pool.name, days, exhaustion: Exhaustion { day, shortfalls } }
 }
 
-fn Schedule.shortfalls(self, day: Day, level: Level, forecast: Forecast) -> List<Shortfall> {
-  proved require day >= 0
+fn Schedule.shortfalls(self, day: Day, level: Level, forecasts: [Forecast]) -> List<Shortfall> {
+  proved require 0 <= day < forecasts.size
   claim lists_shortfalls(level, result)
   claim every shortfall in result {
     if is_short_after(
       self,
       shortfall.resource,
       day,
-      forecast.demand,
+      forecasts[day].demand,
       @workloads.size + @removals.size,
     ) {
-      is_tipping_step(shortfall.cause, self, shortfall.resource, day, forecast)
+      is_tipping_step(shortfall.cause, self, shortfall.resource, day, forecasts[day])
+    }
+  }
+
+  claim every shortfall in result {
+    if day > 0 {
+      is_scheduled_riser(shortfall.cause, self, shortfall.resource, day, forecasts)
     }
   }
 
@@ -144,6 +162,6 @@ fn Schedule.shortfalls(self, day: Day, level: Level, forecast: Forecast) -> List
     resource,
     used: level.used.get(resource),
     limit: level.limit.get(resource),
-    cause: @cause(resource, day, forecast),
+    cause: @cause(resource, day, forecasts),
   })
 }

@@ -1,7 +1,7 @@
 // A workload's growth moves with it.
 
 import headroom {
-  Cause, Day, Forecast, Migration, Outlook, Plan, Progress, Projection, Resource, Workload, project,
+  Day, Forecast, Migration, Outlook, Plan, Progress, Projection, Resource, Workload, project,
 }
 import ./helpers { cpu, decommission, move, only, pool, workload }
 
@@ -45,7 +45,7 @@ test "a workload takes its growth along, even if its old pool's forecast leaves 
   expect old_pool.days[30..].all(level => level.used == cpu(0) and level.limit == cpu(0))
   expect verdict(old_pool) == "never short"
   expect new_pool.days[30].used == cpu(130)
-  expect new_pool.exhaustion?.day == 101
+  expect verdict(new_pool) == "day 101: 201 of 200, from the growth of search (linear)"
 }
 
 test "a late workload brings the load that it has by then" {
@@ -57,7 +57,18 @@ test "a late workload brings the load that it has by then" {
 
 test "a stalled workload grows where it is" {
   pools = year(retiring_old(:stalled), linear).pools
-  expect pools.map(outlook => outlook.exhaustion?.day) == [191, none]
+  expect pools.map(verdict)
+    == ["day 191: 291 of 290, from the growth of search (linear)", "never short"]
+}
+
+test "whatever rose most is named, and a tie goes to the pool" {
+  (new_growth, expected) = each(
+    (2.0, "day 34: 202 of 200, from growth (new's own)"),
+    (1.0, "day 51: 202 of 200, from growth (new's own)"),
+    (0.5, "day 67: 200.5 of 200, from the growth of search (linear)"),
+  )
+
+  expect verdict(year(retiring_old(), linear, new_growth: new_growth).pools[1]) == expected
 }
 
 test "without a forecast of its own, a workload leaves the growth behind" {

@@ -336,6 +336,7 @@ test "nothing is blamed for a shortage that it didn't add to" (drawn: Drawn) {
             > drawn.pools[pool].limit(resource, drawn.capacity(pool, resource))
         :growth(_) => expect day > 0
           and drawn.demand(pool, resource, day) > drawn.demand(pool, resource, day - 1)
+        :workload_growth(_, _) => panic("no workload has a forecast")
         :migration(name) =>
           expect plan.workloads.any(each => each.name == name and each.load.get(resource) > 0.0)
         :decommission(host) => expect plan.decommissions.any(
