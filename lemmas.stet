@@ -106,6 +106,24 @@ proof fn only_visitors_have_starting_load(
   }
 }
 
+proof fn only_visitors_have_peak_load(
+  workloads: [Workload],
+  answers: Answers,
+  pool: Str,
+  day: Int,
+) {
+  decreases max(day + 1, 0)
+  claim identical(
+    peak_load(visitors(workloads, pool), answers, pool, day),
+    peak_load(workloads, answers, pool, day),
+  )
+
+  if day >= 0 {
+    only_visitors_have_peak_load(workloads, answers, pool, day - 1)
+    only_visitors_have_starting_load(workloads, answers, pool, day)
+  }
+}
+
 // Whether each workload's own loads are at the same position as it is.
 spec fn lists_loads(loads: [[Resources]], workloads: [Workload], answers: Answers) -> Bool {
   loads.size == workloads.size and every at, workload in workloads {
@@ -117,7 +135,7 @@ spec fn scheduled_error(schedule: Schedule, day: Int) -> Resources {
   Schedule { pool, arrivals, removals, workloads, answers, .. } = schedule
   count = arrivals.size + removals.size + workloads.size
   error_in(pool.capacity + arrived_capacity(arrivals, pool.name, day), count)
-    + error_in(starters_load(workloads, answers, pool.name, 0), count)
+    + error_in(peak_load(workloads, answers, pool.name, day), count)
 }
 
 proof fn same_host_count(plan: Plan, removals: [Removal], count: Int, pool: Str) {
@@ -137,5 +155,6 @@ proof fn same_error(schedule: Schedule, plan: Plan, removals: [Removal], day: In
   )
 
   other_arrivals_add_nothing(plan.arrivals, schedule.pool.name, day)
+  only_visitors_have_peak_load(plan.workloads, schedule.answers, schedule.pool.name, day)
   same_host_count(plan, removals, removals.size, schedule.pool.name)
 }

@@ -55,6 +55,23 @@ fn Resources.beyond(self, part: Resources) -> Resources {
   }
 }
 
+// The larger amount of each resource.
+fn Resources.at_least(self, other: Resources) -> Resources {
+  claim every resource: Resource {
+    identical(
+      amount_of(result, resource),
+      max(amount_of(self, resource), amount_of(other, resource)),
+    )
+  }
+
+  Resources {
+    cpu: max(@cpu, other.cpu),
+    memory: max(@memory, other.memory),
+    disk: max(@disk, other.disk),
+    network: max(@network, other.network),
+  }
+}
+
 // Rounds to six decimal places. Without this, loads of 0.1 and 0.2 would exceed a limit of 0.3.
 fn Resources.rounded(self) -> Resources {
   claim every resource: Resource {

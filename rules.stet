@@ -48,8 +48,8 @@ spec fn Workload.visits(self, pool: Str) -> Bool {
   @pool == pool or @migrations.any(migration => migration.to == pool)
 }
 
-// A pool's error goes by its own changes, all the capacity it has had, and its workloads' first
-// load.
+// A pool's error goes by its own changes, all the capacity it has had, and its workloads'
+// highest load.
 spec fn allowed_error(plan: Plan, answers: Answers, pool: Pool, day: Int) -> Resources {
   opaque
 
@@ -57,7 +57,7 @@ spec fn allowed_error(plan: Plan, answers: Answers, pool: Pool, day: Int) -> Res
     + plan.decommissions.filter(host => host.pool == pool.name).size
     + plan.workloads.filter(workload => workload.visits(pool.name)).size
   error_in(pool.capacity + arrived_capacity(plan.arrivals, pool.name, day), count)
-    + error_in(starters_load(plan.workloads, answers, pool.name, 0), count)
+    + error_in(peak_load(plan.workloads, answers, pool.name, day), count)
 }
 
 // The limit is whatever capacity there is beyond the headroom, or the use if that's above it by no
@@ -170,6 +170,12 @@ spec fn starters_load(workloads: [Workload], answers: Answers, pool: Str, day: I
   last = workloads.last() else return Resources {}
   others = starters_load(workloads[..workloads.size - 1], answers, pool, day)
   if last.pool == pool { others + load_of(last, answers, day) } else { others }
+}
+
+spec fn peak_load(workloads: [Workload], answers: Answers, pool: Str, day: Int) -> Resources {
+  if day < 0 { return Resources {} }
+  peak_load(workloads, answers, pool, day - 1)
+    .at_least(starters_load(workloads, answers, pool, day))
 }
 
 spec fn remaining_demand(

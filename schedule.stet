@@ -15,11 +15,17 @@ type Schedule {
   loads: List<[Resources]>,
   // Each day's load of the workloads that start here, which the pool's own forecast includes.
   starting_loads: List<Resources>,
+  // The highest of those by each day.
+  peak_loads: List<Resources>,
 }
   claim every arrival in @arrivals { arrival.pool == @pool.name }
   claim lists_loads(@loads, @workloads, @answers)
   claim every day, load in @starting_loads {
     identical(load, starters_load(@workloads, @answers, @pool.name, day))
+  }
+  claim @peak_loads.size == @starting_loads.size
+  claim every day, load in @peak_loads {
+    identical(load, peak_load(@workloads, @answers, @pool.name, day))
   }
 
 // A plan's changes by the name of each pool that they touch, in the plan's order.
@@ -72,11 +78,13 @@ fn Plan.visitors_by_pool(self) -> Map<Text, List<read Workload>> {
 fn Changes.schedule_for(self, pool: Pool, answers: Answers, day_count: Size) -> Schedule {
   workloads: List<Workload> = (@workloads.get(pool.name) else []).map(workload => workload)
   loads: List<[Resources]> = workloads.map(workload => answers.get(workload.name)?.loads else [])
+  starting = starting_loads(workloads, loads, pool.name, day_count)
   Schedule {
     pool,
     arrivals: @arrivals.get(pool.name) else [],
     removals: @removals.get(pool.name) else [],
-    starting_loads: starting_loads(workloads, loads, pool.name, day_count),
+    peak_loads: peaks(starting),
+    starting_loads: starting,
     workloads,
     answers,
     loads,
@@ -100,6 +108,14 @@ fn starting_loads(
   }
 
   totals
+}
+
+fn peaks(loads: [Resources]) -> List<Resources> {
+  var peak = Resources {}
+  loads.map(load => {
+    peak = peak.at_least(load)
+    peak
+  })
 }
 
 fn starting_load(workloads: [Workload], pool: Str) -> Resources {
@@ -141,12 +157,13 @@ fn Schedule.arrived_by(self, day: Day) -> Resources {
 }
 
 // How far out a day's figures could be. Subtracting leaves the error of a large total in a small
-// result, so this goes by the totals from before any host or workload has left.
+// result, so this goes by the totals from before any host or workload has left. It never shrinks,
+// or a pool could run short on a day when nothing rose.
 fn Schedule.error_on(self, day: Day) -> Resources {
   claim identical(result, scheduled_error(self, day))
 
   count = @arrivals.size + @removals.size + @workloads.size
-  (@pool.capacity + @arrived_by(day)).float_error(count) + @starting_loads[0].float_error(count)
+  (@pool.capacity + @arrived_by(day)).float_error(count) + @peak_loads[day].float_error(count)
 }
 
 // The pool's demand without the workloads that start here. If it's below their load, nothing else

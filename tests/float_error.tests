@@ -1,7 +1,7 @@
 // A float's error must never be taken for a shortage, or for a flaw in the plan.
 
-import headroom { Headroom, Plan, Pool }
-import ./helpers { arrival, decommission, exhaustion_days, move, pool, workload }
+import headroom { Forecast, Headroom, Plan, Pool, project }
+import ./helpers { arrival, cpu, decommission, exhaustion_days, move, pool, workload }
 
 // 4,680 GiB is 4.5703125 TiB, which is halfway between two millionths.
 test "a pool that's just at its limit isn't short, even if that's a tie to round" {
@@ -36,4 +36,45 @@ test "thousands of workloads can just fill a pool, coming from one that has room
   }
 
   expect exhaustion_days(plan) == [none, none]
+}
+
+test "thousands of workloads can grow far beyond the pool that they left" {
+  plan = Plan {
+    pools: [pool("a", F64(disk_count), F64(disk_count)), pool("b", 0, 2 * all_disks)],
+    workloads: List.filled_by(disk_count, at => workload("{at}", "a", 1, [move("b", 1)])),
+    decommissions: [decommission("old", "a", 1, F64(disk_count))],
+  }
+
+  size = disk * F64(each(1..=20)) / 10
+  projection = project(
+    plan,
+    2,
+    (each_pool, _) => Forecast { model: "step", demand: each_pool.used * size },
+    (_, _) => Forecast { model: "step", demand: cpu(size) },
+  )
+
+  expect projection.soonest_first().is_empty()
+}
+
+// Pool a is left with 2^-10, which a float's error in a trillion could explain.
+test "a workload that shrinks elsewhere doesn't make its old pool short" {
+  excess = 1.0 / 1024
+  plan = Plan {
+    pools: [pool("a", 0, 0), pool("b", 0, 1e12)],
+    workloads: [workload("x", "a", 0, [move("b", 1)])],
+  }
+
+  loads: List<F64> = [0, 1e12, 1]
+  projection = project(
+    plan,
+    2,
+    (each_pool, day) => Forecast {
+      model: "spike",
+      demand: cpu(if each_pool.name == "a" { loads[day] + excess } else { 0 }),
+    },
+    (_, day) => Forecast { model: "spike", demand: cpu(loads[day]) },
+  )
+
+  expect projection.pools[0].days[1].used == projection.pools[0].days[2].used
+  expect projection.soonest_first().is_empty()
 }
