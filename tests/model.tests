@@ -33,24 +33,53 @@ data DrawnPool {
   is_percent: Bool,
   growth: Mix,
   slump: When?,
+  includes_workload_growth: Bool,
   hosts: [DrawnHost; host_count],
 }
 
 data DrawnArrival { pool: PoolIndex, day: When, capacity: Mix }
 data DrawnMove { to: PoolIndex, gap: When, delay: When?, is_off: [Bool; host_count] }
 
-// The first move's gap is counted from `days_ago`, so moves may have been due before today.
-data DrawnWorkload { pool: PoolIndex, load: Mix, days_ago: When, moves: List<DrawnMove> }
+// The first move's gap is counted from `days_ago`, so moves may have been due before today. There's
+// no forecast for a workload without growth, or on its blank day.
+data DrawnWorkload {
+  pool: PoolIndex,
+  load: Mix,
+  days_ago: When,
+  moves: List<DrawnMove>,
+  growth: Mix?,
+  blank_day: When?,
+}
 
 pub data Drawn {
   unit: Unit,
   pools: [DrawnPool; pool_count],
   arrivals: List<DrawnArrival>,
   workloads: List<DrawnWorkload>,
+  has_workload_lookup: Bool,
 }
 
-fn Drawn.starting_load(self, pool: Int, resource: Resource) -> Int {
-  @workloads.filter(workload => workload.pool == pool).sum(workload => workload.load[Int(resource)])
+// The model that a workload has on a day, if it has a forecast.
+fn Drawn.model(self, at: Int, day: Int) -> Text? {
+  DrawnWorkload { growth, blank_day, .. } = @workloads[at]
+  if not @has_workload_lookup or day == 0 or growth is none or blank_day == day { return none }
+  "workload {at}, phase {day / 3 % 2}"
+}
+
+fn Drawn.load(self, at: Int, resource: Resource, day: Int) -> Int {
+  load = @workloads[at].load[Int(resource)]
+  growth = @workloads[at].growth else return load
+  if @model(at, day) is none { return load }
+  max(load + [0, 1, -1, 2, 1, 0, 3][growth[Int(resource)]] * day, 0)
+}
+
+fn Drawn.starting_load(self, pool: Int, resource: Resource, day: Int = 0) -> Int {
+  var total = 0
+  for at, workload in @workloads {
+    if workload.pool == pool { total += @load(at, resource, day) }
+  }
+
+  total
 }
 
 fn Drawn.used(self, pool: Int, resource: Resource) -> Int { @starting_load(pool, resource) + 12 }
@@ -63,7 +92,12 @@ fn Drawn.capacity(self, pool: Int, resource: Resource) -> Int {
 fn Drawn.demand(self, pool: Int, resource: Resource, day: Int) -> Int {
   if day > 0 and @pools[pool].slump == day { return 0 }
   daily_growth = [-1, -1, 0, 0, 1, -2, 2][@pools[pool].growth[Int(resource)]]
-  max(@used(pool, resource) + daily_growth * day, 0)
+  load_day = if @pools[pool].includes_workload_growth { day } else { 0 }
+  max(12 + @starting_load(pool, resource, load_day) + daily_growth * day, 0)
+}
+
+fn Drawn.remaining(self, pool: Int, resource: Resource, day: Int) -> Int {
+  max(@demand(pool, resource, day) - @starting_load(pool, resource, day), 0)
 }
 
 fn DrawnPool.percent(self, resource: Resource) -> Int { 3 * @margin[Int(resource)] }
@@ -204,6 +238,10 @@ fn Drawn.simulate_pool(self, pool: Int, resource: Resource) -> List<Simulated> {
     }
 
     var incoming = List<Int>()
+    var top_rise = @remaining(pool, resource, day) - other_demand
+    var top_riser = Cause.growth("{pool} on day {day}")
+    used += top_rise
+    other_demand += top_rise
     for at, workload in @workloads {
       was_here = workload.source(finished[at]) == pool
       while workload.expected(finished[at]) is some(expected) and expected <= day {
@@ -211,20 +249,26 @@ fn Drawn.simulate_pool(self, pool: Int, resource: Resource) -> List<Simulated> {
       }
 
       is_here = workload.source(finished[at]) == pool
-      if was_here and not is_here { used -= workload.load[column] }
+      earlier_load = @load(at, resource, max(day - 1, 0))
+      if was_here and not is_here { used -= earlier_load }
       if is_here and not was_here { incoming.push(at) }
+      if was_here and is_here {
+        rise = @load(at, resource, day) - earlier_load
+        used += rise
+        if rise > top_rise {
+          top_rise = rise
+          top_riser = :workload_growth("{at}", @model(at, day))
+        }
+      }
     }
 
     var cause: Cause? = none
-    used -= other_demand
-    other_demand = max(@demand(pool, resource, day) - @starting_load(pool, resource), 0)
-    used += other_demand
     if 100 * used > drawn.limit(resource, capacity) {
-      cause = if day == 0 { :already_short } else { :growth("{pool} on day {day}") }
+      cause = if day == 0 { :already_short } else { top_riser }
     }
 
     for at in incoming {
-      used += @workloads[at].load[column]
+      used += @load(at, resource, day)
       if cause is none and 100 * used > drawn.limit(resource, capacity) {
         cause = :migration("{at}")
       }
@@ -260,8 +304,24 @@ pub fn Drawn.forecast(self, pool: Pool, day: Int) -> Forecast {
   Forecast { model: "{pool.name} on day {day}", demand }
 }
 
+fn workload_index(name: Str) -> Int { name.to_int() else panic("a workload is named by its index") }
+
+fn Drawn.workload_forecast(self, workload: Workload, day: Int) -> Forecast? {
+  at = workload_index(workload.name)
+  Forecast { model: try @model(at, day), demand: @unit.given(resource => @load(at, resource, day)) }
+}
+
 fn Drawn.projection(self) -> Projection {
-  project(@plan(), last_day, (pool, day) => @forecast(pool, day))
+  if not @has_workload_lookup {
+    return project(@plan(), last_day, (pool, day) => @forecast(pool, day))
+  }
+
+  project(
+    @plan(),
+    last_day,
+    (pool, day) => @forecast(pool, day),
+    (workload, day) => @workload_forecast(workload, day),
+  )
 }
 
 test "every figure, exhaustion day and cause agrees with the simulation" (drawn: Drawn) {
@@ -316,7 +376,7 @@ test "the pools together use just what's forecast, wherever the workloads are" (
       for at, outlook in pools {
         units = outlook.days[day].used.get(resource) * F64(drawn.unit.per_whole)
         difference += units.round().to_int() else panic("the figures are small")
-        difference -= max(drawn.demand(at, resource, day), drawn.starting_load(at, resource))
+        difference -= max(drawn.demand(at, resource, day), drawn.starting_load(at, resource, day))
       }
 
       expect difference == 0
@@ -335,10 +395,11 @@ test "nothing is blamed for a shortage that it didn't add to" (drawn: Drawn) {
           and 100 * drawn.used(pool, resource)
             > drawn.pools[pool].limit(resource, drawn.capacity(pool, resource))
         :growth(_) => expect day > 0
-          and drawn.demand(pool, resource, day) > drawn.demand(pool, resource, day - 1)
-        :workload_growth(_, _) => panic("no workload has a forecast")
-        :migration(name) =>
-          expect plan.workloads.any(each => each.name == name and each.load.get(resource) > 0.0)
+          and drawn.remaining(pool, resource, day) > drawn.remaining(pool, resource, day - 1)
+        :workload_growth(name, _) => expect day > 0
+          and drawn.load(workload_index(name), resource, day)
+            > drawn.load(workload_index(name), resource, day - 1)
+        :migration(name) => expect drawn.load(workload_index(name), resource, day) > 0
         :decommission(host) => expect plan.decommissions.any(
           each => each.host == host and each.capacity.get(resource) > 0.0
         )
