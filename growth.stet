@@ -9,15 +9,24 @@ type Answers = Map<Text, Growth>
 type Growth {
   // Indexed by day.
   loads: List<Resources> = [],
-  // Only the days on which the model changes, since a name for every day would double the memory.
-  models: List<ModelChange> = [],
+  // A model's name for every day would double the memory.
+  spells: List<Spell> = [],
 }
 
-// The model is none if there's no forecast from this day on.
-type ModelChange { day: Day, model: Text? }
+// Days in a row that have a forecast from the same model.
+type Spell { model: Text, first: Day, last: Day }
 
 fn Growth.model_on(self, day: Day) -> Text? {
-  try @models.last_where(change => change.day <= day)?.model
+  @spells.first_where(spell => spell.first <= day <= spell.last)?.model
+}
+
+fn Growth.add_model(edit self, day: Day, model: Str) {
+  if edit @spells.last() is some(spell) and spell.last == day - 1 and spell.model == model {
+    spell.last = day
+    return
+  }
+
+  @spells.push(Spell { model, first: day, last: day })
 }
 
 // The lookup for a program that gives none. Every workload keeps the load that it has in the plan.
@@ -45,15 +54,11 @@ fn growth_of<E>(
   var growth = Growth {}
   for yesterday in 0..last_day {
     day = yesterday + 1
-    answer = ask_workload(workload, day, forecast)
-    if answer?.model != growth.model_on(day) {
-      growth.models.push(ModelChange { day, model: answer?.model })
-    }
-
-    load = answer?.demand else continue
-    if not load.is_amount() { fail Problem.bad_forecast(workload.name, day) }
+    answer = ask_workload(workload, day, forecast) else continue
+    if not answer.demand.is_amount() { fail Problem.bad_forecast(workload.name, day) }
     growth.loads.grow_to(last_day + 1, workload.load)
-    growth.loads[day] = load
+    growth.loads[day] = answer.demand
+    growth.add_model(day, answer.model)
   }
 
   growth

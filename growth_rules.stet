@@ -33,7 +33,7 @@ spec fn Rises.top(self, workloads: [Workload]) -> Workload? {
 
 spec fn model_of(workload: Workload, answers: Answers, day: Int) -> Text? {
   growth = try answers.get(workload.name)
-  try growth.models.last_where(change => change.day <= day)?.model
+  growth.model_on(day)
 }
 
 // The pool's growth is named if no workload rose, or if its own rise is more than a float's error

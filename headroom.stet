@@ -158,6 +158,7 @@ fn forecasts_for<E>(
   }
 
   var forecasts: List<Forecast> = [Forecast { model: "", demand: pool.used }]
+  forecasts.reserve(last_day)
   for yesterday in 0..last_day {
     day = yesterday + 1
     answer = ask(pool, day, forecast)

@@ -86,6 +86,7 @@ fn project_pool(
 
   pool = schedule.pool
   var days = List<Level>()
+  days.reserve(forecasts.size)
   for day, forecast in forecasts {
     invariant days.size == day and follows_capacity(plan, answers, pool, days)
     invariant follows_use(plan, answers, pool, forecasts, days)

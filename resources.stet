@@ -107,6 +107,8 @@ fn Resources.rounded_to_meet(self, need: Resources, error: Resources) -> Resourc
   }
 
   nearest = @rounded()
+  if Resource.all.all(resource => nearest.get(resource) >= need.get(resource)) { return nearest }
+
   most = (self + error).rounded()
   Resources {
     cpu: raised(nearest.cpu, need.cpu, most.cpu),

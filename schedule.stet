@@ -179,11 +179,14 @@ fn Schedule.used_on(self, day: Day, demand: Resources) -> Resources {
       + load_on_day(@workloads, @answers, @pool.name, day),
   )
 
+  // Without growth, reading `loads` would only slow a large plan down.
+  has_growth = not @answers.is_empty()
   var load = Resources {}
   for at, workload in @workloads {
     invariant identical(load, load_on_day(@workloads[..at], @answers, @pool.name, day))
 
-    if workload.pool_on(day) == @pool.name { load += workload.load_on(day, @loads[at]) }
+    if workload.pool_on(day) != @pool.name { continue }
+    load += if has_growth { workload.load_on(day, @loads[at]) } else { workload.load }
   }
 
   @remaining_on(day, demand) + load
