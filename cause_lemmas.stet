@@ -259,6 +259,7 @@ proof fn same_totals_same_verdict(
   claim is_short_at(schedule, shortage, steps) == has_begun(shortage, workloads, hosts)
 
   other_arrivals_add_nothing(plan.arrivals, pool, day)
+  only_visitors_have_starting_load(plan.workloads, shortage.answers, pool, day)
   same_error(schedule, plan, removals, day)
 }
 
@@ -368,4 +369,38 @@ spec fn is_scheduled_riser(
 spec fn is_top_riser(riser: Riser?, rises: Rises, workloads: [Workload]) -> Bool {
   top = rises.top(workloads) else return riser is none
   riser is some(found) and found.name == top.name and identical(found.rise, rises.rounded(top))
+}
+
+proof fn only_visitors_rise(rises: Rises, workloads: [Workload]) {
+  claim identical(rises.top(visitors(workloads, rises.pool)), rises.top(workloads))
+
+  if workloads.size > 0 { only_visitors_rise(rises, workloads[..workloads.size - 1]) }
+}
+
+proof fn same_riser(
+  cause: Cause,
+  schedule: Schedule,
+  plan: Plan,
+  removals: [Removal],
+  resource: Resource,
+  day: Int,
+  forecasts: [Forecast],
+) {
+  require is_schedule_for(schedule, plan, removals), 0 < day < forecasts.size
+  require is_scheduled_riser(cause, schedule, resource, day, forecasts)
+
+  spec pool = schedule.pool
+  spec rises = Rises { answers: schedule.answers, pool: pool.name, resource, day }
+  claim rose_most(
+    cause,
+    rises,
+    plan.workloads,
+    rises.of_pool(plan.workloads, forecasts[day - 1].demand, forecasts[day].demand),
+    allowed_error(plan, schedule.answers, pool, day),
+  )
+
+  only_visitors_rise(rises, plan.workloads)
+  only_visitors_have_starting_load(plan.workloads, schedule.answers, pool.name, day)
+  only_visitors_have_starting_load(plan.workloads, schedule.answers, pool.name, day - 1)
+  same_error(schedule, plan, removals, day)
 }

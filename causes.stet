@@ -29,7 +29,7 @@ Cause is Shown {
 // order: whatever makes room, growth, a step for each workload, and a step for each removal. No
 // step makes room, so a binary search finds the one that began the shortage.
 fn Schedule.cause(self, resource: Resource, day: Day, forecasts: [Forecast]) -> Cause {
-  proved require 0 <= day < forecasts.size
+  require 0 <= day < forecasts.size
   claim if is_short_after(
     self,
     resource,
@@ -68,7 +68,7 @@ fn Schedule.cause(self, resource: Resource, day: Day, forecasts: [Forecast]) -> 
 // Names what rose most since the day before. Rises that round to zero tie with no rise at all, so
 // the pool only takes part if it rose, and by more than the error of taking its workloads out.
 fn Schedule.growth_cause(self, resource: Resource, day: Day, forecasts: [Forecast]) -> Cause {
-  proved require 0 < day < forecasts.size
+  require 0 < day < forecasts.size
   claim result is :workload_growth(_, _) or result == :growth(forecasts[day].model)
   claim is_scheduled_riser(result, self, resource, day, forecasts)
 

@@ -21,6 +21,12 @@ fn Growth.model_on(self, day: Day) -> Text? {
 }
 
 fn Growth.add_model(edit self, day: Day, model: Str) {
+  proved require day >= 1 and every spell in @spells { 1 <= spell.first <= spell.last < day }
+  claim every spell in @spells { 1 <= spell.first <= spell.last <= day }
+  claim identical(@loads, old @loads)
+  claim @model_on(day) == model
+  claim every earlier in 0..day { @model_on(earlier) == (old self).model_on(earlier) }
+
   if edit @spells.last() is some(spell) and spell.last == day - 1 and spell.model == model {
     spell.last = day
     return
@@ -37,8 +43,20 @@ fn answers_for<E>(
   last_day: Size,
   forecast: readonly fn(Workload, Day) -> Forecast? fails E,
 ) -> Answers fails Problem | E {
+  proved require have_unique_names(workloads)
+  claim if succeeds {
+    every workload in workloads { keeps_answers(result, workload, last_day) }
+  }
+
+  claim if fails {
+    any workload in workloads { has_bad_answer(workload, last_day) }
+  }
+
   var answers = Answers()
-  for workload in workloads {
+  for at, workload in workloads {
+    invariant every earlier in 0..at { keeps_answers(answers, workloads[earlier], last_day) }
+    invariant every later in at..workloads.size { not answers.has(workloads[later].name) }
+
     growth = growth_of(workload, last_day, forecast)
     if not growth.loads.is_empty() { answers[workload.name] = growth }
   }
@@ -51,8 +69,20 @@ fn growth_of<E>(
   last_day: Size,
   forecast: readonly fn(Workload, Day) -> Forecast? fails E,
 ) -> Growth fails Problem | E {
+  claim if succeeds { lists_answers(result, workload, last_day) }
+  claim if succeeds and result.loads.is_empty() { result.spells.is_empty() }
+  claim if fails { has_bad_answer(workload, last_day) }
+
   var growth = Growth {}
   for yesterday in 0..last_day {
+    invariant lists_answers(growth, workload, yesterday)
+    invariant every spell in growth.spells { 1 <= spell.first <= spell.last <= yesterday }
+    invariant growth.loads.size == last_day + 1
+      or (growth.loads.is_empty() and growth.spells.is_empty())
+    invariant every later in yesterday + 1..growth.loads.size {
+      identical(growth.loads[later], workload.load)
+    }
+
     day = yesterday + 1
     answer = ask_workload(workload, day, forecast) else continue
     if not answer.demand.is_amount() { fail Problem.bad_forecast(workload.name, day) }

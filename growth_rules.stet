@@ -25,15 +25,18 @@ spec fn Rises.has(self, workload: Workload) -> Bool {
 
 // Of those workloads, the first that rose most.
 spec fn Rises.top(self, workloads: [Workload]) -> Workload? {
+  claim if result is some(top) {
+    @has(top) and any workload in workloads { identical(workload, top) }
+  }
+
+  claim every workload in workloads {
+    if @has(workload) { result is some(top) and @rounded(top) >= @rounded(workload) }
+  }
+
   last = workloads.last() else return none
   others = @top(workloads[..workloads.size - 1])
   if not @has(last) { return others }
   if others is some(leader) and @rounded(leader) >= @rounded(last) { others } else { last }
-}
-
-spec fn model_of(workload: Workload, answers: Answers, day: Int) -> Text? {
-  growth = try answers.get(workload.name)
-  growth.model_on(day)
 }
 
 // The pool's growth is named if no workload rose, or if its own rise is more than a float's error

@@ -51,7 +51,23 @@ pub fn project<E>(
     }
   }
 
+  // So a resource that isn't used is never short.
+  claim if succeeds {
+    every outlook in result.pools {
+      every level in outlook.days { is_never_negative(level.limit) }
+    }
+  }
+
   claim if succeeds { reports_removals(plan, result.removals) }
+
+  // The claims below go by one set of answers about the workloads, which are the planning tool's.
+  claim answers_for.calls.size <= 1
+  claim if succeeds {
+    any answers_for returned answers {
+      every workload in plan.workloads { keeps_answers(answers, workload, last_day) }
+    }
+  }
+
   claim if succeeds {
     any answers_for returned answers {
       every at, outlook in result.pools {
@@ -103,9 +119,10 @@ pub fn project<E>(
   }
 
   claim if fails and is_sensible(plan) {
-    answers_for failed _ or any answers_for returned answers {
-      any pool in plan.pools { has_bad_day(plan, answers, pool, last_day) }
-    }
+    (any workload in plan.workloads { has_bad_answer(workload, last_day) })
+      or any answers_for returned answers {
+        any pool in plan.pools { has_bad_day(plan, answers, pool, last_day) }
+      }
   }
 
   plan.check()
@@ -118,6 +135,14 @@ pub fn project<E>(
     // Without this, the proof only just passes.
     invariant every earlier in 0..at {
       every_day_adds_up(plan, answers, plan.pools[earlier], last_day)
+    }
+
+    invariant pools.size == at
+    invariant every earlier, outlook in pools {
+      if outlook.exhaustion is some(exhaustion) {
+        reports_causes(plan, answers, plan.pools[earlier], exhaustion)
+          and reports_risers(plan, answers, plan.pools[earlier], exhaustion)
+      }
     }
 
     forecasts = forecasts_for(pool, last_day, forecast)

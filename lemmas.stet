@@ -158,3 +158,57 @@ proof fn same_error(schedule: Schedule, plan: Plan, removals: [Removal], day: In
   only_visitors_have_peak_load(plan.workloads, schedule.answers, schedule.pool.name, day)
   same_host_count(plan, removals, removals.size, schedule.pool.name)
 }
+
+spec fn have_unique_names(workloads: [Workload]) -> Bool {
+  every at, workload in workloads {
+    every earlier in 0..at { workloads[earlier].name != workload.name }
+  }
+}
+
+// The same as `keeps_answers`, but of one workload's growth.
+spec fn lists_answers(growth: Growth, workload: Workload, last_day: Int) -> Bool {
+  is_answer(none, workload, workload.load_on(0, growth.loads), growth.model_on(0))
+    and every day in 1..last_day + 1 {
+      any ask_workload(asked, when) returned answer {
+        identical(asked, workload)
+          and when == day
+          and is_answer(answer, workload, workload.load_on(day, growth.loads), growth.model_on(day))
+      }
+    }
+}
+
+proof fn fixed_loads_stay(workloads: [Workload], answers: Answers, pool: Str, day: Int) {
+  require every workload in workloads { identical(load_of(workload, answers, day), workload.load) }
+  claim identical(starters_load(workloads, answers, pool, day), load_at_start(workloads, pool))
+
+  if workloads.size > 0 {
+    fixed_loads_stay(workloads[..workloads.size - 1], answers, pool, day)
+  }
+}
+
+spec fn are_peaks(highest: [Resources], loads: [Resources]) -> Bool {
+  highest.size == loads.size and every day, peak in highest {
+    identical(peak, (if day == 0 { Resources {} } else { highest[day - 1] }).at_least(loads[day]))
+  }
+}
+
+proof fn follows_peak(
+  highest: [Resources],
+  loads: [Resources],
+  workloads: [Workload],
+  answers: Answers,
+  pool: Str,
+  day: Int,
+) {
+  require are_peaks(highest, loads), 0 <= day < loads.size
+  require every each_day, load in loads {
+    identical(load, starters_load(workloads, answers, pool, each_day))
+  }
+
+  decreases day
+  claim identical(highest[day], peak_load(workloads, answers, pool, day))
+
+  if day > 0 {
+    follows_peak(highest, loads, workloads, answers, pool, day - 1)
+  }
+}

@@ -32,6 +32,7 @@ fn Pool.level(self, load: Resources, capacity: Resources, error: Resources) -> L
   claim identical(result.used, load.rounded())
   claim identical(result.capacity, capacity.rounded_to_meet(Resources {}, error))
   claim identical(result.limit, limit_for(self, capacity, result.used, error))
+  claim is_never_negative(result.limit)
 
   used = load.rounded()
   Level {
@@ -62,6 +63,10 @@ fn project_pool(
   }
 
   claim if succeeds { reports_earliest_day(result) and reports_shortfalls(result) }
+  claim if succeeds {
+    every level in result.days { is_never_negative(level.limit) }
+  }
+
   claim if succeeds { follows_capacity(plan, answers, schedule.pool, result.days) }
   claim if succeeds {
     follows_use(plan, answers, schedule.pool, forecasts, result.days)
@@ -90,8 +95,10 @@ fn project_pool(
   for day, forecast in forecasts {
     invariant days.size == day and follows_capacity(plan, answers, pool, days)
     invariant follows_use(plan, answers, pool, forecasts, days)
+    invariant every level in days { is_never_negative(level.limit) }
 
     proof done_hosts_are_gone(plan, removals, removals.size, pool.name, day)
+    proof only_visitors_have_starting_load(plan.workloads, answers, pool.name, day)
     level = pool.level(
       schedule.used_on(day, forecast.demand),
       schedule.capacity_on(day),
@@ -122,6 +129,7 @@ fn project_pool(
     })
   } by {
     other_arrivals_add_nothing(plan.arrivals, pool.name, day)
+    only_visitors_have_starting_load(plan.workloads, answers, pool.name, day)
     other_workloads_add_nothing(plan.workloads, answers, pool.name, day)
     done_hosts_are_gone(plan, removals, removals.size, pool.name, day)
     same_error(schedule, plan, removals, day)
@@ -135,11 +143,26 @@ fn project_pool(
     })
   }
 
+  prove every shortfall in shortfalls {
+    if day > 0 {
+      rises = Rises { answers, pool: pool.name, resource: shortfall.resource, day }
+      rose_most(
+        shortfall.cause,
+        rises,
+        plan.workloads,
+        rises.of_pool(plan.workloads, forecasts[day - 1].demand, forecasts[day].demand),
+        allowed_error(plan, answers, pool, day),
+      )
+    }
+  } by {
+    same_riser(shortfall.cause, schedule, plan, removals, shortfall.resource, day, forecasts)
+  }
+
   Outlook { pool: pool.name, days, exhaustion: Exhaustion { day, shortfalls } }
 }
 
 fn Schedule.shortfalls(self, day: Day, level: Level, forecasts: [Forecast]) -> List<Shortfall> {
-  proved require 0 <= day < forecasts.size
+  require 0 <= day < forecasts.size
   claim lists_shortfalls(level, result)
   claim every shortfall in result {
     if is_short_after(

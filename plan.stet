@@ -53,6 +53,8 @@ pub fn Headroom.percent(percent: F64) -> Headroom {
 // The most that a pool of this capacity can use without falling inside its headroom. It can't
 // keep more free than it has, so this is never below zero.
 fn Headroom.limit(self, capacity: Resources) -> Resources {
+  claim is_never_negative(result)
+
   margin = match self {
     :fixed(amount) => amount
     :fraction(fraction) => capacity * fraction

@@ -1,10 +1,11 @@
 // A function that takes a closure is only proved for the closures that the package passes to it.
-// This one may give any answer, give another when it's asked again, or fail.
+// These may give any answer, give another when they're asked again, or fail.
 
-import ./headroom { Day, Forecast, Plan, Pool, Projection }
+import ./headroom { Day, Forecast, Plan, Pool, Projection, Workload }
 
 pub port AnyTool {
   forecast(pool: Pool, day: Day) readonly -> Forecast?
+  workload_forecast(workload: Workload, day: Day) readonly -> answered(Forecast?) | broken
 }
 
 pub data NoForecast {}
@@ -14,5 +15,9 @@ pub fn project_with_any_tool(plan: Plan, last_day: Size) -> Projection {
     plan,
     last_day,
     (pool, day) => AnyTool.forecast(pool, day) else fail NoForecast {},
+    (workload, day) => match AnyTool.workload_forecast(workload, day) {
+      :answered(answer) => answer
+      :broken => fail NoForecast {}
+    },
   )
 }

@@ -146,3 +146,14 @@ spec fn has_bad_day(plan: Plan, answers: Answers, pool: Pool, last_day: Int) -> 
         and not adds_up(plan, answers, pool, day, answer.demand)
     }
 }
+
+// The planning tool failed on one of a workload's days, or gave a load that isn't an amount.
+spec fn has_bad_answer(workload: Workload, last_day: Int) -> Bool {
+  (any ask_workload(asked, day) failed _ { identical(asked, workload) and 1 <= day <= last_day })
+    or any ask_workload(asked, day) returned answer {
+      identical(asked, workload)
+        and 1 <= day <= last_day
+        and answer is some(forecast)
+        and not is_real_amount(forecast.demand)
+    }
+}

@@ -47,6 +47,8 @@ fn Resources.beyond(self, part: Resources) -> Resources {
       and (if left < 0.0 { amount_of(result, resource) == 0.0 })
   }
 
+  claim is_never_negative(result)
+
   Resources {
     cpu: max(@cpu - part.cpu, 0.0),
     memory: max(@memory - part.memory, 0.0),
@@ -78,6 +80,8 @@ fn Resources.rounded(self) -> Resources {
     is_close(amount_of(result, resource), amount_of(self, resource))
   }
 
+  claim if is_never_negative(self) { is_never_negative(result) }
+
   Resources {
     cpu: to_millionths(@cpu),
     memory: to_millionths(@memory),
@@ -106,6 +110,8 @@ fn Resources.rounded_to_meet(self, need: Resources, error: Resources) -> Resourc
     identical(amount_of(result, resource), if nearest < needed <= most { needed } else { nearest })
   }
 
+  claim if is_never_negative(self) { is_never_negative(result) }
+
   nearest = @rounded()
   if Resource.all.all(resource => nearest.get(resource) >= need.get(resource)) { return nearest }
 
@@ -124,6 +130,7 @@ fn raised(amount: F64, need: F64, most: F64) -> F64 {
 
 fn to_millionths(amount: F64) -> F64 {
   claim is_close(result, amount)
+  claim if result < 0.0 { amount < 0.0 }
 
   // A larger float has no finer digits to drop, and scaling it could change a whole number.
   if amount.abs() >= 4e9 { return amount }

@@ -28,6 +28,10 @@ spec fn exceeds_limit(level: Level) -> Bool {
     or level.used.network > level.limit.network
 }
 
+spec fn is_never_negative(mix: Resources) -> Bool {
+  not (mix.cpu < 0.0 or mix.memory < 0.0 or mix.disk < 0.0 or mix.network < 0.0)
+}
+
 // The day that's reported is over the limit, and no earlier one is. If there's none, no day is.
 spec fn reports_earliest_day(outlook: Outlook) -> Bool {
   days = outlook.days
@@ -163,6 +167,37 @@ spec fn load_at_start(workloads: [Workload], pool: Str) -> Resources {
 spec fn load_of(workload: Workload, answers: Answers, day: Int) -> Resources {
   growth = answers.get(workload.name) else return workload.load
   if 0 <= day < growth.loads.size { growth.loads[day] } else { workload.load }
+}
+
+spec fn model_of(workload: Workload, answers: Answers, day: Int) -> Text? {
+  growth = try answers.get(workload.name)
+  if 0 <= day <= Int.max_value() { growth.model_on(day) } else { none }
+}
+
+spec fn is_answer(answer: Forecast?, workload: Workload, load: Resources, model: Text?) -> Bool {
+  match answer {
+    none => identical(load, workload.load) and model is none
+    some(forecast) =>
+      identical(load, forecast.demand) and is_real_amount(load) and model == forecast.model
+  }
+}
+
+// A workload has no forecast today. On a later day, its load and its model are what the planning
+// tool answered, and that was a real amount.
+spec fn keeps_answers(answers: Answers, workload: Workload, last_day: Int) -> Bool {
+  is_answer(none, workload, load_of(workload, answers, 0), model_of(workload, answers, 0))
+    and every day in 1..last_day + 1 {
+      any ask_workload(asked, when) returned answer {
+        identical(asked, workload)
+          and when == day
+          and is_answer(
+            answer,
+            workload,
+            load_of(workload, answers, day),
+            model_of(workload, answers, day),
+          )
+      }
+    }
 }
 
 // One day's load of the workloads that start in a pool, wherever they are by then.

@@ -78,44 +78,84 @@ fn Plan.visitors_by_pool(self) -> Map<Text, List<read Workload>> {
 fn Changes.schedule_for(self, pool: Pool, answers: Answers, day_count: Size) -> Schedule {
   workloads: List<Workload> = (@workloads.get(pool.name) else []).map(workload => workload)
   loads: List<[Resources]> = workloads.map(workload => answers.get(workload.name)?.loads else [])
-  starting = starting_loads(workloads, loads, pool.name, day_count)
+  starting = starting_loads(workloads, answers, loads, pool.name, day_count)
+  peak_loads = peaks(starting)
+  prove every day, peak in peak_loads {
+    identical(peak, peak_load(workloads, answers, pool.name, day))
+  } by {
+    follows_peak(peak_loads, starting, workloads, answers, pool.name, day)
+  }
+
   Schedule {
     pool,
     arrivals: @arrivals.get(pool.name) else [],
     removals: @removals.get(pool.name) else [],
-    peak_loads: peaks(starting),
     starting_loads: starting,
+    peak_loads,
     workloads,
     answers,
     loads,
   }
 }
 
+// The answers are only here for the claims.
 fn starting_loads(
   workloads: [Workload],
+  answers: Answers,
   loads: [[Resources]],
   pool: Str,
   day_count: Size,
 ) -> List<Resources> {
+  proved require lists_loads(loads, workloads, answers)
+  claim result.size == day_count
+  claim every day, load in result {
+    identical(load, starters_load(workloads, answers, pool, day))
+  }
+
   if loads.all(own => own.is_empty()) {
+    prove every day in 0..day_count {
+      identical(starters_load(workloads, answers, pool, day), load_at_start(workloads, pool))
+    } by {
+      fixed_loads_stay(workloads, answers, pool, day)
+    }
+
     return List.filled(day_count, starting_load(workloads, pool))
   }
 
   var totals = List.filled(day_count, Resources {})
   for at, workload in workloads {
+    invariant totals.size == day_count
+    invariant every day, total in totals {
+      identical(total, starters_load(workloads[..at], answers, pool, day))
+    }
+
     if workload.pool != pool { continue }
-    for day in 0..day_count { totals[day] += workload.load_on(day, loads[at]) }
+    for day in 0..day_count {
+      invariant totals.size == day_count
+      invariant every other, total in totals {
+        identical(
+          total,
+          starters_load(workloads[..if other < day { at + 1 } else { at }], answers, pool, other),
+        )
+      }
+
+      totals[day] += workload.load_on(day, loads[at])
+    }
   }
 
   totals
 }
 
 fn peaks(loads: [Resources]) -> List<Resources> {
-  var peak = Resources {}
-  loads.map(load => {
-    peak = peak.at_least(load)
-    peak
-  })
+  claim are_peaks(result, loads)
+
+  var highest = List<Resources>()
+  highest.reserve(loads.size)
+  for load in loads {
+    highest.push((highest.last() else Resources {}).at_least(load))
+  }
+
+  highest
 }
 
 fn starting_load(workloads: [Workload], pool: Str) -> Resources {
