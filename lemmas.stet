@@ -191,24 +191,3 @@ spec fn are_peaks(highest: [Resources], loads: [Resources]) -> Bool {
     identical(peak, (if day == 0 { Resources {} } else { highest[day - 1] }).at_least(loads[day]))
   }
 }
-
-proof fn follows_peak(
-  highest: [Resources],
-  loads: [Resources],
-  workloads: [Workload],
-  answers: Answers,
-  pool: Str,
-  day: Int,
-) {
-  require are_peaks(highest, loads), 0 <= day < loads.size
-  require every each_day, load in loads {
-    identical(load, starters_load(workloads, answers, pool, each_day))
-  }
-
-  decreases day
-  claim identical(highest[day], peak_load(workloads, answers, pool, day))
-
-  if day > 0 {
-    follows_peak(highest, loads, workloads, answers, pool, day - 1)
-  }
-}

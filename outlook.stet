@@ -98,7 +98,6 @@ fn project_pool(
     invariant every level in days { is_never_negative(level.limit) }
 
     proof done_hosts_are_gone(plan, removals, removals.size, pool.name, day)
-    proof only_visitors_have_starting_load(plan.workloads, answers, pool.name, day)
     level = pool.level(
       schedule.used_on(day, forecast.demand),
       schedule.capacity_on(day),

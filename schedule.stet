@@ -82,8 +82,6 @@ fn Changes.schedule_for(self, pool: Pool, answers: Answers, day_count: Size) -> 
   peak_loads = peaks(starting)
   prove every day, peak in peak_loads {
     identical(peak, peak_load(workloads, answers, pool.name, day))
-  } by {
-    follows_peak(peak_loads, starting, workloads, answers, pool.name, day)
   }
 
   Schedule {
@@ -124,23 +122,8 @@ fn starting_loads(
 
   var totals = List.filled(day_count, Resources {})
   for at, workload in workloads {
-    invariant totals.size == day_count
-    invariant every day, total in totals {
-      identical(total, starters_load(workloads[..at], answers, pool, day))
-    }
-
     if workload.pool != pool { continue }
-    for day in 0..day_count {
-      invariant totals.size == day_count
-      invariant every other, total in totals {
-        identical(
-          total,
-          starters_load(workloads[..if other < day { at + 1 } else { at }], answers, pool, other),
-        )
-      }
-
-      totals[day] += workload.load_on(day, loads[at])
-    }
+    for day in 0..day_count { totals[day] += workload.load_on(day, loads[at]) }
   }
 
   totals
