@@ -185,11 +185,15 @@ fn Workload.check_hosts(self, host_pools: Map<Text, Text>) fails Problem {
   }
 }
 
-// Catches what only shows once a day's changes have been added up.
-fn Level.check(self, pool: Str, day: Day) fails Problem {
-  claim succeeds == (is_finite_mix(@used) and is_real_amount(@capacity))
+// Catches what only shows once a day's changes have been added up. An infinite `error` would
+// excuse any shortage.
+fn Level.check(self, pool: Str, day: Day, error: Resources) fails Problem {
+  claim succeeds == (is_finite_mix(@used) and is_finite_mix(error) and is_real_amount(@capacity))
 
-  if not (@used.is_finite() and @capacity.is_finite()) { fail :overflow(pool, day) }
+  if not (@used.is_finite() and @capacity.is_finite() and error.is_finite()) {
+    fail :overflow(pool, day)
+  }
+
   if not @capacity.is_amount() { fail :removes_too_much(pool, day) }
 }
 

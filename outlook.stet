@@ -98,18 +98,15 @@ fn project_pool(
     invariant every level in days { is_never_negative(level.limit) }
 
     proof done_hosts_are_gone(plan, removals, removals.size, pool.name, day)
-    level = pool.level(
-      schedule.used_on(day, forecast.demand),
-      schedule.capacity_on(day),
-      schedule.error_on(day),
-    )
+    error = schedule.error_on(day)
+    level = pool.level(schedule.used_on(day, forecast.demand), schedule.capacity_on(day), error)
     prove identical(level.used, planned_use(plan, answers, pool, day, forecast.demand))
     prove identical(
       level.capacity,
       planned_capacity(plan, pool, day)
         .rounded_to_meet(Resources {}, allowed_error(plan, answers, pool, day)),
     )
-    level.check(pool.name, day)
+    level.check(pool.name, day, error)
     days.push(level)
   }
 

@@ -122,6 +122,7 @@ spec fn is_sensible(plan: Plan) -> Bool {
 spec fn adds_up(plan: Plan, answers: Answers, pool: Pool, day: Int, demand: Resources) -> Bool {
   is_real_amount(demand)
     and is_finite_mix(planned_use(plan, answers, pool, day, demand))
+    and is_finite_mix(allowed_error(plan, answers, pool, day))
     and is_real_amount(
       planned_capacity(plan, pool, day)
         .rounded_to_meet(Resources {}, allowed_error(plan, answers, pool, day))

@@ -106,6 +106,17 @@ test "loads that are too large to add up are refused" {
   )
 }
 
+// The allowance for a float's error was then infinite, so pool a was all clear.
+test "loads that are too large to add up are refused, even if they're in different pools" {
+  plan = Plan {
+    pools: [pool("a", 0, 9), pool("b", 0, 9)],
+    workloads: [workload("x", "a", 0, []), workload("y", "a", 0, [move("b", 1)])],
+  }
+
+  huge = Forecast { model: "huge", demand: cpu(1e308) }
+  expect year(plan, (_, _) => huge) fails :overflow("a", 1)
+}
+
 port LoadHistory {
   load(workload: Str, day: Day) readonly -> F64?
 }
