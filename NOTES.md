@@ -11,7 +11,8 @@ The spec and the ticket leave these open. Each has the answer that the package g
   a float's error could explain only counts if no workload rose.
 - **Which day's load does the allowance for a float's error go by?** The highest so far. Today's
   would be too little once the workloads have grown. That day's would shrink with them, so a pool
-  could run short on a day when nothing rose.
+  could run short on a day when nothing rose. The cost is that one absurd load, such as 1e18, can
+  hide a later shortage in the pool where that workload started.
 
 ## Rules that must always hold
 1. A host's capacity never leaves its pool before every migration off it has finished. If one runs
