@@ -3,16 +3,10 @@
 ## Open questions
 The spec and the ticket leave these open. Each has the answer that the package goes by today.
 
-- **Which model is named if a workload rose on a day for which it has no forecast?** None. Its load
-  is then back at the plan's, which is a rise if the day before had a lower forecast. That reads
-  "the growth of search (no forecast)".
-- **What's named if every rise is zero to six decimals?** Something that did rise, by however little.
-  A pool or a workload that didn't takes no part in a tie. A rise in the pool's remaining demand that
-  a float's error could explain only counts if no workload rose.
-- **Which day's load does the allowance for a float's error go by?** The highest so far. Today's
-  would be too little once the workloads have grown. That day's would shrink with them, so a pool
-  could run short on a day when nothing rose. The cost is that one absurd load, such as 1e18, can
-  hide a later shortage in the pool where that workload started.
+- **Do later orders count, in judging whether an order has a pack too many?** No, only the earlier
+  ones, as in the rule that sizes it. A later order arrives after the period, but like any arrival it
+  adds 2^-52 of the pool's totals to every day's allowance for a float's error. So a pack can be
+  bought for a real excess that's so slight that the finished plan would have let it pass.
 
 ## Rules that must always hold
 1. A host's capacity never leaves its pool before every migration off it has finished. If one runs
@@ -24,6 +18,10 @@ The spec and the ticket leave these open. Each has the answer that the package g
 4. The cause that's named really did push that resource over on that day.
 5. Growth is only blamed on a pool or a workload whose demand for that resource rose on that day.
 6. A plan or a forecast that makes no sense is refused. It never turns into an "all clear".
+7. Projecting the plan with the orders added gives the projection that came with them, which is short
+   on just the days of its gaps.
+8. Nothing is bought early or in excess. With one pack fewer in any order, a helped resource is short
+   in that order's period.
 
 ## Other rules
 - A headroom is an amount or a percentage. A percentage is of that day's capacity, so it moves as
@@ -41,6 +39,10 @@ The spec and the ticket leave these open. Each has the answer that the package g
 - Where growth is the cause, what's named is whatever rose most in that resource since the day
   before, with each rise rounded to six decimals. That's the pool's remaining demand, or a workload
   that was in the pool on both days. Ties go to the pool, and then by the plan's order.
+- Only something that did rise is named, even if every rise is zero to six decimals. A rise in the
+  pool's remaining demand that a float's error could explain only counts if no workload rose.
+- A workload can rise by going back to the plan's load, on a day for which it has no forecast. No
+  model is named then, which reads "the growth of search (no forecast)".
 - A day's figures come after all of that day's changes, today's included. So a host can go on the
   day that its last migration finishes, and hardware that arrives on a day prevents a shortage
   on it.
@@ -51,6 +53,8 @@ The spec and the ticket leave these open. Each has the answer that the package g
   Its totals are its capacity with all arrivals so far, plus the highest load so far of the workloads
   that start in it. Removals that slightly exceed the capacity get the same allowance, and workloads
   that slightly exceed the current use get a like one, which goes by that use.
+- Since the allowance never shrinks, one absurd load, such as 1e18, can hide a later shortage in the
+  pool where that workload started.
 - A workload's migrations are listed by due day. One that's late or stalled holds up those after it,
   and so their hosts too.
 - An arrival or a migration that should have finished before today is refused, since there's no
@@ -60,3 +64,14 @@ The spec and the ticket leave these open. Each has the answer that the package g
 - Each host that a migration names has to be one that's decommissioned from the pool it leaves.
 - Pools, arrivals, workloads and hosts each need names that are unique among their kind.
 - A pool's workloads can't add up to more than it uses now.
+- An order is the fewest packs that, with the earlier orders, leave no helped resource short in its
+  period, or as many whole packs as the room still allows. Decommissions don't add to the room.
+- A purchase is refused first for whatever a projection refuses without the orders, even if they'd
+  have made up for it. Next comes the first bad offer in the list, and last a total that the orders
+  make overflow.
+- Each order is one arrival, and they count after the plan's own, in the order that they're listed.
+  Adding them to the plan in another order can move a figure by a float's error.
+- An order's arrival is named like "order for web on day 90". If the plan has anything of that name,
+  of any kind, it gets " (2)" or the next number that's free.
+- The room is for one answer. Arrivals that are in the plan don't use it up, even if they came from
+  an earlier answer.
