@@ -1,8 +1,8 @@
 // Shorthand for plans in which only one resource matters, which is usually CPU.
 
 import headroom {
-  Arrival, Day, Decommission, Forecast, Migration, Outlook, Plan, Pool, Progress, Projection,
-  Resource, Resources, Workload,
+  Arrival, Day, Decommission, Forecast, Headroom, Migration, Offer, Outlook, Plan, Pool, Progress,
+  Projection, Purchases, Resource, Resources, Workload,
 }
 
 pub fn cpu(amount: F64) -> Resources { Resources { cpu: amount } }
@@ -48,4 +48,21 @@ pub fn outlooks(plan: Plan, growth: F64 = 0.0) -> List<Outlook> { projection(pla
 
 pub fn exhaustion_days(plan: Plan, growth: F64 = 0.0) -> List<Day?> {
   outlooks(plan, growth).map(outlook => outlook.exhaustion?.day)
+}
+
+// The pool that most tests of purchases start from. It's short on day 51.
+pub fn web_plan() -> Plan {
+  Plan { pools: [Pool { ..pool("web", 700, 1000), headroom: Headroom.percent(20) }] }
+}
+
+pub fn web_forecast(_pool: Pool, day: Day) -> Forecast {
+  Forecast { model: "linear", demand: cpu(700 + 2 * F64(day)) }
+}
+
+pub fn web_offer() -> Offer {
+  Offer { pool: "web", host: cpu(50), lead_time: 30, days_between_orders: 90 }
+}
+
+pub fn web_purchases(offers: [Offer], plan: Plan = web_plan()) -> Purchases {
+  headroom.plan_purchases(plan, 365, offers, web_forecast)
 }
