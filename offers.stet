@@ -61,3 +61,13 @@ fn Offer.flaw(self) -> OfferFlaw? {
   if @days_between_orders < 1 { return :bad_days_between_orders }
   none
 }
+
+fn Offer.helps(self, pool: Pool, resource: Resource) -> Bool {
+  is_all_headroom = pool.headroom is :fraction(fraction) and fraction.get(resource) == 1.0
+  @host.get(resource) > 0.0 and not is_all_headroom
+}
+
+fn Offer.capacity_of(self, hosts: Int) -> Resources { @host * F64(hosts) }
+
+// It's none if it's too far off to count.
+fn Offer.first_arrival_day(self) -> Day? { @first_order_day.checked_add(@lead_time) }

@@ -66,3 +66,10 @@ pub fn web_offer() -> Offer {
 pub fn web_purchases(offers: [Offer], plan: Plan = web_plan()) -> Purchases {
   headroom.plan_purchases(plan, 365, offers, web_forecast)
 }
+
+// Each order's day, arrival day, hosts and first day needed.
+pub fn figures(purchases: Purchases) -> List<(Int, Int, Int, Int)> {
+  purchases.orders.map(
+    order => (order.order_day, order.arrival_day, order.hosts, order.first_needed)
+  )
+}
