@@ -3,7 +3,7 @@
 pub module
 
 part resources, plan, checks, removals, growth, schedule, outlook, causes
-part offers, orders, purchases
+part offers, orders, gaps, purchases
 part rules, cause_rules, growth_rules, refusal_rules, lemmas, cause_lemmas
 
 // The planning tool's answer for one pool or one workload on one day.

@@ -7,6 +7,8 @@ pub data Purchases {
   orders: List<Order>,
   // This counts the orders.
   projection: Projection,
+  // By the plan's order of pools, and then by day.
+  gaps: List<Gap>,
   // One for each order, ready to add to the end of the plan's own.
   arrivals: List<Arrival>,
 }
@@ -28,7 +30,9 @@ pub fn plan_purchases<E>(
   orders = plan.orders(answers, forecasts, offers_by_pool)
   arrivals = plan.arrivals_for(orders, offers_by_pool)
   supplied = Plan { ..plan, arrivals: plan.arrivals + arrivals }
-  Purchases { orders, projection: project_again(supplied, answers, forecasts), arrivals }
+  projection = project_again(supplied, answers, forecasts)
+  gaps = plan.gaps(projection, offers_by_pool)
+  Purchases { orders, projection, gaps, arrivals }
 }
 
 // Returns each pool's forecasts, so that the planning tool needn't be asked again. A pool is
