@@ -2,8 +2,8 @@
 // error mustn't make one short or get it refused, and a slight real excess mustn't be missed.
 
 import headroom {
-  Arrival, Cause, Decommission, Forecast, Headroom, Migration, Plan, Pool, Resource, Resources,
-  Workload, project,
+  Arrival, Cause, Decommission, Forecast, Headroom, Migration, Offer, Plan, Pool, Resource,
+  Resources, Workload, plan_purchases, project,
 }
 import ./helpers { only }
 
@@ -110,4 +110,22 @@ test "slightly more than a pool has can't be taken from it" (fleet: Fleet) {
   expect verdicts(plan) fails :removes_too_much("old", 1)
   plan.workloads[0].load += whole_pool.slight_excess()
   expect verdicts(plan) fails :loads_exceed_use("old")
+}
+
+// The new pool's hosts are left for a purchase to find.
+fn Fleet.hosts_bought(self, growth: Resources) -> List<Int> {
+  offer = Offer { pool: "new", host: @host(), lead_time: 0 }
+  plan = Plan { ..@plan(), arrivals: [] }
+  purchases = plan_purchases(plan, 2, [offer], (pool, day) => Forecast {
+    model: "step",
+    demand: if day < 2 { pool.used } else { pool.used + growth },
+  })
+
+  expect purchases.gaps.all(gap => gap.pool == "old")
+  purchases.orders.map(order => order.hosts)
+}
+
+test "just the hosts that fit exactly are bought, and one more for slight growth" (fleet: Fleet) {
+  expect fleet.hosts_bought(Resources {}) == [fleet.moved.hosts]
+  expect fleet.hosts_bought(fleet.slight_excess()) == [fleet.moved.hosts, 1]
 }

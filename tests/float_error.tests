@@ -1,7 +1,7 @@
 // A float's error must never be taken for a shortage, or for a flaw in the plan.
 
-import headroom { Forecast, Headroom, Plan, Pool, project }
-import ./helpers { arrival, cpu, decommission, exhaustion_days, move, pool, workload }
+import headroom { Forecast, Headroom, Offer, Plan, Pool, plan_purchases, project }
+import ./helpers { arrival, cpu, decommission, exhaustion_days, figures, move, pool, workload }
 
 // 4,680 GiB is 4.5703125 TiB, which is halfway between two millionths.
 test "a pool that's just at its limit isn't short, even if that's a tie to round" {
@@ -77,4 +77,21 @@ test "a workload that shrinks elsewhere doesn't make its old pool short" {
 
   expect projection.pools[0].days[1].used == projection.pools[0].days[2].used
   expect projection.soonest_first().is_empty()
+}
+
+// At 2^52, the allowance is 8, and 1 more for each arrival. The first order's own makes it 9. The
+// second's makes it 10, with which the first could have been a host smaller (see NOTES.md).
+test "an order is sized with the allowance that it and the earlier orders give" {
+  full = 2.0.powi(52)
+  excess: List<F64> = [8, 20, 21, 22]
+  offer = Offer { pool: "a", host: cpu(1), lead_time: 0 }
+  purchases = plan_purchases(
+    Plan { pools: [pool("a", full + 8, full)] },
+    3,
+    [offer],
+    (_, day) => Forecast { model: "step", demand: cpu(full + excess[day]) },
+  )
+
+  expect figures(purchases) == [(1, 1, 11, 1), (2, 2, 1, 2)]
+  expect purchases.gaps.is_empty()
 }

@@ -8,26 +8,26 @@ import headroom {
 }
 
 pub const last_day = 12
-const pool_count = 3
+pub const pool_count = 3
 const host_count = 2  // in each pool
 
 // The ranges are small, so that changes often meet in one pool on one day.
 type PoolIndex = Int where 0 <= it < pool_count
 type When = Int where 0 <= it <= 6
 type Amount = Int where 0 <= it <= 6
-type Mix = [Amount; 4]
+pub type Mix = [Amount; 4]
 
-table Unit | per_whole: Int {
-  whole    | 1
-  third    | 3
-  seventh  | 7
-  tenth    | 10
+pub table Unit | per_whole: Int {
+  whole        | 1
+  third        | 3
+  seventh      | 7
+  tenth        | 10
 }
 
 data DrawnHost { day: When, is_past: Bool, capacity: Mix }
 
 // On the day of a slump there's no demand at all.
-data DrawnPool {
+pub data DrawnPool {
   spare: Mix,
   margin: Mix,
   is_percent: Bool,
@@ -103,7 +103,7 @@ fn Drawn.remaining(self, pool: Int, resource: Resource, day: Int) -> Int {
 fn DrawnPool.percent(self, resource: Resource) -> Int { 3 * @margin[Int(resource)] }
 
 // In hundredths of a unit, which makes a percentage exact.
-fn DrawnPool.limit(self, resource: Resource, capacity: Int) -> Int {
+pub fn DrawnPool.limit(self, resource: Resource, capacity: Int) -> Int {
   if @is_percent { return capacity * (100 - @percent(resource)) }
   100 * (capacity - min(@margin[Int(resource)], capacity))
 }
@@ -139,7 +139,9 @@ fn Unit.given(self, units: fn(Resource) -> Int) -> Resources {
   mix(resource => F64(units(resource)) / F64(@per_whole))
 }
 
-fn Unit.resources(self, amounts: Mix) -> Resources { @given(resource => amounts[Int(resource)]) }
+pub fn Unit.resources(self, amounts: Mix) -> Resources {
+  @given(resource => amounts[Int(resource)])
+}
 
 // The figure that should be reported for some hundredths of a unit, which is the nearest millionth.
 fn Unit.reported(self, hundredths: Int) -> F64 {
@@ -217,7 +219,7 @@ fn Drawn.is_clear(self, pool: Int, host: Int, finished: [Int]) -> Bool {
 }
 
 // The cause is none on a day that isn't short.
-data Simulated {
+pub data Simulated {
   used: Int,
   capacity: Int,
   limit: Int,
@@ -225,7 +227,7 @@ data Simulated {
   cause: Cause?,
 }
 
-fn Drawn.simulate_pool(self, pool: Int, resource: Resource) -> List<Simulated> {
+pub fn Drawn.simulate_pool(self, pool: Int, resource: Resource) -> List<Simulated> {
   column = Int(resource)
   drawn = @pools[pool]
   var other_demand = @used(pool, resource) - @starting_load(pool, resource)
@@ -306,7 +308,7 @@ pub fn Drawn.forecast(self, pool: Pool, day: Int) -> Forecast {
 
 fn workload_index(name: Str) -> Int { name.to_int() else panic("a workload is named by its index") }
 
-fn Drawn.workload_forecast(self, workload: Workload, day: Int) -> Forecast? {
+pub fn Drawn.workload_forecast(self, workload: Workload, day: Int) -> Forecast? {
   at = workload_index(workload.name)
   Forecast { model: try @model(at, day), demand: @unit.given(resource => @load(at, resource, day)) }
 }
