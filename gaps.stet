@@ -19,8 +19,15 @@ GapReason is Shown {
 }
 
 fn Plan.gaps(self, projection: Projection, offers: Map<Text, Offer>) -> List<Gap> {
+  proved require are_sensible_pools(@pools),
+    are_sensible_terms(offers),
+    projection.pools.size == @pools.size
+  claim lists_gaps(result, @pools, projection.pools, offers)
+
   var gaps = List<Gap>()
   for at, pool in @pools {
+    invariant lists_gaps(gaps, @pools[..at], projection.pools[..at], offers)
+
     gaps.append(pool.gaps(projection.pools[at].days, offers.get(pool.name)))
   }
 
@@ -28,10 +35,17 @@ fn Plan.gaps(self, projection: Projection, offers: Map<Text, Offer>) -> List<Gap
 }
 
 fn Pool.gaps(self, days: [Level], offer: Offer?) -> List<Gap> {
+  proved require if offer is some(terms) { is_sensible_offer(terms) }
+  claim are_gaps_of(result, self, days, offer)
+
   var gaps = List<Gap>()
   for day, level in days {
+    invariant every gap in gaps { 0 <= gap.first_day <= gap.last_day < day }
+    invariant are_gaps_of(gaps, self, days[..day], offer)
+
     if not level.is_short() { continue }
     reason = @gap_reason(day, level, offer)
+    prove reason_on(self, days, offer, day) == reason
     if edit gaps.last() is some(gap) and gap.last_day == day - 1 and gap.reason == reason {
       gap.last_day = day
     } else {
@@ -43,6 +57,8 @@ fn Pool.gaps(self, days: [Level], offer: Offer?) -> List<Gap> {
 }
 
 fn Pool.gap_reason(self, day: Day, level: Level, offer: Offer?) -> GapReason {
+  proved require if offer is some(terms) { is_sensible_offer(terms) }
+
   terms = offer else return :no_offer
   if not (terms.first_arrival_day() is some(first) and first <= day) { return :too_soon }
   if Resource.all.any(resource => level.is_short_of(resource) and not terms.helps(self, resource)) {

@@ -38,9 +38,15 @@ BadOffer is Shown {
 
 // Returns each offer by the name of its pool.
 fn check_offers(offers: [Offer], pools: [Pool]) -> Map<Text, Offer> fails BadOffer {
+  claim succeeds == are_sensible_offers(offers, pools)
+  claim if succeeds { lists_offers(result, offers) and are_sensible_terms(result) }
+
   names = Set.of(pools.map(pool => pool.name))
   var by_pool = Map<Text, Offer>()
-  for offer in offers {
+  for at, offer in offers {
+    invariant are_sensible_offers(offers[..at], pools) and lists_offers(by_pool, offers[..at])
+    invariant are_sensible_terms(by_pool)
+
     pool = offer.pool
     if not names.has(pool) { fail BadOffer { pool, flaw: :unknown_pool } }
     if by_pool.has(pool) { fail BadOffer { pool, flaw: :duplicate } }
@@ -52,6 +58,8 @@ fn check_offers(offers: [Offer], pools: [Pool]) -> Map<Text, Offer> fails BadOff
 }
 
 fn Offer.flaw(self) -> OfferFlaw? {
+  claim (result is none) == is_sensible_offer(self)
+
   if @host == Resources {} { return :empty_host }
   if not @host.is_amount() { return :bad_amount }
   if @lead_time < 0 { return :bad_lead_time }
@@ -63,6 +71,8 @@ fn Offer.flaw(self) -> OfferFlaw? {
 }
 
 fn Offer.helps(self, pool: Pool, resource: Resource) -> Bool {
+  claim result == is_helped(self, pool, resource)
+
   is_all_headroom = pool.headroom is :fraction(fraction) and fraction.get(resource) == 1.0
   @host.get(resource) > 0.0 and not is_all_headroom
 }

@@ -15,40 +15,91 @@ pub data Order {
   needed_for: List<Resource>,
 }
 
-fn Schedule.orders(self, offer: Offer, forecasts: [Forecast]) -> List<Order> {
+// The plan and its removals are only here for the claims.
+fn Schedule.orders(
+  self,
+  plan: Plan,
+  removals: [Removal],
+  offer: Offer,
+  forecasts: [Forecast],
+) -> List<Order> {
+  spec buyer = Buyer { plan, answers: @answers, pool: @pool, offer, forecasts }
+
+  proved require is_schedule_for(self, plan, removals), is_sensible_offer(offer)
+  proved require forecasts.size == @peak_loads.size
+  claim buyer.buys_right(result)
+
   var orders = List<Order>(), room = offer.room
   var start = offer.first_arrival_day() else return orders
   while start < forecasts.size and room >= offer.pack {
-    length = min(offer.days_between_orders, forecasts.size - start)
-    period = List.filled_by(length, at => @totals_on(start + at, forecasts, offer, orders))
-    if period.find_where(totals => offer.is_needed(@pool, totals)) is some(at) {
-      hosts = offer.pack * offer.fewest_packs(@pool, period, room / offer.pack)
-      level = period[at].level(@pool)
-      orders.push(Order {
-        pool: @pool.name,
-        order_day: start - offer.lead_time,
-        arrival_day: start,
-        hosts,
-        first_needed: start + at,
-        needed_for: Resource.all.filter(
-          resource => offer.helps(@pool, resource) and level.is_short_of(resource)
-        ),
-      })
+    invariant start >= offer.first_order_day + offer.lead_time
+    invariant start >= forecasts.size
+      or is_multiple(start - offer.lead_time - offer.first_order_day, offer.days_between_orders)
+    invariant room >= 0 and room == offer.room - orders.sum(order => order.hosts)
+    invariant every order in orders { order.arrival_day < start and order.hosts > 0 }
+    invariant buyer.justifies(orders)
+    invariant every day in 0..start { buyer.is_covered(orders, day) }
+    decreases forecasts.size - start
 
-      room -= hosts
+    length = min(offer.days_between_orders, forecasts.size - start)
+    period =
+      List.filled_by(length, at => @totals_on(plan, removals, start + at, forecasts, offer, orders))
+    prove are_period_totals(period, buyer, start, orders)
+    if offer.order_for(@pool, start, period, room) is some(order) {
+      proof order_is_right(buyer, orders, order, start, period, room)
+      room -= order.hosts
+      orders.push(order)
+    } else {
+      proof same_needs(period, buyer, start, orders, 0)
     }
 
     start += length
   }
 
+  prove every day in start..forecasts.size { buyer.is_covered(orders, day) } by {
+    all_have_arrived(buyer, orders, day)
+  }
+
   orders
+}
+
+// The order that arrives on the day `start`, or none if its period doesn't need one.
+fn Offer.order_for(self, pool: Pool, start: Day, period: [Totals], room: Int) -> Order? {
+  proved require room >= @pack >= 1
+  claim match result {
+    none => every totals in period { not totals.need_any(self, pool, 0) }
+    some(order) => fits_period(order, self, pool, start, period, room)
+  }
+
+  at = try period.find_where(totals => @is_needed(pool, totals))
+  level = period[at].level(pool)
+  Order {
+    pool: pool.name,
+    order_day: start - @lead_time,
+    arrival_day: start,
+    hosts: @pack * @fewest_packs(pool, period, room / @pack),
+    first_needed: start + at,
+    needed_for: Resource.all.filter(
+      resource => level.is_short_of(resource) and @helps(pool, resource)
+    ),
+  }
 }
 
 // The period has to be short without an order. Returns `most` if even that isn't enough. Dividing
 // the shortage by a pack's size wouldn't do, as only a projection's own sums say what's short.
 fn Offer.fewest_packs(self, pool: Pool, period: [Totals], most: Int) -> Int {
+  proved require most >= 1, @pack >= 1
+  claim 1 <= result <= most
+  claim result == 1 or any totals in period { totals.need_any(self, pool, (result - 1) * @pack) }
+  claim result == most or every totals in period { not totals.need_any(self, pool, result * @pack) }
+
   var too_few = 0, packs = most
   while packs - too_few > 1 {
+    invariant 0 <= too_few < packs <= most
+    invariant too_few == 0 or any totals in period { totals.need_any(self, pool, too_few * @pack) }
+    invariant packs == most
+      or every totals in period { not totals.need_any(self, pool, packs * @pack) }
+
     middle = too_few + (packs - too_few) / 2
     capacity = @capacity_of(middle * @pack)
     if period.any(totals => @is_needed(pool, totals.with_arrival(capacity))) {
@@ -63,6 +114,8 @@ fn Offer.fewest_packs(self, pool: Pool, period: [Totals], most: Int) -> Int {
 
 // Whether a resource that the host helps is short.
 fn Offer.is_needed(self, pool: Pool, totals: Totals) -> Bool {
+  claim result == totals.need_any(self, pool, 0)
+
   level = totals.level(pool)
   Resource.all.any(resource => level.is_short_of(resource) and @helps(pool, resource))
 }
@@ -80,11 +133,19 @@ type Totals {
 // The orders all have to have arrived by then.
 fn Schedule.totals_on(
   self,
+  plan: Plan,
+  removals: [Removal],
   day: Day,
   forecasts: [Forecast],
   offer: Offer,
   orders: [Order],
 ) -> Totals {
+  spec buyer = Buyer { plan, answers: @answers, pool: @pool, offer, forecasts }
+
+  proved require is_schedule_for(self, plan, removals)
+  proved require every order in orders { order.arrival_day <= day and order.hosts > 0 }
+  claim are_totals(result, buyer, day, buyer.supply(orders, day))
+
   var totals = Totals {
     load: @used_on(day, forecasts[day].demand),
     arrived: @arrived_by(day),
@@ -93,7 +154,18 @@ fn Schedule.totals_on(
     change_count: @arrivals.size + @removals.size + @workloads.size,
   }
 
-  for order in orders { totals = totals.with_arrival(offer.capacity_of(order.hosts)) }
+  proof done_hosts_are_gone(plan, removals, removals.size, @pool.name, day)
+  proof same_host_count(plan, removals, removals.size, @pool.name)
+  proof other_arrivals_add_nothing(plan.arrivals, @pool.name, day)
+  proof other_workloads_add_nothing(plan.workloads, @answers, @pool.name, day)
+  proof only_visitors_have_starting_load(plan.workloads, @answers, @pool.name, day)
+  proof only_visitors_have_peak_load(plan.workloads, @answers, @pool.name, day)
+  for at, order in orders {
+    invariant are_totals(totals, buyer, day, buyer.supply(orders[..at], day))
+
+    totals = totals.with_arrival(offer.capacity_of(order.hosts))
+  }
+
   totals
 }
 

@@ -22,6 +22,63 @@ pub fn plan_purchases<E>(
   forecast: readonly fn(Pool, Day) -> Forecast fails E,
   workload_forecast: readonly fn(Workload, Day) -> Forecast? fails E = no_forecast,
 ) -> Purchases fails Problem | BadOffer | E {
+  // The claims go by one set of answers and forecasts, which are the planning tool's.
+  claim answers_for.calls.size <= 1 and checked_forecasts.calls.size <= 1
+  claim if succeeds {
+    (any answers_for returned answers {
+      every workload in plan.workloads { keeps_answers(answers, workload, last_day) }
+    })
+      and any checked_forecasts returned forecasts {
+        forecasts.size == plan.pools.size
+          and every at, pool in plan.pools { lists_forecasts(forecasts[at], pool, last_day) }
+      }
+  }
+
+  claim if succeeds {
+    any project_again(supplied, answers, forecasts) returned _ {
+      is_from_tool(answers, forecasts)
+        and adds_arrivals(supplied, plan, result.arrivals)
+        and is_projection_of(result.projection, supplied, answers, forecasts)
+    }
+  }
+
+  claim if succeeds {
+    any check_offers returned by_pool {
+      lists_offers(by_pool, offers)
+        and lists_arrivals(result.arrivals, result.orders, plan, by_pool)
+        and lists_gaps(result.gaps, plan.pools, result.projection.pools, by_pool)
+        and any Plan.orders(_, answers, forecasts) returned _ {
+          is_from_tool(answers, forecasts)
+            and lists_orders(result.orders, plan, answers, forecasts, by_pool)
+        }
+    }
+  }
+
+  claim if succeeds {
+    every at in 1..result.orders.size {
+      result.orders[at - 1].order_day <= result.orders[at].order_day
+    }
+  }
+
+  // The plan has to add up without the orders.
+  claim if succeeds {
+    is_sensible(plan)
+      and are_sensible_offers(offers, plan.pools)
+      and any checked_forecasts(_, answers) returned forecasts {
+        is_from_tool(answers, forecasts) and all_add_up(plan, answers, forecasts)
+      }
+  }
+
+  claim if fails and is_sensible(plan) and are_sensible_offers(offers, plan.pools) {
+    (any workload in plan.workloads { has_bad_answer(workload, last_day) })
+      or (any answers_for returned answers {
+        any pool in plan.pools { has_bad_day(plan, answers, pool, last_day) }
+      })
+      or any project_again(supplied, answers, forecasts) failed _ {
+        not all_add_up(supplied, answers, forecasts)
+      }
+  }
+
   plan.check()
 
   answers = answers_for(plan.workloads, last_day, workload_forecast)
@@ -43,10 +100,29 @@ fn checked_forecasts<E>(
   last_day: Size,
   forecast: readonly fn(Pool, Day) -> Forecast fails E,
 ) -> List<List<Forecast>> fails Problem | E {
+  proved require are_sensible_pools(plan.pools)
+  claim if succeeds {
+    are_real_forecasts(result, plan.pools) and all_add_up(plan, answers, result)
+  }
+
+  claim if succeeds {
+    every at, pool in plan.pools { lists_forecasts(result[at], pool, last_day) }
+  }
+
+  claim if fails {
+    any pool in plan.pools { has_bad_day(plan, answers, pool, last_day) }
+  }
+
   removals = plan.removals()
   changes = plan.changes(removals)
   var forecasts = List<List<Forecast>>()
-  for pool in plan.pools {
+  for at, pool in plan.pools {
+    invariant are_real_forecasts(forecasts, plan.pools[..at])
+    invariant every earlier, own in forecasts {
+      lists_forecasts(own, plan.pools[earlier], last_day)
+        and pool_adds_up(plan, answers, plan.pools[earlier], own)
+    }
+
     own = forecasts_for(pool, last_day, forecast)
     _ = project_pool(plan, removals, changes.schedule_for(pool, answers, own.size), own)
     forecasts.push(own)
@@ -61,21 +137,54 @@ fn Plan.orders(
   forecasts: [List<Forecast>],
   offers: Map<Text, Offer>,
 ) -> List<Order> {
-  changes = @changes(@removals())
+  proved require are_sensible_pools(@pools),
+    are_sensible_terms(offers),
+    forecasts.size == @pools.size
+  claim lists_orders(result, self, answers, forecasts, offers)
+  claim every at in 1..result.size { result[at - 1].order_day <= result[at].order_day }
+
+  removals = @removals()
+  changes = @changes(removals)
   var orders = List<Order>()
   for at, pool in @pools {
+    invariant every order in orders {
+      offers.has(order.pool) and has_pool(@pools[..at], order.pool)
+    }
+
+    invariant every earlier in 0..at {
+      has_right_orders(orders, self, answers, @pools[earlier], forecasts[earlier], offers)
+    }
+
     offer = offers.get(pool.name) else continue
     schedule = changes.schedule_for(pool, answers, forecasts[at].size)
-    orders.append(schedule.orders(offer, forecasts[at]))
+    orders.append(schedule.orders(self, removals, offer, forecasts[at]))
   }
 
+  spec unsorted = orders
   orders.sort_by(order => order.order_day)
+  prove every pool in @pools {
+    if offers.has(pool.name) {
+      identical(orders_of(orders, pool.name), orders_of(unsorted, pool.name))
+    }
+  } by {
+    sorting_keeps_orders(orders, unsorted, pool.name)
+  }
+
   orders
 }
 
 fn Plan.arrivals_for(self, orders: [Order], offers: Map<Text, Offer>) -> List<Arrival> {
+  claim lists_arrivals(result, orders, self, offers)
+
   var names = @names(), arrivals = List<Arrival>()
-  for order in orders {
+  for at, order in orders {
+    invariant lists_arrivals(arrivals, orders[..at], self, offers)
+    invariant every name: Text {
+      if has_name(self, name) { names.has(name) }
+    }
+
+    invariant every arrival in arrivals { names.has(arrival.name) }
+
     offer = offers.get(order.pool) else panic("only a pool with an offer has orders")
     name = unused_name("order for {order.pool} on day {order.order_day}", names)
     names.add(name)
@@ -91,6 +200,10 @@ fn Plan.arrivals_for(self, orders: [Order], offers: Map<Text, Offer>) -> List<Ar
 }
 
 fn Plan.names(self) -> Set<Text> {
+  claim every name: Text {
+    if has_name(self, name) { result.has(name) }
+  }
+
   var names = Set.of(@pools.map(pool => pool.name))
   names.extend(@arrivals.map(arrival => arrival.name))
   names.extend(@workloads.map(workload => workload.name))
@@ -99,6 +212,8 @@ fn Plan.names(self) -> Set<Text> {
 }
 
 fn unused_name(wanted: Str, taken: Set<Text>) -> Text {
+  claim not taken.has(result)
+
   var name: Text = wanted, number = 1
   while taken.has(name) {
     number += 1
@@ -111,10 +226,20 @@ fn unused_name(wanted: Str, taken: Set<Text>) -> Text {
 // Projects a plan from the answers and the forecasts that the planning tool has already given.
 fn project_again(plan: Plan, answers: Answers, forecasts: [List<Forecast>]) -> Projection
     fails Problem {
+  proved require are_real_forecasts(forecasts, plan.pools)
+  claim succeeds == all_add_up(plan, answers, forecasts)
+  claim if succeeds { is_projection_of(result, plan, answers, forecasts) }
+
   removals = plan.removals()
   changes = plan.changes(removals)
   var pools = List<Outlook>()
   for at, pool in plan.pools {
+    invariant pools.size == at
+    invariant every earlier, outlook in pools {
+      is_outlook_of(outlook, plan, answers, plan.pools[earlier], forecasts[earlier])
+        and pool_adds_up(plan, answers, plan.pools[earlier], forecasts[earlier])
+    }
+
     schedule = changes.schedule_for(pool, answers, forecasts[at].size)
     pools.push(project_pool(plan, removals, schedule, forecasts[at]))
   }
