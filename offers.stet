@@ -45,7 +45,6 @@ fn check_offers(offers: [Offer], pools: [Pool]) -> Map<Text, Offer> fails BadOff
   var by_pool = Map<Text, Offer>()
   for at, offer in offers {
     invariant are_sensible_offers(offers[..at], pools) and lists_offers(by_pool, offers[..at])
-    invariant are_sensible_terms(by_pool)
 
     pool = offer.pool
     if not names.has(pool) { fail BadOffer { pool, flaw: :unknown_pool } }

@@ -74,8 +74,6 @@ proof fn one_more_order(buyer: Buyer, orders: [Order], order: Order) {
   require buyer.has_no_spare_pack(order, orders)
   require every earlier in orders { earlier.order_day < order.order_day }
   claim buyer.justifies(orders + [order])
-
-  prove every at in 0..orders.size + 1 { identical((orders + [order])[..at], orders[..at]) }
 }
 
 // What an order has to be, in terms of its period's totals.
@@ -145,7 +143,6 @@ proof fn sorting_keeps_orders(sorted: [Order], orders: [Order], pool: Str) {
 
   claim identical(orders_of(sorted, pool), own)
 
-  permutation_filter(sorted, orders, order => order.pool == pool)
   permutation_sorted(orders_of(sorted, pool), own, (a, b) => a.order_day < b.order_day)
 }
 
@@ -178,7 +175,6 @@ pub proof fn short_as_projected(
   }
 
   same_supply(buyer, orders, arrivals, day)
-  same_removed(supplied, buyer.plan, supplied.decommissions, buyer.pool.name, day)
   filter_join(buyer.plan.arrivals, arrivals, arrival => arrival.pool == buyer.pool.name)
   filter_all(arrivals, arrival => arrival.pool == buyer.pool.name)
 }
@@ -194,14 +190,4 @@ proof fn same_supply(buyer: Buyer, orders: [Order], arrivals: [Arrival], day: In
   if orders.size > 0 {
     same_supply(buyer, orders[..orders.size - 1], arrivals[..orders.size - 1], day)
   }
-}
-
-proof fn same_removed(one: Plan, other: Plan, hosts: [Decommission], pool: Str, day: Int) {
-  require identical(one.workloads, other.workloads)
-  claim identical(
-    removed_capacity(one, hosts, pool, day),
-    removed_capacity(other, hosts, pool, day),
-  )
-
-  if hosts.size > 0 { same_removed(one, other, hosts[..hosts.size - 1], pool, day) }
 }

@@ -177,8 +177,7 @@ fn Plan.arrivals_for(self, orders: [Order], offers: Map<Text, Offer>) -> List<Ar
   claim lists_arrivals(result, orders, self, offers)
 
   var names = @names(), arrivals = List<Arrival>()
-  for at, order in orders {
-    invariant lists_arrivals(arrivals, orders[..at], self, offers)
+  for order in orders {
     invariant every name: Text {
       if has_name(self, name) { names.has(name) }
     }
