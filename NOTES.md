@@ -17,7 +17,7 @@ The spec and the ticket leave these open. Each has the answer that the package g
    is reported, there's no such day within the horizon.
 4. The cause that's named really did push that resource over on that day.
 5. Growth is only blamed on a pool or a workload whose demand for that resource rose on that day.
-6. A plan or a forecast that makes no sense is refused. It never turns into an "all clear".
+6. A plan, a forecast or an offer that makes no sense is refused. It never turns into an "all clear".
 7. Projecting the plan with the orders added gives the projection that came with them, which is short
    on just the days of its gaps.
 8. Nothing is bought early or in excess. With one pack fewer in any order, a helped resource is short

@@ -2,7 +2,8 @@
 
 A Stet package for planning hardware purchases. Give it your resource pools, the changes that you've
 planned and a growth forecast. It steps forward a day at a time, and reports the first day on which
-each pool's CPU, memory, disk or network falls inside its headroom, and what caused that.
+each pool's CPU, memory, disk or network falls inside its headroom, and what caused that. Given what
+you can buy, it also says how many hosts to order, and when.
 
 ## Using it
 Add this folder to your program with `stet add PATH/TO/headroom ops/headroom`.
@@ -102,6 +103,74 @@ Each workload that has a forecast also keeps about 40 bytes for each day, until 
 a year of forecasts for 40,000 workloads takes 550 MB, and for 400,000 over 5 GB and up to 15
 seconds. A workload that never migrates only needs a forecast if you want it named as a cause.
 
+## What to buy
+`plan_purchases` takes what `project` does, with a list of offers before the lookups.
+
+```stet
+import ops/headroom { Forecast, Headroom, Offer, Plan, Pool, Resources }
+
+fn main() {
+  core = Resources { cpu: 1 }
+  web = Pool {
+    name: "web",
+    used: core * 700,
+    capacity: core * 1000,
+    headroom: Headroom.percent(20),
+  }
+
+  offer = Offer { pool: "web", host: core * 50, lead_time: 60, days_between_orders: 90, room: 14 }
+  purchases = headroom.plan_purchases(Plan { pools: [web] }, 365, [offer], (pool, day) => Forecast {
+    model: "linear",
+    demand: pool.used + core * F64(2 * day),
+  })
+
+  for order in purchases.orders {
+    what = "order {order.hosts} hosts for {order.pool}"
+    Console.print("day {order.order_day}: {what}, needed from day {order.first_needed}")
+  }
+
+  for gap in purchases.gaps {
+    Console.print("{gap.pool} is short on days {gap.first_day} to {gap.last_day}: {gap.reason}")
+  }
+}
+```
+
+That prints:
+
+    day 0: order 5 hosts for web, needed from day 60
+    day 90: order 5 hosts for web, needed from day 151
+    day 180: order 4 hosts for web, needed from day 251
+    web is short on days 51 to 59: too soon
+    web is short on days 331 to 365: no room
+
+| In an `Offer` | What it says |
+|-|-|
+| `pool` | Which pool it's for. A pool has at most one offer. |
+| `host` | One host's capacity. |
+| `lead_time` | The days from an order to its arrival. Nothing is ordered that would arrive after the last day. |
+| `first_order_day`, `days_between_orders` | When you can order, which is today and every day unless you say. |
+| `pack` | Hosts come in multiples of this, which is 1 unless you say. |
+| `room` | The most hosts to buy in all, which is a million unless you say. Decommissions don't add to it. |
+
+An order's *period* runs from its arrival until the day before the next order could arrive, or the
+last day. A host *helps* a resource if it has some of it, and the pool's headroom for it isn't 100%.
+Each order is the fewest packs that, with the earlier orders, leave no helped resource short in its
+period, or else as many whole packs as the room allows.
+
+| In the `Purchases` | What it says |
+|-|-|
+| `orders` | By order day, and then by the plan's order of pools. Each has its `pool`, `order_day`, `arrival_day` and `hosts`. `first_needed` is the first day of its period on which a helped resource would be short with only the earlier orders, and `needed_for` lists those that would be. |
+| `projection` | The projection with the orders counted. |
+| `gaps` | By pool and then by day, each longest run of days that's still short for one reason. That's the first to apply of `:no_offer`, `:too_soon` (no order could have arrived), `:wrong_host` (a short resource isn't helped) and `:no_room`. |
+| `arrivals` | The orders as arrivals, to add to the end of the plan's own. Their names clash with nothing in it. |
+
+Whatever `project` refuses without the orders is refused in the same way. After that, an offer that
+makes no sense fails with a `BadOffer`, which names its pool and its flaw, and a total that the orders
+make overflow fails with a `Problem`.
+
+Five years of monthly orders for 1,000 pools takes 2 to 3 seconds and 450 MB, however many hosts they
+come to. With an order for each pool on every day, it's about 12 seconds and 1.5 GB.
+
 ## What's proved
 These are proved of `project` itself, for any plan and whatever your lookups answer:
 - **Removals.** A host's capacity is taken from its pool on just those days when its own day has
@@ -130,7 +199,23 @@ These are proved of `project` itself, for any plan and whatever your lookups ans
 It's also proved that `soonest_first` lists just the pools that run short, in order of day, and
 that `Headroom.percent` gives every resource that percentage.
 
-The claims' terms are in rules.stet, cause_rules.stet, growth_rules.stet and refusal_rules.stet.
+These are proved of `plan_purchases`, in the same way:
+- **The terms are kept.** An order is for whole packs, on one of its offer's order days, and arrives
+  by the last day. A pool has at most one on a day, they fit its room, and they're listed by order day.
+- **Nothing is bought in excess.** With the earlier orders and one pack fewer, a helped resource is
+  short in the order's period. Its first day needed, and the resources for that day, are right.
+- **Enough is bought.** Once an order could have arrived, the orders so far only leave a helped
+  resource short if they leave no room for another pack.
+- **The arrivals** are just the orders, and their names are unique and not in the plan.
+- **The projection** has the removals, use, limits, exhaustion days, shortfalls and causes that are
+  described above, for the plan with those arrivals added.
+- **The gaps** cover just the days on which that projection is short. Each is a longest run with the
+  reason that it gives, and a pool's are in order of day.
+- **Refusals.** It fails if, and only if, the plan without the orders meets one of the conditions
+  above, an offer breaks one of the rules in order_rules.stet, or a total doesn't add up with the
+  orders.
+
+The claims' terms are in rules.stet, and the files whose names end in _rules.stet.
 
 ### Where the proofs stop
 - They're about floats, added in the plan's order and then rounded, and not about exact sums.
@@ -139,20 +224,27 @@ The claims' terms are in rules.stet, cause_rules.stet, growth_rules.stet and ref
 - An excess that a float's error could explain isn't a shortage, or a reason to refuse a plan. With
   1,000 changes to a pool, that's under a trillionth of its totals (NOTES.md has the rule). That
   this is enough to cover the error is only tested.
+- An order is judged with the earlier orders, and not the later ones. Those only matter because each
+  is a change to the pool, and so adds to that allowance. NOTES.md has this as an open question.
 - They follow your lookups from two one-line helpers, `ask` and `ask_workload`. That those pass on the
   right arguments is proved for the lookups in the demo and the scripts, and only tested for one that
   reads a port.
-- They don't rule out a panic. Fourteen run-time guards remain, on indexes and subtractions in
-  causes.stet, growth.stet and schedule.stet, and no input should reach them.
+- They don't rule out a panic. About thirty run-time guards remain, mostly on indexes and
+  arithmetic, and no input should reach them.
 
 ### Only tested
-- Which `Problem` a refusal gives, and that a lookup's own failure is passed on unchanged.
+- Which `Problem` or `BadOffer` a refusal gives, and that a lookup's own failure is passed on unchanged.
 - That a lookup is asked just once for each pool or workload and day.
 - That a pool's remaining demand rose, when its growth is blamed and none of its workloads rose.
 - That the pools' use adds up to what was forecast.
 - The order of shortfalls, and of pools that tie in `soonest_first`.
+- That calling `project` with the arrivals added gives an equal projection.
+- That an order with two or more packs fewer wouldn't do either, and that a day that's covered stays
+  so once the later orders are counted.
+- The order of pools, among gaps and among orders on one day.
 
 The tests compare every figure, removal day and cause with a separate simulation in whole numbers.
 Its generated plans have fractions, percentages, late and stalled migrations, days before today,
 workloads that grow, shrink or miss a day's forecast, and pools whose forecasts fall below their
 workloads' load. Other plans, of up to thousands of hosts, are built to fit exactly or to be just over.
+Orders and gaps are compared with a plain buyer, who adds one pack at a time to that simulation.
