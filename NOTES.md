@@ -3,14 +3,14 @@
 ## Open questions
 The spec and the ticket leave these open. Each has the answer that the package goes by today.
 
-- **Do later orders count, in judging whether an order has a pack too many?** No, only the earlier
-  ones, as in the rule that sizes it. A later order arrives after the period, but like any arrival it
-  adds 2^-52 of the pool's totals to every day's allowance for a float's error. So a pack can be
-  bought for a real excess that's so slight that the finished plan would have let it pass.
+- **Does a host leave when its replacement arrives, even if a migration off it hasn't finished?** No.
+  The ticket says that it leaves on that day, but SPEC.md says that a removal always waits for its
+  migrations (rule 1). So it leaves on the later of the two days, or never if a migration is stalled.
+  Until then, both the host and its replacement count.
 
 ## Rules that must always hold
 1. A host's capacity never leaves its pool before every migration off it has finished. If one runs
-   late, the removal waits.
+   late, the removal waits, even if the host's replacement has arrived.
 2. Each workload's load for the day, growth included, is counted in exactly one pool every day,
    however late its migrations run. It's never lost or doubled.
 3. The exhaustion day is the earliest day on which some resource's use exceeds its limit. If no day
@@ -20,8 +20,11 @@ The spec and the ticket leave these open. Each has the answer that the package g
 6. A plan, a forecast or an offer that makes no sense is refused. It never turns into an "all clear".
 7. Projecting the plan with the orders added gives the projection that came with them, which is short
    on just the days of its gaps.
-8. Nothing is bought early or in excess. With one pack fewer in any order, a helped resource is short
-   in that order's period.
+8. Nothing is bought early or in excess. With one pack fewer in any order, and counting only the
+   orders before it, a helped resource is short in that order's period.
+9. A host never leaves before its replacement has arrived.
+10. Swapping a host for as much capacity in the same pool never lowers that pool's capacity on any
+    day.
 
 ## Other rules
 - A headroom is an amount or a percentage. A percentage is of that day's capacity, so it moves as
@@ -59,13 +62,20 @@ The spec and the ticket leave these open. Each has the answer that the package g
   and so their hosts too.
 - An arrival or a migration that should have finished before today is refused, since there's no
   telling whether the pools' figures include it. A migration can be marked late or stalled instead.
-- A decommission whose day has passed happens today, or as soon as its migrations have finished.
+- A decommission with no replacement, whose day has passed, happens today, or as soon as its
+  migrations have finished.
+- A decommission with a replacement goes by that arrival's day, and its own day has no effect.
+- A replacement has to be the name of one of the plan's arrivals, and not of an order that a purchase
+  has yet to make. So once a replacement has come and is taken out of the plan, a host that's still
+  there can't name it any more.
 - Removing more than a pool has is only refused if it would happen by the last day.
 - Each host that a migration names has to be one that's decommissioned from the pool it leaves.
 - Pools, arrivals, workloads and hosts each need names that are unique among their kind.
 - A pool's workloads can't add up to more than it uses now.
 - An order is the fewest packs that, with the earlier orders, leave no helped resource short in its
   period, or as many whole packs as the room still allows. Decommissions don't add to the room.
+- Later orders don't count in judging an order. Each adds to the allowance for a float's error, so a
+  pack can be bought for an excess that's so slight that the finished plan would have let it pass.
 - A purchase is refused first for whatever a projection refuses without the orders, even if they'd
   have made up for it. Next comes the first bad offer in the list, and last a total that the orders
   make overflow.

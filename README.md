@@ -225,7 +225,7 @@ The claims' terms are in rules.stet, and the files whose names end in _rules.ste
   1,000 changes to a pool, that's under a trillionth of its totals (NOTES.md has the rule). That
   this is enough to cover the error is only tested.
 - An order is judged with the earlier orders, and not the later ones. Those only matter because each
-  is a change to the pool, and so adds to that allowance. NOTES.md has this as an open question.
+  is a change to the pool, and so adds to that allowance.
 - They follow your lookups from two one-line helpers, `ask` and `ask_workload`. That those pass on the
   right arguments is proved for the lookups in the demo and the scripts, and only tested for one that
   reads a port.
