@@ -15,6 +15,7 @@ pub type Problem =
   | unknown_host(Text, Text)
   | removes_too_much(Text, Day)
   | overflow(Text, Day)
+  | unknown_replacement(Text, Text)
 
 Problem is Shown {
   fn text(self) -> Text {
@@ -33,6 +34,8 @@ Problem is Shown {
       :removes_too_much(pool, day) =>
         "by day {day}, more capacity is removed from {pool} than it has"
       :overflow(pool, day) => "the totals for {pool} on day {day} are too large for a float"
+      :unknown_replacement(host, replacement) =>
+        "{host} is replaced by {replacement}, which isn't one of the plan's arrivals"
     }
   }
 }
@@ -46,8 +49,9 @@ fn Plan.check(self) fails Problem {
   }
 
   pools = @check_pools()
-  @check_arrivals(pools)
+  arrivals = @check_arrivals(pools)
   host_pools = @check_decommissions(pools)
+  @check_replacements(arrivals)
   @check_workloads(pools, host_pools)
   @check_loads()
   prove every workload in @workloads {
@@ -75,7 +79,8 @@ fn Plan.check_pools(self) -> Set<Text> fails Problem {
   names
 }
 
-fn Plan.check_arrivals(self, pools: Set<Text>) fails Problem {
+// Returns the arrivals' names.
+fn Plan.check_arrivals(self, pools: Set<Text>) -> Set<Text> fails Problem {
   proved require names_pools(pools, @pools)
   claim succeeds == are_sensible_arrivals(@arrivals, @pools)
 
@@ -93,6 +98,8 @@ fn Plan.check_arrivals(self, pools: Set<Text>) fails Problem {
     // It has either come, and is in the pool's capacity already, or it hasn't and mustn't count.
     if arrival.day < 0 { fail :overdue(arrival.name) }
   }
+
+  names
 }
 
 // Returns the pool of each host.
@@ -113,6 +120,14 @@ fn Plan.check_decommissions(self, pools: Set<Text>) -> Map<Text, Text> fails Pro
   }
 
   host_pools
+}
+
+fn Plan.check_replacements(self, arrivals: Set<Text>) fails Problem {
+  for Decommission { host, replacement, .. } in @decommissions {
+    if replacement is some(name) and not arrivals.has(name) {
+      fail :unknown_replacement(host, name)
+    }
+  }
 }
 
 fn Plan.check_workloads(self, pools: Set<Text>, host_pools: Map<Text, Text>) fails Problem {

@@ -43,4 +43,6 @@ test "a problem's message names what's at fault" {
     == "search has migrations out of order, or one that's late until before it's due"
   expect "{Problem.loads_exceed_use("web")}" == "the workloads in web add up to more than it uses"
   expect "{Problem.overflow("web", 12)}" == "the totals for web on day 12 are too large for a float"
+  expect "{Problem.unknown_replacement("h", "rack")}"
+    == "h is replaced by rack, which isn't one of the plan's arrivals"
 }

@@ -40,7 +40,14 @@ pub type Progress = on_time | late_until(Day) | stalled
 
 // An old host, whose capacity leaves its pool on `day`, or once the migrations off it have finished
 // if that's later.
-pub data Decommission { host: Text, pool: Text, day: Day, capacity: Resources }
+pub data Decommission {
+  host: Text,
+  pool: Text,
+  day: Day,
+  capacity: Resources,
+  // The name of one of the plan's arrivals, in any pool. Its day then takes the place of `day`.
+  replacement: Text? = none,
+}
 
 // The same percentage of every resource.
 pub fn Headroom.percent(percent: F64) -> Headroom {

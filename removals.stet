@@ -25,10 +25,23 @@ fn Plan.removals(self) -> List<Removal> {
     waits.add_migrations(workload)
   }
 
+  arrival_days = @replacement_days()
   @decommissions.map(decommission => Removal {
     decommission,
-    day: later_of(max(decommission.day, 0), waits.day_clear(decommission.host)),
+    day: later_of(max(decommission.due_day(arrival_days), 0), waits.day_clear(decommission.host)),
   })
+}
+
+// The arrivals' days by name. A plan that names no replacement doesn't need them.
+fn Plan.replacement_days(self) -> Map<Text, Day> {
+  if @decommissions.all(decommission => decommission.replacement is none) { return Map() }
+  Map.of(@arrivals, arrival => (arrival.name, arrival.day))
+}
+
+// When a host leaves, if no migration holds it up.
+fn Decommission.due_day(self, arrival_days: Map<Text, Day>) -> Day {
+  replacement = @replacement else return @day
+  arrival_days.get(replacement) else panic("a plan with an unknown replacement is refused")
 }
 
 // The day by which the migrations off each host have finished, or none if one of them never does.

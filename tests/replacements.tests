@@ -1,0 +1,123 @@
+import headroom {
+  Arrival, Day, Decommission, Exhaustion, Forecast, Migration, Outlook, Plan, Pool, Progress,
+  Projection, Purchases, Shortfall, plan_purchases, project,
+}
+import ./helpers { cpu, decommission, figures, pool, web_offer, web_plan, workload }
+
+fn flat(each_pool: Pool, _day: Day) -> Forecast {
+  Forecast { model: "flat", demand: each_pool.used }
+}
+
+fn year(plan: Plan) -> Projection { project(plan, 365, flat) }
+
+fn purchases(plan: Plan) -> Purchases { plan_purchases(plan, 365, [web_offer()], flat) }
+
+fn removal_days(projection: Projection) -> List<Day?> {
+  projection.removals.map(removal => removal.day)
+}
+
+fn has_capacity(outlook: Outlook, on_day: fn(Day) -> F64) -> Bool {
+  outlook.days.map(level => level.capacity) == List.filled_by(366, day => cpu(on_day(day)))
+}
+
+fn short_from(host: Str, day: Day, used: F64, limit: F64) -> Exhaustion {
+  shortfall = Shortfall { resource: :cpu, used, limit, cause: :decommission(host) }
+  Exhaustion { day, shortfalls: [shortfall] }
+}
+
+// Web uses 700 of 1,000. Its host h is 500 of that, and is decommissioned on day 100.
+fn web_swap(take replacement: Text? = "rack", rack_day: Day = 107, rack_size: F64 = 500.0) -> Plan {
+  Plan {
+    ..web_plan(),
+    arrivals: [Arrival { name: "rack", pool: "web", day: rack_day, capacity: cpu(rack_size) }],
+    decommissions: [Decommission { ..decommission("h", "web", 100, 500), replacement }],
+  }
+}
+
+test "a host leaves on the day that its replacement arrives, early or late" {
+  rack_day = each(107, 100, 60, 0, 400, Int.max_value())
+  projection = year(web_swap(rack_day: rack_day))
+  expect removal_days(projection) == [rack_day]
+  expect has_capacity(projection.pools[0], _ => 1000)
+  expect projection.pools[0].exhaustion is none
+}
+
+test "a host with no replacement doesn't wait for an arrival" {
+  projection = year(web_swap(none))
+  expect removal_days(projection) == [100]
+  expect projection.pools[0].exhaustion == short_from("h", 100, 700, 400)
+}
+
+test "a smaller replacement can leave the pool short, from the decommission" {
+  web = year(web_swap(rack_size: 300)).pools[0]
+  expect has_capacity(web, day => if day <= 106 { 1000 } else { 800 })
+  expect web.exhaustion == short_from("h", 107, 700, 640)
+}
+
+test "several hosts can share a replacement" {
+  decommissions: List<Decommission> = [
+    Decommission { ..decommission("h1", "web", -5, 250), replacement: "rack" },
+    Decommission { ..decommission("h2", "web", 200, 250), replacement: "rack" },
+  ]
+
+  projection = year(Plan { ..web_swap(), decommissions })
+  expect removal_days(projection) == [107, 107]
+  expect has_capacity(projection.pools[0], _ => 1000)
+}
+
+// Search moves off h, which is all of the pool old. Its replacement comes to new on day 50.
+fn moving_out(due: Day, progress: Progress = :on_time) -> Plan {
+  migration = Migration { to: "new", due, progress, off_hosts: ["h"] }
+  Plan {
+    pools: [pool("old", 100, 300), pool("new", 0, 200)],
+    arrivals: [Arrival { name: "rack", pool: "new", day: 50, capacity: cpu(400) }],
+    workloads: [workload("search", "old", 100, [migration])],
+    decommissions: [Decommission { ..decommission("h", "old", 40, 300), replacement: "rack" }],
+  }
+}
+
+test "a replacement can be in another pool" {
+  projection = year(moving_out(30))
+  expect removal_days(projection) == [50]
+  expect has_capacity(projection.pools[0], day => if day < 50 { 300 } else { 0 })
+  expect has_capacity(projection.pools[1], day => if day < 50 { 200 } else { 600 })
+  expect projection.soonest_first().is_empty()
+}
+
+test "a host whose replacement has arrived still waits for the migrations off it" {
+  projection = year(each(moving_out(70), moving_out(30, :late_until(70))))
+  expect removal_days(projection) == [70]
+  expect has_capacity(projection.pools[0], day => if day < 70 { 300 } else { 0 })
+  expect has_capacity(projection.pools[1], day => if day < 50 { 200 } else { 600 })
+  expect projection.soonest_first().is_empty()
+}
+
+test "a stalled migration keeps its host, even once it's replaced" {
+  projection = year(moving_out(30, :stalled))
+  expect removal_days(projection) == [none]
+  expect has_capacity(projection.pools[0], _ => 300)
+}
+
+test "purchases go by the same removal days" {
+  expect figures(purchases(web_swap())).is_empty()
+  expect figures(purchases(web_swap(none))) == [(0, 30, 8, 100)]
+  expect figures(purchases(web_swap(rack_size: 300))) == [(0, 30, 2, 107)]
+
+  plan = each(web_swap(), web_swap(none), web_swap(rack_size: 300))
+  expect purchases(plan).gaps.is_empty()
+  expect purchases(plan).projection.removals == year(plan).removals
+}
+
+test "a replacement that isn't one of the plan's arrivals is refused" {
+  name: Text = each("nothing", "Rack", "", "web", "h")
+  expect year(web_swap(name)) fails :unknown_replacement("h", name)
+  expect purchases(web_swap(name)) fails :unknown_replacement("h", name)
+  expect year(Plan { ..web_swap(), arrivals: [] }) fails :unknown_replacement("h", "rack")
+}
+
+test "an order can only be a replacement once it's in the plan" {
+  order = purchases(web_swap(none)).arrivals[0]
+  plan = web_swap(order.name)
+  expect purchases(plan) fails :unknown_replacement("h", order.name)
+  expect removal_days(year(Plan { ..plan, arrivals: plan.arrivals + [order] })) == [30]
+}
