@@ -140,10 +140,8 @@ fn Schedule.removed_after(self, count: Int, day: Day) -> Resources {
   claim identical(result, done_partway(@removals, day, count))
 
   var removed = Resources {}
-  for at, removal in @removals {
-    if removal.is_done_by(if at < count { day } else { day - 1 }) {
-      removed += removal.decommission.capacity
-    }
+  for at, loss in @losses {
+    if loss.is_done_by(if at < count { day } else { day - 1 }) { removed += loss.capacity }
   }
 
   removed

@@ -131,6 +131,12 @@ spec fn lists_loads(loads: [[Resources]], workloads: [Workload], answers: Answer
   }
 }
 
+spec fn lists_losses(losses: [Loss], removals: [Removal]) -> Bool {
+  losses.size == removals.size and every at, removal in removals {
+    identical(losses[at].capacity, removal.decommission.capacity) and losses[at].day == removal.day
+  }
+}
+
 spec fn scheduled_error(schedule: Schedule, day: Int) -> Resources {
   Schedule { pool, arrivals, removals, workloads, answers, .. } = schedule
   count = arrivals.size + removals.size + workloads.size

@@ -6,7 +6,11 @@ part of headroom
 // day. It's none if the host is waiting for a stalled migration.
 pub data Removal { decommission: Decommission, day: Day? }
 
-fn Removal.is_done_by(self, day: Day) -> Bool { @day is some(removed) and removed <= day }
+// The part of a removal that's added up for every day. Without the names, a large pool's are far
+// less memory to read.
+type Loss { capacity: Resources, day: Day? }
+
+fn Loss.is_done_by(self, day: Day) -> Bool { @day is some(removed) and removed <= day }
 
 fn Plan.removals(self) -> List<Removal> {
   claim reports_removals(self, result)

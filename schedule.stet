@@ -7,7 +7,9 @@ part of headroom
 type Schedule {
   pool: Pool,
   arrivals: List<Arrival>,
-  removals: List<Removal>,
+  removals: [Removal],
+  // One for each of those removals.
+  losses: List<Loss>,
   // Those that are in the pool at any time.
   workloads: List<Workload>,
   answers: read Answers,
@@ -19,6 +21,7 @@ type Schedule {
   peak_loads: List<Resources>,
 }
   claim every arrival in @arrivals { arrival.pool == @pool.name }
+  claim lists_losses(@losses, @removals)
   claim lists_loads(@loads, @workloads, @answers)
   claim every day, load in @starting_loads {
     identical(load, starters_load(@workloads, @answers, @pool.name, day))
@@ -84,10 +87,15 @@ fn Changes.schedule_for(self, pool: Pool, answers: Answers, day_count: Size) -> 
     identical(peak, peak_load(workloads, answers, pool.name, day))
   }
 
+  removals: [Removal] = @removals.get(pool.name) else []
   Schedule {
     pool,
     arrivals: @arrivals.get(pool.name) else [],
-    removals: @removals.get(pool.name) else [],
+    removals,
+    losses: removals.map(removal => Loss {
+      capacity: removal.decommission.capacity,
+      day: removal.day,
+    }),
     starting_loads: starting,
     peak_loads,
     workloads,
@@ -159,10 +167,10 @@ fn Schedule.capacity_on(self, day: Day) -> Resources {
   )
 
   var removed = Resources {}
-  for at, removal in @removals {
+  for at, loss in @losses {
     invariant identical(removed, done_capacity(@removals[..at], day))
 
-    if removal.is_done_by(day) { removed += removal.decommission.capacity }
+    if loss.is_done_by(day) { removed += loss.capacity }
   }
 
   @pool.capacity + @arrived_by(day) - removed
