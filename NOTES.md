@@ -7,6 +7,11 @@ The spec and the ticket leave these open. Each has the answer that the package g
   The ticket says that it leaves on that day, but SPEC.md says that a removal always waits for its
   migrations (rule 1). So it leaves on the later of the two days, or never if a migration is stalled.
   Until then, both the host and its replacement count.
+- **Does rule 10 have to hold to a float's last digit?** No. A swap is added up like any other arrival
+  and decommission, so it gives just the figures that setting the day by hand does. A capacity in the
+  billions, or one that's halfway between two millionths, can then move by a float's error: swapping
+  7e11 + 0.3 out of 1e12 + 0.1 leaves 0.0001 less. The allowance below covers that, so it isn't a
+  shortage.
 
 ## Rules that must always hold
 1. A host's capacity never leaves its pool before every migration off it has finished. If one runs
@@ -24,7 +29,7 @@ The spec and the ticket leave these open. Each has the answer that the package g
    orders before it, a helped resource is short in that order's period.
 9. A host never leaves before its replacement has arrived.
 10. Swapping a host for as much capacity in the same pool never lowers that pool's capacity on any
-    day.
+    day, below what it would be with no swap.
 
 ## Other rules
 - A headroom is an amount or a percentage. A percentage is of that day's capacity, so it moves as

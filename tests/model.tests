@@ -24,7 +24,8 @@ pub table Unit | per_whole: Int {
   tenth        | 10
 }
 
-data DrawnHost { day: When, is_past: Bool, capacity: Mix }
+// Its replacement is picked from among the arrivals, if there are any.
+data DrawnHost { day: When, is_past: Bool, capacity: Mix, pick: When? }
 
 // On the day of a slump there's no demand at all.
 pub data DrawnPool {
@@ -112,6 +113,11 @@ fn DrawnHost.due(self) -> Int {
   if @is_past { -@day } else { @day }
 }
 
+// The position of the arrival that replaces a host.
+fn Drawn.replacement(self, host: DrawnHost) -> Int? {
+  if @arrivals.is_empty() { none } else { host.pick.map(pick => pick % @arrivals.size) }
+}
+
 fn DrawnWorkload.due(self, move: Int) -> Int {
   @moves[..move + 1].sum(each => each.gap) - @days_ago
 }
@@ -181,6 +187,7 @@ pub fn Drawn.plan(self) -> Plan {
         pool: "{at}",
         day: host.due(),
         capacity: @unit.resources(host.capacity),
+        replacement: @replacement(host).map(arrival => "{arrival}"),
       })
     }
   }
@@ -233,10 +240,12 @@ pub fn Drawn.simulate_pool(self, pool: Int, resource: Resource) -> List<Simulate
   var other_demand = @used(pool, resource) - @starting_load(pool, resource)
   var used = @used(pool, resource), capacity = @capacity(pool, resource)
   var finished = List.filled(@workloads.size, 0), is_removed = [false; host_count]
-  var days = List<Simulated>()
+  var has_arrived = List.filled(@arrivals.size, false), days = List<Simulated>()
   for day in 0..=last_day {
-    for arrival in @arrivals {
-      if arrival.pool == pool and arrival.day == day { capacity += arrival.capacity[column] }
+    for at, arrival in @arrivals {
+      if arrival.day != day { continue }
+      has_arrived[at] = true
+      if arrival.pool == pool { capacity += arrival.capacity[column] }
     }
 
     var incoming = List<Int>()
@@ -277,9 +286,8 @@ pub fn Drawn.simulate_pool(self, pool: Int, resource: Resource) -> List<Simulate
     }
 
     for number, host in drawn.hosts {
-      if is_removed[number] or day < host.due() or not @is_clear(pool, number, finished) {
-        continue
-      }
+      is_due = if @replacement(host) is some(at) { has_arrived[at] } else { day >= host.due() }
+      if is_removed[number] or not is_due or not @is_clear(pool, number, finished) { continue }
 
       is_removed[number] = true
       capacity -= host.capacity[column]
@@ -365,6 +373,49 @@ test "every removal day agrees with the simulation" (drawn: Drawn) {
       for host, is_removed in simulated.is_removed {
         expect is_removed == (removals[pool * host_count + host].day is some(from) and from <= day)
       }
+    }
+  }
+}
+
+test "a replacement gives just what setting the host's day by hand does" (drawn: Drawn) {
+  var by_hand = drawn.plan()
+  for edit host in by_hand.decommissions {
+    arrival = by_hand.arrivals.first_where(each => each.name == host.replacement) else continue
+    host.day = arrival.day
+    host.replacement = none
+  }
+
+  expect project(drawn.plan(), last_day, (pool, day) => drawn.forecast(pool, day)).pools
+    == project(by_hand, last_day, (pool, day) => drawn.forecast(pool, day)).pools
+}
+
+test "no host leaves before its replacement has arrived" (drawn: Drawn) {
+  arrivals = drawn.plan().arrivals
+  for removal in drawn.projection().removals {
+    replacement = removal.decommission.replacement else continue
+    day = removal.day else continue
+    expect arrivals.any(arrival => arrival.name == replacement and arrival.day <= day)
+  }
+}
+
+// The hosts keep their own days, and the migrations off them.
+test "swapping every host for as much capacity leaves no pool with less on any day" (
+  drawn: Drawn,
+  days: [When; pool_count * host_count],
+) {
+  var plan = drawn.plan()
+  without_swaps = Plan { pools: plan.pools, arrivals: plan.arrivals }
+  for at, edit host in plan.decommissions {
+    name = "new {host.host}"
+    plan.arrivals.push(Arrival { name, pool: host.pool, day: days[at], capacity: host.capacity })
+    host.replacement = name
+  }
+
+  before = project(without_swaps, last_day, (pool, day) => drawn.forecast(pool, day)).pools
+  for at, outlook in project(plan, last_day, (pool, day) => drawn.forecast(pool, day)).pools {
+    for day, level in outlook.days {
+      least = before[at].days[day].capacity
+      expect Resource.all.all(resource => level.capacity.get(resource) >= least.get(resource))
     }
   }
 }

@@ -1,5 +1,5 @@
 import headroom {
-  Arrival, Day, Decommission, Exhaustion, Forecast, Migration, Outlook, Plan, Pool, Progress,
+  Arrival, Day, Decommission, Exhaustion, Forecast, Migration, Offer, Outlook, Plan, Pool, Progress,
   Projection, Purchases, Shortfall, plan_purchases, project,
 }
 import ./helpers { cpu, decommission, figures, pool, web_offer, web_plan, workload }
@@ -120,4 +120,21 @@ test "an order can only be a replacement once it's in the plan" {
   plan = web_swap(order.name)
   expect purchases(plan) fails :unknown_replacement("h", order.name)
   expect removal_days(year(Plan { ..plan, arrivals: plan.arrivals + [order] })) == [30]
+}
+
+// Adding the rack and taking the host away doesn't always give just the same float back.
+test "a swap for as much capacity never makes a full pool short, whatever its size" (
+  size: u32,
+  share: u8,
+) {
+  full = F64(size) / 7 * each(1e-6, 1.0, 1e6, 1e100)
+  part = full * F64(share) / 256
+  plan = Plan {
+    pools: [pool("web", full, full)],
+    arrivals: [Arrival { name: "rack", pool: "web", day: 2, capacity: cpu(part) }],
+    decommissions: [Decommission { ..decommission("h", "web", 1, part), replacement: "rack" }],
+  }
+
+  bought = plan_purchases(plan, 3, [Offer { ..web_offer(), lead_time: 0 }], flat)
+  expect bought.orders.is_empty() and bought.gaps.is_empty()
 }
