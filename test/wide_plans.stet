@@ -11,10 +11,11 @@ const host_count = 200_000
 const core = Resources { cpu: 1 }
 
 // The hosts are shared evenly among the pools, and among the workloads.
-table Shape       | pools: Int | workloads: Int {
-  one_pool        | 1          | host_count
-  pool_per_host   | host_count | host_count
-  single_workload | 1          | 1
+table Shape       | pools: Int | workloads: Int | names_replacements: Bool {
+  one_pool        | 1          | host_count     | false
+  pool_per_host   | host_count | host_count     | false
+  single_workload | 1          | 1              | false
+  swap_per_host   | 1          | 1              | true
 }
 
 // Today each host is replaced, and each workload moves to the next pool. Every pool stays just
@@ -37,7 +38,14 @@ fn Shape.plan(self) -> Plan {
     off_hosts = List.filled_by(hosts_each, at => "{number}/{at}")
     for host in off_hosts {
       plan.arrivals.push(Arrival { name: host, pool, day: 0, capacity: core })
-      plan.decommissions.push(Decommission { host, pool, day: 0, capacity: core })
+      today = Decommission { host, pool, day: 0, capacity: core }
+      plan.decommissions.push(
+        if @names_replacements {
+          Decommission { ..today, day: 9, replacement: host }
+        } else {
+          today
+        }
+      )
     }
 
     plan.workloads.push(Workload {
