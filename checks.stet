@@ -83,13 +83,12 @@ fn Plan.check_pools(self) -> Set<Text> fails Problem {
 fn Plan.check_arrivals(self, pools: Set<Text>) -> Set<Text> fails Problem {
   proved require names_pools(pools, @pools)
   claim succeeds == are_sensible_arrivals(@arrivals, @pools)
+  claim if succeeds { names_arrivals(result, @arrivals) }
 
   var names = Set<Text>()
   for at, arrival in @arrivals {
     invariant are_sensible_arrivals(@arrivals[..at], @pools)
-    invariant every name: Text {
-      names.has(name) == any earlier in @arrivals[..at] { earlier.name == name }
-    }
+    invariant names_arrivals(names, @arrivals[..at])
 
     add_name(edit names, arrival.name)
     check_amount(arrival.name, arrival.capacity)
@@ -123,6 +122,9 @@ fn Plan.check_decommissions(self, pools: Set<Text>) -> Map<Text, Text> fails Pro
 }
 
 fn Plan.check_replacements(self, arrivals: Set<Text>) fails Problem {
+  proved require names_arrivals(arrivals, @arrivals)
+  claim succeeds == are_known_replacements(@decommissions, @arrivals)
+
   for Decommission { host, replacement, .. } in @decommissions {
     if replacement is some(name) and not arrivals.has(name) {
       fail :unknown_replacement(host, name)

@@ -61,6 +61,7 @@ pub fn project<E>(
   }
 
   claim if succeeds { reports_removals(plan, result.removals) }
+  claim if succeeds { waits_for_replacements(plan, result.removals) }
 
   // The claims below go by one set of answers about the workloads, which are the planning tool's.
   claim answers_for.calls.size <= 1

@@ -50,6 +50,17 @@ spec fn names_pools(names: Set<Text>, pools: [Pool]) -> Bool {
   every name: Text { names.has(name) == has_pool(pools, name) }
 }
 
+spec fn names_arrivals(names: Set<Text>, arrivals: [Arrival]) -> Bool {
+  every name: Text { names.has(name) == has_arrival(arrivals, name) }
+}
+
+// Whether a replacement's name can only mean one arrival.
+spec fn are_named_apart(arrivals: [Arrival]) -> Bool {
+  every at, arrival in arrivals {
+    every earlier in 0..at { arrivals[earlier].name != arrival.name }
+  }
+}
+
 // Whether a map holds just these hosts, each with its pool.
 spec fn places_hosts(host_pools: Map<Text, Text>, hosts: [Decommission]) -> Bool {
   (every host in hosts { host_pools.get(host.host) == host.pool })

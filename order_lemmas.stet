@@ -169,12 +169,16 @@ pub proof fn short_as_projected(
   require follows_capacity(supplied, buyer.answers, buyer.pool, days)
   require follows_use(supplied, buyer.answers, buyer.pool, buyer.forecasts, days),
     0 <= day < days.size
+  require are_known_replacements(buyer.plan.decommissions, buyer.plan.arrivals),
+    are_new_to(buyer.plan, arrivals)
   claim every resource: Resource {
     buyer.is_short_of(resource, day, buyer.supply(orders, day))
       == (amount_of(days[day].used, resource) > amount_of(days[day].limit, resource))
   }
 
   same_supply(buyer, orders, arrivals, day)
+  same_hosts_are_due(buyer.plan, arrivals)
+  same_removed_capacity(buyer.plan, supplied, supplied.decommissions, buyer.pool.name, day)
   filter_join(buyer.plan.arrivals, arrivals, arrival => arrival.pool == buyer.pool.name)
   filter_all(arrivals, arrival => arrival.pool == buyer.pool.name)
 }
@@ -189,5 +193,37 @@ proof fn same_supply(buyer: Buyer, orders: [Order], arrivals: [Arrival], day: In
 
   if orders.size > 0 {
     same_supply(buyer, orders[..orders.size - 1], arrivals[..orders.size - 1], day)
+  }
+}
+
+spec fn are_new_to(plan: Plan, arrivals: [Arrival]) -> Bool {
+  every arrival in arrivals { not has_arrival(plan.arrivals, arrival.name) }
+}
+
+// An order's name is new, so it isn't any host's replacement.
+proof fn same_hosts_are_due(plan: Plan, arrivals: [Arrival]) {
+  require are_known_replacements(plan.decommissions, plan.arrivals), are_new_to(plan, arrivals)
+  claim every host in plan.decommissions {
+    every day: Int {
+      is_due(plan.arrivals + arrivals, host, day) == is_due(plan.arrivals, host, day)
+    }
+  }
+}
+
+proof fn same_removed_capacity(
+  plan: Plan,
+  other: Plan,
+  hosts: [Decommission],
+  pool: Str,
+  day: Int,
+) {
+  require every host in hosts { is_gone(plan, host, day) == is_gone(other, host, day) }
+  claim identical(
+    removed_capacity(plan, hosts, pool, day),
+    removed_capacity(other, hosts, pool, day),
+  )
+
+  if hosts.size > 0 {
+    same_removed_capacity(plan, other, hosts[..hosts.size - 1], pool, day)
   }
 }

@@ -120,7 +120,7 @@ spec fn has_right_orders(
 
 spec fn has_name(plan: Plan, name: Str) -> Bool {
   has_pool(plan.pools, name)
-    or (any arrival in plan.arrivals { arrival.name == name })
+    or has_arrival(plan.arrivals, name)
     or (any workload in plan.workloads { workload.name == name })
     or any host in plan.decommissions { host.host == name }
 }

@@ -42,6 +42,9 @@ pub fn plan_purchases<E>(
     }
   }
 
+  // The orders don't move any host's removal.
+  claim if succeeds { reports_removals(plan, result.projection.removals) }
+
   claim if succeeds {
     any check_offers returned by_pool {
       lists_offers(by_pool, offers)
@@ -87,6 +90,7 @@ pub fn plan_purchases<E>(
   orders = plan.orders(answers, forecasts, offers_by_pool)
   arrivals = plan.arrivals_for(orders, offers_by_pool)
   supplied = Plan { ..plan, arrivals: plan.arrivals + arrivals }
+  proof same_hosts_are_due(plan, arrivals)
   projection = project_again(supplied, answers, forecasts)
   gaps = plan.gaps(projection, offers_by_pool)
   Purchases { orders, projection, gaps, arrivals }
@@ -100,7 +104,7 @@ fn checked_forecasts<E>(
   last_day: Size,
   forecast: readonly fn(Pool, Day) -> Forecast fails E,
 ) -> List<List<Forecast>> fails Problem | E {
-  proved require are_sensible_pools(plan.pools)
+  proved require are_sensible_pools(plan.pools), are_named_apart(plan.arrivals)
   claim if succeeds {
     are_real_forecasts(result, plan.pools) and all_add_up(plan, answers, result)
   }
@@ -138,6 +142,7 @@ fn Plan.orders(
   offers: Map<Text, Offer>,
 ) -> List<Order> {
   proved require are_sensible_pools(@pools),
+    are_named_apart(@arrivals),
     are_sensible_terms(offers),
     forecasts.size == @pools.size
   claim lists_orders(result, self, answers, forecasts, offers)
@@ -225,7 +230,7 @@ fn unused_name(wanted: Str, taken: Set<Text>) -> Text {
 // Projects a plan from the answers and the forecasts that the planning tool has already given.
 fn project_again(plan: Plan, answers: Answers, forecasts: [List<Forecast>]) -> Projection
     fails Problem {
-  proved require are_real_forecasts(forecasts, plan.pools)
+  proved require are_real_forecasts(forecasts, plan.pools), are_named_apart(plan.arrivals)
   claim succeeds == all_add_up(plan, answers, forecasts)
   claim if succeeds { is_projection_of(result, plan, answers, forecasts) }
 

@@ -57,6 +57,16 @@ spec fn are_sensible_hosts(hosts: [Decommission], pools: [Pool]) -> Bool {
   }
 }
 
+spec fn has_arrival(arrivals: [Arrival], name: Str) -> Bool {
+  any arrival in arrivals { arrival.name == name }
+}
+
+spec fn are_known_replacements(hosts: [Decommission], arrivals: [Arrival]) -> Bool {
+  every host in hosts {
+    if host.replacement is some(name) { has_arrival(arrivals, name) }
+  }
+}
+
 spec fn stays_within(pools: [Pool], workload: Workload) -> Bool {
   has_pool(pools, workload.pool)
     and every migration in workload.migrations { has_pool(pools, migration.to) }
@@ -113,6 +123,7 @@ spec fn is_sensible(plan: Plan) -> Bool {
   are_sensible_pools(plan.pools)
     and are_sensible_arrivals(plan.arrivals, plan.pools)
     and are_sensible_hosts(plan.decommissions, plan.pools)
+    and are_known_replacements(plan.decommissions, plan.arrivals)
     and are_sensible_workloads(plan.workloads, plan.pools, plan.decommissions)
     and every pool in plan.pools { loads_fit_use(plan, pool) }
 }

@@ -13,7 +13,8 @@ type Loss { capacity: Resources, day: Day? }
 fn Loss.is_done_by(self, day: Day) -> Bool { @day is some(removed) and removed <= day }
 
 fn Plan.removals(self) -> List<Removal> {
-  claim reports_removals(self, result)
+  proved require are_named_apart(@arrivals)
+  claim reports_removals(self, result) and waits_for_replacements(self, result)
 
   var waits = Waits {}
   for at, workload in @workloads {
@@ -38,6 +39,13 @@ fn Plan.removals(self) -> List<Removal> {
 
 // The arrivals' days by name. A plan that names no replacement doesn't need them.
 fn Plan.replacement_days(self) -> Map<Text, Day> {
+  proved require are_named_apart(@arrivals)
+  claim every host in @decommissions {
+    if host.replacement is some(name) and result.get(name) is some(arrival_day) {
+      every day: Day { has_arrived(@arrivals, name, day) == (arrival_day <= day) }
+    }
+  }
+
   if @decommissions.all(decommission => decommission.replacement is none) { return Map() }
   Map.of(@arrivals, arrival => (arrival.name, arrival.day))
 }

@@ -92,9 +92,21 @@ spec fn has_left_host(workload: Workload, host: Str, day: Int) -> Bool {
   }
 }
 
-// A host is gone once its day has come and every migration off it has finished, and not before.
+spec fn has_arrived(arrivals: [Arrival], name: Str, day: Int) -> Bool {
+  any arrival in arrivals { arrival.name == name and arrival.day <= day }
+}
+
+// A host is due to leave once its replacement has arrived, or if it has none, from its own day.
+spec fn is_due(arrivals: [Arrival], decommission: Decommission, day: Int) -> Bool {
+  match decommission.replacement {
+    none => decommission.day <= day
+    some(name) => has_arrived(arrivals, name, day)
+  }
+}
+
+// A host is gone once it's due and every migration off it has finished, and not before.
 spec fn is_gone(plan: Plan, decommission: Decommission, day: Int) -> Bool {
-  decommission.day <= day
+  is_due(plan.arrivals, decommission, day)
     and every workload in plan.workloads { has_left_host(workload, decommission.host, day) }
 }
 
@@ -104,6 +116,15 @@ spec fn reports_removals(plan: Plan, removals: [Removal]) -> Bool {
     identical(removal.decommission, plan.decommissions[at]) and every day: Day {
       (removal.day is some(removed) and removed <= day)
         == (day >= 0 and is_gone(plan, removal.decommission, day))
+    }
+  }
+}
+
+// No host leaves before its replacement has arrived.
+spec fn waits_for_replacements(plan: Plan, removals: [Removal]) -> Bool {
+  every removal in removals {
+    if removal.decommission.replacement is some(name) and removal.day is some(removed) {
+      any arrival in plan.arrivals { arrival.name == name and arrival.day <= removed }
     }
   }
 }
