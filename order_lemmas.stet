@@ -177,7 +177,6 @@ pub proof fn short_as_projected(
   }
 
   same_supply(buyer, orders, arrivals, day)
-  same_hosts_are_due(buyer.plan, arrivals)
   same_removed_capacity(buyer.plan, supplied, supplied.decommissions, buyer.pool.name, day)
   filter_join(buyer.plan.arrivals, arrivals, arrival => arrival.pool == buyer.pool.name)
   filter_all(arrivals, arrival => arrival.pool == buyer.pool.name)
