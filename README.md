@@ -64,7 +64,7 @@ decimal places. Past about a billion a float can't hold those, so count in GiB a
 | `Arrival` | New capacity, which counts from its day. |
 | `Workload` | Its load today, which is part of a pool's current use, and its migrations in order. |
 | `Migration` | Where a workload goes, when it's due, and which decommissioned hosts wait for it. It's `:on_time`, `:late_until(day)` or `:stalled`. |
-| `Decommission` | A host's capacity, and the earliest day on which it leaves its pool. |
+| `Decommission` | A host's capacity, and the earliest day on which it leaves its pool. If it names a `replacement`, that arrival's day counts instead. |
 
 A pool can't keep more free than it has, so a fixed headroom counts, in each resource, as at most
 that day's capacity. A resource that isn't used is then never short, and any use beyond the limit
@@ -83,6 +83,30 @@ that day's load of each workload that's in it.
 A lookup may read your history through `readonly` port operations, but can't change anything. If
 it fails, `project` passes the failure on. A plan or a forecast that makes no sense fails with a
 `Problem`, which says what's wrong. NOTES.md has the finer rules.
+
+### Replacing a host
+To pull a host on the visit that installs its replacement, name that arrival. If the delivery slips,
+you only have to change the arrival's day.
+
+```stet
+plan = Plan {
+  pools: [web],
+  arrivals: [Arrival { name: "rack", pool: "web", day: 107, capacity: host }],
+  decommissions: [
+    Decommission { host: "h", pool: "web", day: 100, capacity: host, replacement: "rack" },
+  ],
+}
+```
+
+Here h leaves on day 107, and web's capacity never changes.
+- The host leaves on the day that its replacement arrives, whether that's before or after its own
+  `day`, and even if it's after the last day. Purchases go by the same day.
+- **It still waits for the migrations off it.** Until they've finished, both it and its replacement
+  count.
+- The replacement may be in any pool and of any size, and several hosts may name the same one. It
+  counts like any other arrival, so a shortage from a smaller one is put down to the decommission.
+- A name that isn't one of the plan's arrivals fails with `:unknown_replacement(host, replacement)`.
+  An order can only be named once you've added its arrival to the plan.
 
 ## What comes out
 | In a `Projection` | What it says |
@@ -173,8 +197,10 @@ come to. With an order for each pool on every day, it's about 12 seconds and 1.5
 
 ## What's proved
 These are proved of `project` itself, for any plan and whatever your lookups answer:
-- **Removals.** A host's capacity is taken from its pool on just those days when its own day has
-  come and every migration off it has finished. The removal day that's reported is the first of them.
+- **Removals.** A host's capacity is taken from its pool on just those days when it's due and every
+  migration off it has finished. It's due once its replacement has arrived, or if it has none, from
+  its own day. The removal day that's reported is the first of those days, so it's never before the
+  replacement's.
 - **Use.** On every day, each workload is in exactly one of the plan's pools. A pool's use is the
   day's load of the workloads that are in it, plus whatever its forecast for that day has beyond the
   day's load of those that started there. A workload's load is what your lookup answered, or the
@@ -208,7 +234,8 @@ These are proved of `plan_purchases`, in the same way:
   resource short if they leave no room for another pack.
 - **The arrivals** are just the orders, and their names are unique and not in the plan.
 - **The projection** has the removals, use, limits, exhaustion days, shortfalls and causes that are
-  described above, for the plan with those arrivals added.
+  described above, for the plan with those arrivals added. Its removal days are also those of the
+  plan without them.
 - **The gaps** cover just the days on which that projection is short. Each is a longest run with the
   reason that it gives, and a pool's are in order of day.
 - **Refusals.** It fails if, and only if, the plan without the orders meets one of the conditions
@@ -236,6 +263,8 @@ The claims' terms are in rules.stet, and the files whose names end in _rules.ste
 - Which `Problem` or `BadOffer` a refusal gives, and that a lookup's own failure is passed on unchanged.
 - That a lookup is asked just once for each pool or workload and day.
 - That a pool's remaining demand rose, when its growth is blamed and none of its workloads rose.
+- That swapping a host for as much capacity doesn't lower its pool's, or make it short. The figure can
+  still move by a float's error, which NOTES.md has as an open question.
 - That the pools' use adds up to what was forecast.
 - The order of shortfalls, and of pools that tie in `soonest_first`.
 - That calling `project` with the arrivals added gives an equal projection.
@@ -245,6 +274,7 @@ The claims' terms are in rules.stet, and the files whose names end in _rules.ste
 
 The tests compare every figure, removal day and cause with a separate simulation in whole numbers.
 Its generated plans have fractions, percentages, late and stalled migrations, days before today,
-workloads that grow, shrink or miss a day's forecast, and pools whose forecasts fall below their
-workloads' load. Other plans, of up to thousands of hosts, are built to fit exactly or to be just over.
+replacements, workloads that grow, shrink or miss a day's forecast, and pools whose forecasts fall
+below their workloads' load. Other plans, of up to thousands of hosts, are built to fit exactly or to
+be just over.
 Orders and gaps are compared with a plain buyer, who adds one pack at a time to that simulation.
