@@ -210,17 +210,16 @@ These are proved of `project` itself, for any plan and whatever your lookups ans
   reported, there's no such day up to the last one that you asked for.
 - **The shortfalls** are just the resources that are short on that day, each listed once, with that
   day's use and limit.
-- **Causes.** A migration or a decommission that's named happens to that pool on that day, and the
-  resource fits just before it and is short just after, taking the day in the order that NOTES.md
-  gives. Growth, or today the current use, is named only if the resource is short before any of that
-  day's workloads move in or hosts leave. Growth has the name of that day's model.
-- **Whose growth.** A workload that's named was in the pool on both days, and its load rose. No other
-  such workload rose more, to six decimals, and it's the first of those that tie. The pool is named
-  instead just when its remaining demand rose as much, and by more than a float's error, or when none
-  of those workloads rose.
-- **Refusals.** It fails if, and only if, the plan breaks one of the rules in refusal_rules.stet,
-  a lookup fails or gives a bad number, or by the last day a total overflows or a pool loses more
-  capacity than it has.
+- **The cause** is the step of that day after which the resource no longer fits. Hardware arrives and
+  workloads leave first, then demand grows, then workloads move in, and hosts leave last. So a host
+  can be named even if its replacement is as large. Today, the current use takes the place of growth.
+- **Whose growth.** If growth is the cause, it names whichever rose most since the day before, to six
+  decimals, with that day's model: the pool's remaining demand, or a workload that was there on both
+  days. Ties go to the pool, and then by the plan's order. A workload is only named if its load rose,
+  and if one did, the pool is only named for a rise that's more than a float's error.
+- **Refusals.** It fails if, and only if, the plan makes no sense (as with a repeated or unknown name,
+  a negative amount or an overdue arrival), a lookup fails or gives a bad number, or by the last day
+  a total overflows or a pool loses more capacity than it has.
 
 It's also proved that `soonest_first` lists just the pools that run short, in order of day, and
 that `Headroom.percent` gives every resource that percentage.
@@ -228,19 +227,18 @@ that `Headroom.percent` gives every resource that percentage.
 These are proved of `plan_purchases`, in the same way:
 - **The terms are kept.** An order is for whole packs, on one of its offer's order days, and arrives
   by the last day. A pool has at most one on a day, they fit its room, and they're listed by order day.
-- **Nothing is bought in excess.** With the earlier orders and one pack fewer, a helped resource is
-  short in the order's period. Its first day needed, and the resources for that day, are right.
-- **Enough is bought.** Once an order could have arrived, the orders so far only leave a helped
-  resource short if they leave no room for another pack.
+- **Nothing is bought in excess.** With one pack fewer in an order, a helped resource is short in its
+  period. Its `first_needed` and `needed_for` are right.
+- **Enough is bought.** From the first day on which an order could arrive, a helped resource is only
+  short if there's no room for another pack.
 - **The arrivals** are just the orders, and their names are unique and not in the plan.
 - **The projection** has the removals, use, limits, exhaustion days, shortfalls and causes that are
   described above, for the plan with those arrivals added. Its removal days are also those of the
   plan without them.
-- **The gaps** cover just the days on which that projection is short. Each is a longest run with the
-  reason that it gives, and a pool's are in order of day.
-- **Refusals.** It fails if, and only if, the plan without the orders meets one of the conditions
-  above, an offer breaks one of the rules in order_rules.stet, or a total doesn't add up with the
-  orders.
+- **The gaps** cover just the days on which that projection is short. Each is a longest run with one
+  reason, and a pool's are in order of day. "No room" is given just when no other reason applies.
+- **Refusals.** It fails if `project` would refuse the plan, an offer makes no sense, or the orders
+  make a total overflow. That it refuses nothing else is only tested.
 
 The claims' terms are in rules.stet, and the files whose names end in _rules.stet.
 
@@ -249,13 +247,14 @@ The claims' terms are in rules.stet, and the files whose names end in _rules.ste
   Rounding is proved to move a figure by little more than half a millionth up to a million, and by
   three millionths at most beyond that.
 - An excess that a float's error could explain isn't a shortage, or a reason to refuse a plan. With
-  1,000 changes to a pool, that's under a trillionth of its totals (NOTES.md has the rule). That
-  this is enough to cover the error is only tested.
-- An order is judged with the earlier orders, and not the later ones. Those only matter because each
-  is a change to the pool, and so adds to that allowance.
-- They follow your lookups from two one-line helpers, `ask` and `ask_workload`. That those pass on the
-  right arguments is proved for the lookups in the demo and the scripts, and only tested for one that
-  reads a port.
+  1,000 changes to a pool, that's under a trillionth of its largest totals so far (NOTES.md has the
+  rule). So one absurd load, such as 1e18, can hide a later shortage. That the allowance is enough to
+  cover the error is only tested.
+- Buying enough, and nothing in excess, are proved counting each order and the earlier ones, but not
+  the later ones. Those slightly raise the allowance. That a covered day stays covered once they're
+  counted is only tested, and so is that the room has really run out in a "no room" gap.
+- That your lookups are asked about the right pool or workload and day is proved for those in the
+  demo and the scripts, and only tested for one that reads a port.
 - They don't rule out a panic. About thirty run-time guards remain, mostly on indexes and
   arithmetic, and no input should reach them.
 
@@ -265,11 +264,11 @@ The claims' terms are in rules.stet, and the files whose names end in _rules.ste
 - That a pool's remaining demand rose, when its growth is blamed and none of its workloads rose.
 - That swapping a host for as much capacity doesn't lower its pool's, or make it short. The figure can
   still move by a float's error, which NOTES.md has as an open question.
-- That the pools' use adds up to what was forecast.
+- That the pools' use adds up to what was forecast, unless a pool's forecast is below its workloads'
+  load.
 - The order of shortfalls, and of pools that tie in `soonest_first`.
 - That calling `project` with the arrivals added gives an equal projection.
-- That an order with two or more packs fewer wouldn't do either, and that a day that's covered stays
-  so once the later orders are counted.
+- That an order with two or more packs fewer wouldn't do either.
 - The order of pools, among gaps and among orders on one day.
 
 The tests compare every figure, removal day and cause with a separate simulation in whole numbers.
