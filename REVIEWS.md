@@ -59,3 +59,52 @@ short.
 - A gap's "no room" is only proved to be what's left when no other reason applies.
 
 README.md now says both.
+
+## 2027-01-07, second review, of bc970ac
+I found no new bug. The code hasn't changed since the review above, so its bug is still open.
+
+### What I tried
+All of it was from separate programs that import the package.
+- 100,000 random plans, with unrounded figures at scales from 0.001 to 1e12, and demand that
+  compounds, decays, swings or jumps. I changed one thing and compared the answers: a shorter horizon,
+  the lists reversed, replacement days set by hand, and asking again with the orders added and the
+  room that's left. All agreed. No order made a day short, each "no room" gap had no room, and each
+  pool that was blamed for growth had a remaining demand that rose.
+- About 81,000 flawed copies of those, many with several flaws. `project` and `plan_purchases` refused
+  each with the same message.
+- Lookups that read a file or a port, fail with different types, or call `project` themselves, and 64
+  tasks that share a plan. A lookup that writes a file or a variable doesn't compile.
+- The tickets' "no slower", against 86b0433, 2764187 and 84a7ed9, on seven shapes of plan. The figures
+  that I compared were the same, and none was more than 8% slower.
+- Large plans. A purchase for 400,000 workloads with a year's forecasts takes 35 seconds. Forecasts
+  whose model's name changes daily take about three times the memory that README.md gives.
+- Ties in growth. At 0.1, 1/3 and 1/128 a day they all went to the pool. At 0.1234565, which is halfway
+  between two millionths, half went to the workload. That's harmless, as both rose as much.
+
+### For the owner to decide
+These follow the rules as they're written, but could mislead a planner. They carry on from the four above.
+
+5. **The day after a replacement arrives, doing what the refusal says can give an "all clear".** Web uses
+   700 of 1,000 with a headroom of 20%. Host h, of 500, has a day of 400, a replacement of 300 that
+   arrives today, and a migration off it on day 40. So web is short on day 40, and 2 hosts of 50 are
+   ordered. Tomorrow web has 1,300, and the plan is refused: "rack was due before today, so give it a
+   new day or leave it out". With a new day, the rack counts twice. Left out, it can't be named, and
+   without the name h goes back to its own day, now 399, and nothing is ordered. Either way web is
+   never short, where it should be on day 39. The planner has to know to set h's day to 0 as well.
+   Should README.md say so, or a replacement be allowed to have arrived already?
+6. **That refusal names the workload when it's only one migration that's overdue.** Search, of 100, moved
+   from a to b yesterday, and moves on day 60 to c, which has 50, off b's host h, due on day 10. The
+   message is "search was due before today, so give it a new day or leave it out". With search left
+   out, h leaves on day 10 and c is never short. With just its first migration left out, and b as its
+   pool, h leaves on day 60 and c is short that day. Should the message name the migration?
+7. **Hosts are ordered for a pool that's been retired, for demand that nothing has.** Old uses a flat 100,
+   and all its workloads and capacity leave on day 30. Its offer is a host of 50. Neither of these has
+   a gap or a warning, and 3 above is a third way to the same end.
+   - Its three workloads are listed as 33.33 each. The 0.01 that's left over gets a whole pack, here
+     10 hosts. As 33.34 each, the plan is refused.
+   - Its one workload, of 100, winds down by 1 a day from day 60, in its new pool. Old's flat forecast
+     then leaves a remaining demand that rises, and 2 hosts are ordered for old.
+8. **An absurd capacity hides a later shortage, as the load in 4 does, and nothing shows it.** Web, as in
+   5 but with no other change, grows by 2 a day and is short on day 51. Add cloud capacity that arrives
+   on day 10 and is decommissioned on day 20. At 1e6 the answer is the same. At 1e18, to mean
+   "unlimited", web is never short. README.md and NOTES.md only give a load as the example.
