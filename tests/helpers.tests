@@ -36,6 +36,10 @@ pub fn decommission(host: Str, from: Str, day: Day, capacity: F64) -> Decommissi
   Decommission { host, pool: from, day, capacity: cpu(capacity) }
 }
 
+pub fn flat(each_pool: Pool, _day: Day) -> Forecast {
+  Forecast { model: "flat", demand: each_pool.used }
+}
+
 // Projects ten days, in which every pool's CPU demand grows by the same amount each day.
 pub fn projection(plan: Plan, growth: F64 = 0.0) -> Projection {
   headroom.project(plan, 10, (each_pool, day) => Forecast {

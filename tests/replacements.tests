@@ -2,11 +2,7 @@ import headroom {
   Arrival, Day, Decommission, Exhaustion, Forecast, Migration, Offer, Outlook, Plan, Pool, Progress,
   Projection, Purchases, Shortfall, plan_purchases, project,
 }
-import ./helpers { cpu, decommission, figures, pool, web_offer, web_plan, workload }
-
-fn flat(each_pool: Pool, _day: Day) -> Forecast {
-  Forecast { model: "flat", demand: each_pool.used }
-}
+import ./helpers { cpu, decommission, figures, flat, pool, web_offer, web_plan, workload }
 
 fn year(plan: Plan) -> Projection { project(plan, 365, flat) }
 

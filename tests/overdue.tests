@@ -1,0 +1,66 @@
+// What a refusal says about a change that should have happened before today.
+
+import headroom {
+  Arrival, Decommission, Headroom, Migration, Plan, Pool, Shortfall, plan_purchases, project,
+}
+import ./helpers { cpu, decommission, flat, pool, workload }
+
+fn projection_refusal(plan: Plan) -> Text? {
+  _ = project(plan, 365, flat) catch problem { return "{problem}" }
+  none
+}
+
+fn purchase_refusal(plan: Plan) -> Text? {
+  _ = plan_purchases(plan, 365, [], flat) catch problem { return "{problem}" }
+  none
+}
+
+fn refusal(plan: Plan) -> Text? {
+  expect purchase_refusal(plan) == projection_refusal(plan)
+  projection_refusal(plan)
+}
+
+// The rack came yesterday, and the host that it replaces still waits for a migration.
+fn rack_came() -> Plan {
+  Plan {
+    pools: [Pool { ..pool("web", 800, 1300), headroom: Headroom.percent(20) }, pool("b", 0, 1000)],
+    arrivals: [Arrival { name: "rack", pool: "web", day: -1, capacity: cpu(300) }],
+    workloads: [workload("search", "web", 100, [Migration { to: "b", due: 39, off_hosts: ["h"] }])],
+    decommissions: [Decommission { ..decommission("h", "web", 399, 500), replacement: "rack" }],
+  }
+}
+
+const arrival_advice = "was due before today. If it hasn't come, give it a new day. If it has, "
+  + "leave it out, since it's part of its pool's capacity"
+
+const host_advice =
+  ". Each host that it replaces and that's still there then needs a day of 0 and no replacement"
+
+test "an overdue replacement is refused with advice about its host, which keeps the shortage" {
+  expect refusal(rack_came()) == "rack, which replaces h, " + arrival_advice + host_advice
+
+  updated = Plan { ..rack_came(), arrivals: [], decommissions: [decommission("h", "web", 0, 500)] }
+  projection = project(updated, 365, flat)
+  exhaustion = projection.pools[0].exhaustion else panic("web should be short")
+  expect projection.removals[0].day == 39 and exhaustion.day == 39
+  expect exhaustion.shortfalls
+    == [Shortfall { resource: :cpu, used: 700, limit: 640, cause: :decommission("h") }]
+}
+
+test "the first host in the plan that an overdue arrival replaces is named" {
+  var plan = rack_came()
+  plan.arrivals.push(Arrival { name: "shelf", pool: "web", day: 5, capacity: cpu(1) })
+  plan.decommissions = [
+    decommission("unreplaced", "web", 1, 1),
+    Decommission { ..decommission("shelved", "web", 1, 1), replacement: "shelf" },
+    Decommission { ..decommission("z", "b", 400, 1), replacement: "rack" },
+    plan.decommissions[0],
+  ]
+
+  expect refusal(plan) == "rack, which replaces z, " + arrival_advice + host_advice
+}
+
+test "an overdue arrival that replaces nothing is refused with no advice about hosts" {
+  plan = Plan { ..rack_came(), decommissions: [decommission("h", "web", 399, 500)] }
+  expect refusal(plan) == "rack " + arrival_advice
+}
