@@ -30,6 +30,7 @@ The spec and the ticket leave these open. Each has the answer that the package g
 9. A host never leaves before its replacement has arrived.
 10. Swapping a host for as much capacity in the same pool never lowers that pool's capacity on any
     day, below what it would be with no swap.
+11. Doing as an overdue refusal advises gives the answer for the plan as it really stands.
 
 ## Other rules
 - A headroom is an amount or a percentage. A percentage is of that day's capacity, so it moves as
@@ -71,8 +72,7 @@ The spec and the ticket leave these open. Each has the answer that the package g
   migrations have finished.
 - A decommission with a replacement goes by that arrival's day, and its own day has no effect.
 - A replacement has to be the name of one of the plan's arrivals, and not of an order that a purchase
-  has yet to make. So once a replacement has come and is taken out of the plan, a host that's still
-  there can't name it any more.
+  has yet to make.
 - Removing more than a pool has is only refused if it would happen by the last day.
 - Each host that a migration names has to be one that's decommissioned from the pool it leaves.
 - Pools, arrivals, workloads and hosts each need names that are unique among their kind.

@@ -108,6 +108,23 @@ Here h leaves on day 107, and web's capacity never changes.
 - A name that isn't one of the plan's arrivals fails with `:unknown_replacement(host, replacement)`.
   An order can only be named once you've added its arrival to the plan.
 
+### When a change is overdue
+The pools' figures are today's, so they include whatever has happened. An arrival whose day has passed
+is refused. If it hasn't come, give it a new day. If it has, leave it out.
+
+A replacement fails with `:overdue_replacement(arrival, host)`, which names the first host that it
+replaces. Once it has come, **each such host that's still there needs a day of 0 and no replacement**,
+or it would go back to its own day. Leave out those that have gone. So if the rack above came
+yesterday, and h is still waiting for a migration, the plan becomes:
+
+```stet
+plan = Plan {
+  pools: [Pool { ..web, capacity: web.capacity + host }],
+  workloads: [search],
+  decommissions: [Decommission { host: "h", pool: "web", day: 0, capacity: host }],
+}
+```
+
 ## What comes out
 | In a `Projection` | What it says |
 |-|-|

@@ -16,6 +16,10 @@ pub type Problem =
   | removes_too_much(Text, Day)
   | overflow(Text, Day)
   | unknown_replacement(Text, Text)
+  | overdue_replacement(Text, Text)
+
+const arrival_advice = "If it hasn't come, give it a new day. If it has, leave it out, "
+  + "since it's part of its pool's capacity"
 
 Problem is Shown {
   fn text(self) -> Text {
@@ -25,7 +29,7 @@ Problem is Shown {
       :bad_headroom(pool) => "{pool} needs a headroom that's an amount, or a fraction from 0 to 1"
       :bad_forecast(pool, day) => "the forecast for {pool} on day {day} is negative or not finite"
       :unknown_pool(name, pool) => "{name} refers to the pool {pool}, which isn't in the plan"
-      :overdue(name) => "{name} was due before today, so give it a new day or leave it out"
+      :overdue(name) => "{name} was due before today. {arrival_advice}"
       :days_out_of_order(workload) =>
         "{workload} has migrations out of order, or one that's late until before it's due"
       :loads_exceed_use(pool) => "the workloads in {pool} add up to more than it uses"
@@ -36,6 +40,9 @@ Problem is Shown {
       :overflow(pool, day) => "the totals for {pool} on day {day} are too large for a float"
       :unknown_replacement(host, replacement) =>
         "{host} is replaced by {replacement}, which isn't one of the plan's arrivals"
+      :overdue_replacement(arrival, host) =>
+        "{arrival}, which replaces {host}, was due before today. {arrival_advice}. Each host that "
+          + "it replaces and that's still there then needs a day of 0 and no replacement"
     }
   }
 }
@@ -95,10 +102,16 @@ fn Plan.check_arrivals(self, pools: Set<Text>) -> Set<Text> fails Problem {
     if not pools.has(arrival.pool) { fail :unknown_pool(arrival.name, arrival.pool) }
 
     // It has either come, and is in the pool's capacity already, or it hasn't and mustn't count.
-    if arrival.day < 0 { fail :overdue(arrival.name) }
+    if arrival.day < 0 { fail @overdue_arrival(arrival.name) }
   }
 
   names
+}
+
+// Without its replacement a host goes by its own day, so just leaving that out could keep the host.
+fn Plan.overdue_arrival(self, name: Str) -> Problem {
+  replaced = @decommissions.first_where(host => host.replacement == name) else return :overdue(name)
+  :overdue_replacement(name, replaced.host)
 }
 
 // Returns the pool of each host.

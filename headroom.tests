@@ -37,8 +37,9 @@ test "a problem's message names what's at fault" {
     == "the forecast for web on day 12 is negative or not finite"
   expect "{Problem.unknown_pool("search", "web")}"
     == "search refers to the pool web, which isn't in the plan"
-  expect "{Problem.overdue("search")}"
-    == "search was due before today, so give it a new day or leave it out"
+  expect "{Problem.overdue("rack")}"
+    == "rack was due before today. If it hasn't come, give it a new day. If it has, leave it out, "
+      + "since it's part of its pool's capacity"
   expect "{Problem.days_out_of_order("search")}"
     == "search has migrations out of order, or one that's late until before it's due"
   expect "{Problem.loads_exceed_use("web")}" == "the workloads in web add up to more than it uses"

@@ -37,6 +37,7 @@ const host_advice =
   ". Each host that it replaces and that's still there then needs a day of 0 and no replacement"
 
 test "an overdue replacement is refused with advice about its host, which keeps the shortage" {
+  expect project(rack_came(), 365, flat) fails :overdue_replacement("rack", "h")
   expect refusal(rack_came()) == "rack, which replaces h, " + arrival_advice + host_advice
 
   updated = Plan { ..rack_came(), arrivals: [], decommissions: [decommission("h", "web", 0, 500)] }
