@@ -3,7 +3,7 @@
 import headroom {
   Arrival, Decommission, Headroom, Migration, Plan, Pool, Shortfall, plan_purchases, project,
 }
-import ./helpers { cpu, decommission, flat, pool, workload }
+import ./helpers { cpu, decommission, flat, move, pool, workload }
 
 fn projection_refusal(plan: Plan) -> Text? {
   _ = project(plan, 365, flat) catch problem { return "{problem}" }
@@ -64,4 +64,35 @@ test "the first host in the plan that an overdue arrival replaces is named" {
 test "an overdue arrival that replaces nothing is refused with no advice about hosts" {
   plan = Plan { ..rack_came(), decommissions: [decommission("h", "web", 399, 500)] }
   expect refusal(plan) == "rack " + arrival_advice
+}
+
+const second_move = Migration { to: "c", due: 60, off_hosts: ["h"] }
+
+fn searching(from: Str, migrations: [Migration]) -> Plan {
+  Plan {
+    pools: [pool("a", 100, 200), pool("b", 100, 400), pool("c", 0, 50)],
+    workloads: [workload("search", from, 100, migrations)],
+    decommissions: [decommission("h", "b", 10, 100)],
+  }
+}
+
+const migration_advice =
+  "should have finished before today. If it hasn't, mark it late or stalled. "
+    + "If it has, leave out only that migration and any before it, and put search in b"
+
+test "an overdue migration is refused with advice that keeps the rest of its workload" {
+  expect refusal(searching("a", [move("b", -1), second_move]))
+    == "the migration of search to b, due on day -1, " + migration_advice
+
+  projection = project(searching("b", [second_move]), 365, flat)
+  exhaustion = projection.pools[2].exhaustion else panic("c should be short")
+  expect projection.removals[0].day == 60 and exhaustion.day == 60
+  expect exhaustion.shortfalls
+    == [Shortfall { resource: :cpu, used: 100, limit: 50, cause: :migration("search") }]
+}
+
+test "the first overdue migration is named, by its due day even if it was late" {
+  migrations: List<Migration> = [move("b", -5, :late_until(-2)), move("a", -1)]
+  expect refusal(searching("a", migrations))
+    == "the migration of search to b, due on day -5, " + migration_advice
 }
