@@ -7,8 +7,9 @@ import ./model { Drawn, last_day }
 
 type Wait = Int where 1 <= it <= 7
 
-// `is_behind` has the list say that what's still to come was due already.
-data Story { drawn: Drawn, days: Wait, is_behind: Bool }
+// `is_behind` has the list say that what's still to come was due already. `was_stalled` has it say
+// that a workload's first migration is stalled, though that and the next have finished.
+data Story { drawn: Drawn, days: Wait, is_behind: Bool, was_stalled: Bool }
 
 // What really happens. Its figures are whole, so they can be read back from a projection. A
 // replaced host's own day is far off, so that it shows if the host ever goes by it.
@@ -36,17 +37,27 @@ fn is_past(migration: Migration) -> Bool {
   }
 }
 
-// A migration whose day has passed may have been held up by an earlier one.
-fn Story.as_it_stands(self, workload: Workload) -> Workload {
+// One whose day has passed may have been held up by an earlier one.
+fn Story.unfinished(self, name: Str) -> List<Migration> {
+  workload = @plan().workloads.first_where(each => each.name == name) else panic("it's listed")
   all = workload.migrations.map(migration => @recounted(migration))
   finished = all.find_where(migration => not is_past(migration)) else all.size
-  migrations = all[finished..].map(each => if is_past(each) {
+  all[finished..].map(each => if is_past(each) {
     Migration { ..each, progress: :late_until(0) }
   } else {
     each
   })
+}
 
-  Workload { ..workload, pool: workload.pool_on(@days - 1), migrations }
+fn Story.as_listed(self, workload: Workload) -> Workload {
+  var migrations = workload.migrations.map(migration => @recounted(migration))
+  for edit migration in migrations {
+    if @is_behind and migration.due < 0 { migration.progress = :on_time }
+  }
+
+  finished = migrations.size - @unfinished(workload.name).size
+  if @was_stalled and finished >= 2 { migrations[0].progress = :stalled }
+  Workload { ..workload, migrations }
 }
 
 fn Story.old_list(self, first: Projection) -> Plan {
@@ -60,7 +71,7 @@ fn Story.old_list(self, first: Projection) -> Plan {
     arrival.day = if @is_behind { -1 } else { arrival.day - @days }
   }
 
-  plan.workloads = plan.workloads.map(workload => @as_it_stands(workload))
+  plan.workloads = plan.workloads.map(workload => @as_listed(workload))
   plan.decommissions = first.removals
     .filter(removal => not (removal.day is some(day) and day < @days))
     .map(removal => removal.decommission)
@@ -73,7 +84,7 @@ fn Story.real_day(self, name: Str) -> Day {
     - @days
 }
 
-fn Story.follow(self, advice: Str, edit plan: Plan) {
+fn Story.settle_arrival(self, advice: Str, edit plan: Plan) {
   at = plan.arrivals.find_where(
     arrival => advice.starts_with("{arrival.name} ") or advice.starts_with("{arrival.name},")
   ) else panic("there's no telling what to do about this: {advice}")
@@ -95,9 +106,37 @@ fn Story.follow(self, advice: Str, edit plan: Plan) {
   }
 }
 
+fn Story.settle_migration(self, advice: Str, edit workload: Workload, at: Int) {
+  unfinished = @unfinished(workload.name)
+  finished = workload.migrations.size - unfinished.size
+  if at >= finished {
+    expect advice.contains("mark it late or stalled")
+    workload.migrations[at].progress = unfinished[at - finished].progress
+    return
+  }
+
+  to = workload.migrations[at].to
+  expect advice.contains("leave out only that migration")
+  if advice.contains("put {workload.name} in {to}") { workload.pool = to }
+  workload.migrations.remove_range(if advice.contains("any before it") { 0 } else { at }, at + 1)
+}
+
+fn Story.follow(self, advice: Str, edit plan: Plan) {
+  for edit workload in plan.workloads {
+    at = workload.migrations.find_where(
+      each => is_past(each)
+        and advice.contains("{workload.name} to {each.to}, due on day {each.due},")
+    ) else continue
+    @settle_migration(advice, edit workload, at)
+    return
+  }
+
+  @settle_arrival(advice, edit plan)
+}
+
 fn Story.ask_again(self, first: Projection) -> Projection {
   var plan = @old_list(first)
-  for _ in 0..=plan.arrivals.size {
+  for _ in 0..=plan.arrivals.size + plan.workloads.sum(workload => workload.migrations.size) {
     return project(plan, last_day - @days, flat) catch problem {
       @follow("{problem}", edit plan)
       continue
