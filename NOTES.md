@@ -68,6 +68,8 @@ The spec and the ticket leave these open. Each has the answer that the package g
   and so their hosts too.
 - An arrival or a migration that should have finished before today is refused, since there's no
   telling whether the pools' figures include it. A migration can be marked late or stalled instead.
+- Of a workload's overdue migrations, the first is named. One that's listed before it, as late or
+  stalled, must have finished if this one has, so the advice is to leave that out too.
 - A decommission with no replacement, whose day has passed, happens today, or as soon as its
   migrations have finished.
 - A decommission with a replacement goes by that arrival's day, and its own day has no effect.

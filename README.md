@@ -125,6 +125,11 @@ plan = Plan {
 }
 ```
 
+A migration that should have finished fails with `:overdue_migration(workload, to, due)`. If it hasn't
+finished, mark it stalled, or late until today or after. If it has, leave out only that migration and
+any before it, and put the workload in the pool that it went to, whose use and forecast then include
+it. **Keep the workload**, since hosts may be waiting for its later migrations.
+
 ## What comes out
 | In a `Projection` | What it says |
 |-|-|

@@ -17,6 +17,7 @@ pub type Problem =
   | overflow(Text, Day)
   | unknown_replacement(Text, Text)
   | overdue_replacement(Text, Text)
+  | overdue_migration(Text, Text, Day)
 
 const arrival_advice = "If it hasn't come, give it a new day. If it has, leave it out, "
   + "since it's part of its pool's capacity"
@@ -43,6 +44,10 @@ Problem is Shown {
       :overdue_replacement(arrival, host) =>
         "{arrival}, which replaces {host}, was due before today. {arrival_advice}. Each host that "
           + "it replaces and that's still there then needs a day of 0 and no replacement"
+      :overdue_migration(workload, to, due) =>
+        "the migration of {workload} to {to}, due on day {due}, should have finished before today. "
+          + "If it hasn't, mark it late or stalled. If it has, leave out only that migration and "
+          + "any before it, and put {workload} in {to}"
     }
   }
 }
@@ -193,7 +198,7 @@ fn Workload.check_migrations(self, pools: Set<Text>) fails Problem {
     if expected < migration.due { fail :days_out_of_order(@name) }
 
     // Either it has finished, and the pools' use shows that already, or it's late.
-    if expected < 0 { fail :overdue(@name) }
+    if expected < 0 { fail :overdue_migration(@name, migration.to, migration.due) }
   }
 }
 

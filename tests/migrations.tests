@@ -78,8 +78,12 @@ fn project_migrations(migrations: [Migration]) {
 
 test "a migration that makes no sense is refused" {
   expect project_migrations([move("z", 1)]) fails :unknown_pool("job", "z")
-  expect project_migrations([move("b", -1)]) fails :overdue("job")
-  expect project_migrations([move("b", -5, :late_until(-1))]) fails :overdue("job")
+  expect project_migrations([move("b", -1)]) fails :overdue_migration("job", "b", -1)
+  expect project_migrations([move("b", -5, :late_until(-1))]) fails :overdue_migration(
+    "job",
+    "b",
+    -5,
+  )
   expect project_migrations([move("b", 5, :late_until(4))]) fails :days_out_of_order("job")
   expect project_migrations([move("b", 5), move("c", 4)]) fails :days_out_of_order("job")
 }

@@ -92,7 +92,7 @@ test "a flawed workload is named" (drawn: Drawn, place: u8, resource: Resource, 
     (Workload { ..job, migrations: [first, off_first_pool] }, Problem.unknown_host("job", "1/0")),
     (
       Workload { ..job, migrations: [move("2", -2, :stalled), move("0", -1)] },
-      Problem.overdue("job"),
+      Problem.overdue_migration("job", "0", -1),
     ),
   )
 
