@@ -3,8 +3,8 @@
 // The package is given those numbers as wholes, thirds, sevenths or tenths.
 
 import headroom {
-  Arrival, Cause, Decommission, Exhaustion, Forecast, Headroom, Level, Migration, Plan, Pool,
-  Progress, Resource, Resources, Projection, Shortfall, Workload, project,
+  Arrival, Cause, Decommission, Exhaustion, Forecast, Headroom, Level, Migration, Outlook, Plan,
+  Pool, Progress, Resource, Resources, Projection, Shortfall, Workload, project,
 }
 
 pub const last_day = 12
@@ -273,6 +273,20 @@ pub fn Drawn.simulate_pool(self, pool: Int, resource: Resource) -> List<Simulate
       }
     }
 
+    for at, arrival in @arrivals {
+      if arrival.day != day or arrival.pool != pool { continue }
+      swapped = List
+        .filled_by(host_count, number => number)
+        .filter(
+          number => @replacement(drawn.hosts[number]) == at and @is_clear(pool, number, finished)
+        )
+
+      outgoing = swapped.sum(number => Int(drawn.hosts[number].capacity[column]))
+      if outgoing > arrival.capacity[column] { continue }
+      capacity -= outgoing
+      for number in swapped { is_removed[number] = true }
+    }
+
     var cause: Cause? = none
     if 100 * used > drawn.limit(resource, capacity) {
       cause = if day == 0 { :already_short } else { top_riser }
@@ -418,6 +432,36 @@ test "swapping every host for as much capacity leaves no pool with less on any d
       expect Resource.all.all(resource => level.capacity.get(resource) >= least.get(resource))
     }
   }
+}
+
+// Each pool gets one more swap, of two hosts for just what they add up to. On the day that a pool
+// runs short is when it could be blamed.
+test "an even swap changes neither when a pool is short nor why" (
+  drawn: Drawn,
+  sizes: [Mix; 2],
+  is_listed_first: Bool,
+) {
+  var plan = drawn.plan()
+  before = project(plan, last_day, (pool, day) => drawn.forecast(pool, day)).pools
+  for Outlook { pool, exhaustion, .. } in before {
+    name = "rack for {pool}"
+    capacity = drawn.unit.given(resource => sizes.sum(size => Int(size[Int(resource)])))
+    plan.arrivals.push(Arrival { name, pool, day: exhaustion?.day else 3, capacity })
+    for at, size in sizes {
+      plan.decommissions.insert(
+        if is_listed_first { 0 } else { plan.decommissions.size },
+        Decommission {
+          host: "{name}/{at}",
+          pool,
+          day: 0,
+          capacity: drawn.unit.resources(size),
+          replacement: name,
+        },
+      )
+    }
+  }
+
+  expect project(plan, last_day, (pool, day) => drawn.forecast(pool, day)).pools == before
 }
 
 // Workloads count in full, so a forecast that's below their load is taken to be their load.
