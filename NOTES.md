@@ -31,6 +31,7 @@ The spec and the ticket leave these open. Each has the answer that the package g
 10. Swapping a host for as much capacity in the same pool never lowers that pool's capacity on any
     day, below what it would be with no swap.
 11. Doing as an overdue refusal advises gives the answer for the plan as it really stands.
+12. A swap that doesn't lower a resource's capacity is never the cause of its shortage.
 
 ## Other rules
 - A headroom is an amount or a percentage. A percentage is of that day's capacity, so it moves as
@@ -42,9 +43,12 @@ The spec and the ticket leave these open. Each has the answer that the package g
   asked at most once for each workload and day. A load that's negative or not finite is refused.
 - A workload is in the pool that it's leaving until the day its migration finishes. No room is
   reserved for a second copy.
-- The cause is whatever tips the resource over, taking the day in this order: whatever makes room,
-  growth, incoming workloads with that day's load, and removed hosts. Changes of one kind go in the
-  plan's order.
+- The cause is whatever tips the resource over, taking the day in this order: even swaps and whatever
+  makes room, growth, incoming workloads with that day's load, and other removed hosts. Changes of
+  one kind go in the plan's order.
+- A swap's hosts and its arrival are each rounded to six decimals before they're compared. It's also
+  even if a float's error could explain the excess, which is 2^-52 of the arrival for each of those
+  hosts, and for eight more.
 - Where growth is the cause, what's named is whatever rose most in that resource since the day
   before, with each rise rounded to six decimals. That's the pool's remaining demand, or a workload
   that was in the pool on both days. Ties go to the pool, and then by the plan's order.

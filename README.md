@@ -105,6 +105,9 @@ Here h leaves on day 107, and web's capacity never changes.
   count.
 - The replacement may be in any pool and of any size, and several hosts may name the same one. It
   counts like any other arrival, so a shortage from a smaller one is put down to the decommission.
+- **An even swap isn't blamed.** A *swap* is an arrival, with the hosts that name it and leave that
+  same pool on the day that it arrives. It's *even* in a resource if those hosts add up to no more
+  than the arrival, to six decimals. It then counts at the start of the day.
 - A name that isn't one of the plan's arrivals fails with `:unknown_replacement(host, replacement)`.
   An order can only be named once you've added its arrival to the plan.
 
@@ -232,9 +235,10 @@ These are proved of `project` itself, for any plan and whatever your lookups ans
   reported, there's no such day up to the last one that you asked for.
 - **The shortfalls** are just the resources that are short on that day, each listed once, with that
   day's use and limit.
-- **The cause** is the step of that day after which the resource no longer fits. Hardware arrives and
-  workloads leave first, then demand grows, then workloads move in, and hosts leave last. So a host
-  can be named even if its replacement is as large. Today, the current use takes the place of growth.
+- **The cause** is the step of that day after which the resource no longer fits. Hardware arrives, even
+  swaps are made and workloads leave first. Then demand grows, then workloads move in, and other hosts
+  leave last. Today, the current use takes the place of growth.
+- **A swap that doesn't lower a resource's capacity** is never the cause of its shortage.
 - **Whose growth.** If growth is the cause, it names whichever rose most since the day before, to six
   decimals, with that day's model: the pool's remaining demand, or a workload that was there on both
   days. Ties go to the pool, and then by the plan's order. A workload is only named if its load rose,

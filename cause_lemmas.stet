@@ -19,15 +19,72 @@ spec fn removals_from(removals: [Removal], pool: Str) -> [Removal] {
   removals.filter(removal => removal.decommission.pool == pool)
 }
 
-spec fn done_partway(removals: [Removal], day: Int, count: Int) -> Resources {
+spec fn done_partway(removals: [Removal], day: Int, swaps: Set<Text>, count: Int) -> Resources {
   claim if count >= removals.size { identical(result, done_capacity(removals, day)) }
 
   last = removals.last() else return Resources {}
-  others = done_partway(removals[..removals.size - 1], day, count)
-  if last.day is some(removed) and removed <= if removals.size > count { day - 1 } else { day } {
+  others = done_partway(removals[..removals.size - 1], day, swaps, count)
+  is_to_come = removals.size > count and not last.decommission.is_in_one_of(swaps)
+  if last.day is some(removed) and removed <= if is_to_come { day - 1 } else { day } {
     others + last.decommission.capacity
   } else {
     others
+  }
+}
+
+// The same as `leaving_with`, but of a schedule's own removals.
+spec fn done_with(removals: [Removal], name: Str, day: Int) -> Hosts {
+  last = removals.last() else return Hosts { capacity: Resources {}, count: 0 }
+  others = done_with(removals[..removals.size - 1], name, day)
+  leaves = last.day is some(removed) and removed == day
+  if not (last.decommission.replacement == name and leaves) { return others }
+  Hosts { capacity: others.capacity + last.decommission.capacity, count: others.count + 1 }
+}
+
+spec fn is_total(outgoing: Outgoing, hosts: Hosts) -> Bool {
+  identical(outgoing.capacity, hosts.capacity) and outgoing.hosts == hosts.count
+}
+
+// The same as `is_even_swap` for each name, but from a schedule's own changes.
+spec fn are_even_swaps(swaps: Set<Text>, schedule: Schedule, resource: Resource, day: Int) -> Bool {
+  every name: Text {
+    swaps.has(name) == any arrival in schedule.arrivals {
+      arrival.name == name
+        and arrival.day == day
+        and is_even(done_with(schedule.removals, name, day), arrival.capacity, resource)
+    }
+  }
+}
+
+spec fn lists_swaps(swaps: Set<Text>, shortage: Shortage) -> Bool {
+  every name: Text { swaps.has(name) == is_even_swap(shortage, name) }
+}
+
+proof fn same_hosts_leave(
+  plan: Plan,
+  removals: [Removal],
+  size: Int,
+  pool: Str,
+  name: Str,
+  day: Day,
+) {
+  require reports_removals(plan, removals), 0 <= size <= removals.size, day >= 0
+  decreases size
+  claim identical(
+    done_with(removals_from(removals[..size], pool), name, day),
+    leaving_with(plan, plan.decommissions[..size], pool, name, day),
+  )
+
+  if size > 0 { same_hosts_leave(plan, removals, size - 1, pool, name, day) }
+}
+
+proof fn same_swaps(swaps: Set<Text>, schedule: Schedule, removals: [Removal], shortage: Shortage) {
+  require is_schedule_for(schedule, shortage.plan, removals),
+    identical(schedule.pool, shortage.pool)
+  require 0 <= shortage.day <= Int.max_value()
+  require are_even_swaps(swaps, schedule, shortage.resource, shortage.day)
+  claim every name: Text { swaps.has(name) == is_even_swap(shortage, name) } by {
+    same_hosts_leave(shortage.plan, removals, removals.size, shortage.pool.name, name, shortage.day)
   }
 }
 
@@ -36,6 +93,7 @@ spec fn is_short_after(
   resource: Resource,
   day: Int,
   demand: Resources,
+  swaps: Set<Text>,
   steps: Int,
 ) -> Bool {
   pool = schedule.pool
@@ -43,7 +101,24 @@ spec fn is_short_after(
     + load_partway(schedule.workloads, schedule.answers, pool.name, day, steps)
   capacity = pool.capacity
     + arrived_capacity(schedule.arrivals, pool.name, day)
-    - done_partway(schedule.removals, day, steps - schedule.workloads.size)
+    - done_partway(schedule.removals, day, swaps, steps - schedule.workloads.size)
+  limit = limit_for(pool, capacity, used.rounded(), scheduled_error(schedule, day))
+  amount_of(used.rounded(), resource) > amount_of(limit, resource)
+}
+
+// After all of a day's steps, whichever order they came in.
+spec fn is_short_by_dusk(
+  schedule: Schedule,
+  resource: Resource,
+  day: Int,
+  demand: Resources,
+) -> Bool {
+  Schedule { pool, workloads, answers, .. } = schedule
+  used = remaining_demand(workloads, answers, pool.name, day, demand)
+    + load_on_day(workloads, answers, pool.name, day)
+  capacity = pool.capacity
+    + arrived_capacity(schedule.arrivals, pool.name, day)
+    - done_capacity(schedule.removals, day)
   limit = limit_for(pool, capacity, used.rounded(), scheduled_error(schedule, day))
   amount_of(used.rounded(), resource) > amount_of(limit, resource)
 }
@@ -55,23 +130,25 @@ spec fn is_tipping_step(
   resource: Resource,
   day: Int,
   forecast: Forecast,
+  swaps: Set<Text>,
 ) -> Bool {
   demand = forecast.demand
   match cause {
-    :already_short => day == 0 and is_short_after(schedule, resource, day, demand, 0)
-    :growth(name) =>
-      day > 0 and name == forecast.model and is_short_after(schedule, resource, day, demand, 0)
-    :workload_growth(_, _) => day > 0 and is_short_after(schedule, resource, day, demand, 0)
+    :already_short => day == 0 and is_short_after(schedule, resource, day, demand, swaps, 0)
+    :growth(name) => day > 0
+      and name == forecast.model
+      and is_short_after(schedule, resource, day, demand, swaps, 0)
+    :workload_growth(_, _) => day > 0 and is_short_after(schedule, resource, day, demand, swaps, 0)
     :migration(name) => any at, workload in schedule.workloads {
       workload.name == name
-        and not is_short_after(schedule, resource, day, demand, at)
-        and is_short_after(schedule, resource, day, demand, at + 1)
+        and not is_short_after(schedule, resource, day, demand, swaps, at)
+        and is_short_after(schedule, resource, day, demand, swaps, at + 1)
     }
     :decommission(name) => any at, removal in schedule.removals {
       step = schedule.workloads.size + at
       removal.decommission.host == name
-        and not is_short_after(schedule, resource, day, demand, step)
-        and is_short_after(schedule, resource, day, demand, step + 1)
+        and not is_short_after(schedule, resource, day, demand, swaps, step)
+        and is_short_after(schedule, resource, day, demand, swaps, step + 1)
     }
   }
 }
@@ -147,96 +224,109 @@ proof fn only_moving_in_adds_load(
   }
 }
 
+spec fn are_hosts_of(removals: [Removal], swaps: Set<Text>, shortage: Shortage) -> Bool {
+  reports_removals(shortage.plan, removals)
+    and lists_swaps(swaps, shortage)
+    and 0 <= shortage.day <= Int.max_value()
+}
+
 proof fn same_hosts_at_dawn(
-  plan: Plan,
   removals: [Removal],
+  swaps: Set<Text>,
+  shortage: Shortage,
   size: Int,
-  pool: Str,
-  day: Day,
   count: Int,
 ) {
-  require reports_removals(plan, removals), 0 <= size <= removals.size, day >= 0, count <= 0
+  require are_hosts_of(removals, swaps, shortage), 0 <= size <= removals.size, count <= 0
   decreases size
   claim identical(
-    done_partway(removals_from(removals[..size], pool), day, count),
-    removed_partway(plan, plan.decommissions[..size], pool, day, 0),
+    done_partway(removals_from(removals[..size], shortage.pool.name), shortage.day, swaps, count),
+    removed_partway(shortage, shortage.plan.decommissions[..size], 0),
   )
 
   if size > 0 {
-    same_hosts_at_dawn(plan, removals, size - 1, pool, day, count)
+    same_hosts_at_dawn(removals, swaps, shortage, size - 1, count)
   }
 }
 
-proof fn all_hosts_by_dusk(plan: Plan, hosts: [Decommission], pool: Str, day: Int, count: Int) {
+proof fn all_hosts_by_dusk(shortage: Shortage, hosts: [Decommission], count: Int) {
   require count >= hosts.size
   claim identical(
-    removed_partway(plan, hosts, pool, day, count),
-    removed_capacity(plan, hosts, pool, day),
+    removed_partway(shortage, hosts, count),
+    removed_capacity(shortage.plan, hosts, shortage.pool.name, shortage.day),
   )
 }
 
-proof fn same_host_step(plan: Plan, removals: [Removal], size: Int, pool: Str, day: Day, at: Int) {
-  require reports_removals(plan, removals), 0 <= size <= removals.size, day >= 0
+proof fn same_host_step(
+  removals: [Removal],
+  swaps: Set<Text>,
+  shortage: Shortage,
+  size: Int,
+  at: Int,
+) {
+  spec pool = shortage.pool.name
+  spec day = shortage.day
+
+  require are_hosts_of(removals, swaps, shortage), 0 <= size <= removals.size
   require 0 <= at < removals_from(removals[..size], pool).size
   decreases size
 
   spec own = removals_from(removals[..size], pool)
-  spec hosts = plan.decommissions[..size]
+  spec hosts = shortage.plan.decommissions[..size]
   spec position = removal_position(removals[..size], pool, at)
   claim 0 <= position < size and identical(removals[position], own[at])
-  claim identical(done_partway(own, day, at), removed_partway(plan, hosts, pool, day, position))
+  claim identical(done_partway(own, day, swaps, at), removed_partway(shortage, hosts, position))
   claim identical(
-    done_partway(own, day, at + 1),
-    removed_partway(plan, hosts, pool, day, position + 1),
+    done_partway(own, day, swaps, at + 1),
+    removed_partway(shortage, hosts, position + 1),
   )
 
   if at < removals_from(removals[..size - 1], pool).size {
-    same_host_step(plan, removals, size - 1, pool, day, at)
+    same_host_step(removals, swaps, shortage, size - 1, at)
   } else {
-    done_hosts_are_gone(plan, removals, size - 1, pool, day)
-    all_hosts_by_dusk(plan, hosts[..size - 1], pool, day, size - 1)
-    all_hosts_by_dusk(plan, hosts[..size - 1], pool, day, size)
+    done_hosts_are_gone(shortage.plan, removals, size - 1, pool, day)
+    all_hosts_by_dusk(shortage, hosts[..size - 1], size - 1)
+    all_hosts_by_dusk(shortage, hosts[..size - 1], size)
   }
 }
 
-proof fn only_leaving_takes_capacity(
-  plan: Plan,
-  hosts: [Decommission],
-  pool: Str,
-  day: Int,
-  at: Int,
-) {
+proof fn only_leaving_takes_capacity(shortage: Shortage, hosts: [Decommission], at: Int) {
   require 0 <= at < hosts.size
-  claim (hosts[at].pool == pool
-      and is_gone(plan, hosts[at], day)
-      and not was_gone(plan, hosts[at], day))
-    or identical(
-      removed_partway(plan, hosts, pool, day, at),
-      removed_partway(plan, hosts, pool, day, at + 1),
-    )
+  claim (hosts[at].pool == shortage.pool.name
+      and is_gone(shortage.plan, hosts[at], shortage.day)
+      and not was_gone(shortage.plan, hosts[at], shortage.day)
+      and not is_swapped(shortage, hosts[at]))
+    or identical(removed_partway(shortage, hosts, at), removed_partway(shortage, hosts, at + 1))
 
   others = hosts[..hosts.size - 1]
   if at < others.size {
-    only_leaving_takes_capacity(plan, others, pool, day, at)
+    only_leaving_takes_capacity(shortage, others, at)
   } else {
-    all_hosts_by_dusk(plan, others, pool, day, at)
+    all_hosts_by_dusk(shortage, others, at)
+    all_hosts_by_dusk(shortage, others, at + 1)
   }
 }
 
-spec fn is_search_for(schedule: Schedule, removals: [Removal], shortage: Shortage) -> Bool {
+spec fn is_search_for(
+  schedule: Schedule,
+  removals: [Removal],
+  swaps: Set<Text>,
+  shortage: Shortage,
+) -> Bool {
   is_schedule_for(schedule, shortage.plan, removals)
     and identical(schedule.pool, shortage.pool)
     and identical(schedule.answers, shortage.answers)
-    and 0 <= shortage.day <= Int.max_value()
+    and are_hosts_of(removals, swaps, shortage)
 }
 
-spec fn is_short_at(schedule: Schedule, shortage: Shortage, steps: Int) -> Bool {
-  is_short_after(schedule, shortage.resource, shortage.day, shortage.forecast.demand, steps)
+spec fn is_short_at(schedule: Schedule, swaps: Set<Text>, shortage: Shortage, steps: Int) -> Bool {
+  is_short_after(schedule, shortage.resource, shortage.day, shortage.forecast.demand, swaps, steps)
 }
 
 proof fn same_totals_same_verdict(
   schedule: Schedule,
   removals: [Removal],
+  swaps: Set<Text>,
   shortage: Shortage,
   steps: Int,
   workloads: Int,
@@ -246,67 +336,75 @@ proof fn same_totals_same_verdict(
   spec pool = shortage.pool.name
   spec day = shortage.day
 
-  require is_search_for(schedule, removals, shortage)
+  require is_search_for(schedule, removals, swaps, shortage)
   require identical(
     load_partway(schedule.workloads, shortage.answers, pool, day, steps),
     load_partway(plan.workloads, shortage.answers, pool, day, workloads),
   )
   require identical(
-    done_partway(schedule.removals, day, steps - schedule.workloads.size),
-    removed_partway(plan, plan.decommissions, pool, day, hosts),
+    done_partway(schedule.removals, day, swaps, steps - schedule.workloads.size),
+    removed_partway(shortage, plan.decommissions, hosts),
   )
 
-  claim is_short_at(schedule, shortage, steps) == has_begun(shortage, workloads, hosts)
+  claim is_short_at(schedule, swaps, shortage, steps) == has_begun(shortage, workloads, hosts)
 
   other_arrivals_add_nothing(plan.arrivals, pool, day)
   only_visitors_have_starting_load(plan.workloads, shortage.answers, pool, day)
   same_error(schedule, plan, removals, day)
 }
 
-proof fn workload_is_cause(schedule: Schedule, removals: [Removal], shortage: Shortage, at: Int) {
-  require is_search_for(schedule, removals, shortage), 0 <= at < schedule.workloads.size
-  require not is_short_at(schedule, shortage, at), is_short_at(schedule, shortage, at + 1)
+proof fn workload_is_cause(
+  schedule: Schedule,
+  removals: [Removal],
+  swaps: Set<Text>,
+  shortage: Shortage,
+  at: Int,
+) {
+  require is_search_for(schedule, removals, swaps, shortage), 0 <= at < schedule.workloads.size
+  require not is_short_at(schedule, swaps, shortage, at),
+    is_short_at(schedule, swaps, shortage, at + 1)
   claim is_cause(:migration(schedule.workloads[at].name), shortage)
 
   Shortage { plan, answers, pool, day, .. } = shortage
   position = workload_position(plan.workloads, pool.name, at)
   same_workload_step(plan.workloads, answers, pool.name, day, at)
-  same_hosts_at_dawn(plan, removals, removals.size, pool.name, day, at - schedule.workloads.size)
-  same_hosts_at_dawn(
-    plan,
-    removals,
-    removals.size,
-    pool.name,
-    day,
-    at + 1 - schedule.workloads.size,
-  )
-  same_totals_same_verdict(schedule, removals, shortage, at, position, 0)
-  same_totals_same_verdict(schedule, removals, shortage, at + 1, position + 1, 0)
+  same_hosts_at_dawn(removals, swaps, shortage, removals.size, at - schedule.workloads.size)
+  same_hosts_at_dawn(removals, swaps, shortage, removals.size, at + 1 - schedule.workloads.size)
+  same_totals_same_verdict(schedule, removals, swaps, shortage, at, position, 0)
+  same_totals_same_verdict(schedule, removals, swaps, shortage, at + 1, position + 1, 0)
   only_moving_in_adds_load(plan.workloads, answers, pool.name, day, position)
 }
 
-proof fn host_is_cause(schedule: Schedule, removals: [Removal], shortage: Shortage, at: Int) {
+proof fn host_is_cause(
+  schedule: Schedule,
+  removals: [Removal],
+  swaps: Set<Text>,
+  shortage: Shortage,
+  at: Int,
+) {
   spec step = schedule.workloads.size + at
 
-  require is_search_for(schedule, removals, shortage), 0 <= at < schedule.removals.size
-  require not is_short_at(schedule, shortage, step), is_short_at(schedule, shortage, step + 1)
+  require is_search_for(schedule, removals, swaps, shortage), 0 <= at < schedule.removals.size
+  require not is_short_at(schedule, swaps, shortage, step),
+    is_short_at(schedule, swaps, shortage, step + 1)
 
   claim is_cause(:decommission(schedule.removals[at].decommission.host), shortage)
 
   Shortage { plan, answers, pool, day, .. } = shortage
   position = removal_position(removals, pool.name, at)
-  same_host_step(plan, removals, removals.size, pool.name, day, at)
+  same_host_step(removals, swaps, shortage, removals.size, at)
   other_workloads_add_nothing(plan.workloads, answers, pool.name, day)
-  same_totals_same_verdict(schedule, removals, shortage, step, plan.workloads.size, position)
+  same_totals_same_verdict(schedule, removals, swaps, shortage, step, plan.workloads.size, position)
   same_totals_same_verdict(
     schedule,
     removals,
+    swaps,
     shortage,
     step + 1,
     plan.workloads.size,
     position + 1,
   )
-  only_leaving_takes_capacity(plan, plan.decommissions, pool.name, day, position)
+  only_leaving_takes_capacity(shortage, plan.decommissions, position)
   prove identical(plan.decommissions[position], schedule.removals[at].decommission)
 }
 
@@ -314,10 +412,13 @@ proof fn tipping_step_is_cause(
   cause: Cause,
   schedule: Schedule,
   removals: [Removal],
+  swaps: Set<Text>,
   shortage: Shortage,
 ) {
-  require is_search_for(schedule, removals, shortage)
-  require is_tipping_step(cause, schedule, shortage.resource, shortage.day, shortage.forecast)
+  require is_search_for(schedule, removals, swaps, shortage)
+  require is_tipping_step(
+    cause, schedule, shortage.resource, shortage.day, shortage.forecast, swaps,
+  )
   claim is_cause(cause, shortage)
 
   Shortage { plan, answers, pool, day, .. } = shortage
@@ -325,23 +426,24 @@ proof fn tipping_step_is_cause(
   match cause {
     :already_short | :growth(_) | :workload_growth(_, _) => {
       same_load_at_dawn(plan.workloads, answers, pool.name, day)
-      same_hosts_at_dawn(plan, removals, removals.size, pool.name, day, -moves)
-      same_totals_same_verdict(schedule, removals, shortage, 0, 0, 0)
+      same_hosts_at_dawn(removals, swaps, shortage, removals.size, -moves)
+      same_totals_same_verdict(schedule, removals, swaps, shortage, 0, 0, 0)
     }
     :migration(_) => prove every at, workload in schedule.workloads {
-      if not is_short_at(schedule, shortage, at) and is_short_at(schedule, shortage, at + 1) {
+      if not is_short_at(schedule, swaps, shortage, at)
+          and is_short_at(schedule, swaps, shortage, at + 1) {
         is_cause(:migration(workload.name), shortage)
       }
     } by {
-      workload_is_cause(schedule, removals, shortage, at)
+      workload_is_cause(schedule, removals, swaps, shortage, at)
     }
     :decommission(_) => prove every at, removal in schedule.removals {
-      if not is_short_at(schedule, shortage, moves + at)
-          and is_short_at(schedule, shortage, moves + at + 1) {
+      if not is_short_at(schedule, swaps, shortage, moves + at)
+          and is_short_at(schedule, swaps, shortage, moves + at + 1) {
         is_cause(:decommission(removal.decommission.host), shortage)
       }
     } by {
-      host_is_cause(schedule, removals, shortage, at)
+      host_is_cause(schedule, removals, swaps, shortage, at)
     }
   }
 }

@@ -52,20 +52,6 @@ spec fn load_partway(
   }
 }
 
-// The capacity that's gone partway through a day, when only the first `count` hosts can have left.
-spec fn removed_partway(
-  plan: Plan,
-  hosts: [Decommission],
-  pool: Str,
-  day: Int,
-  count: Int,
-) -> Resources {
-  last = hosts.last() else return Resources {}
-  others = removed_partway(plan, hosts[..hosts.size - 1], pool, day, count)
-  has_left = if hosts.size > count { was_gone(plan, last, day) } else { is_gone(plan, last, day) }
-  if last.pool == pool and has_left { others + last.capacity } else { others }
-}
-
 // One resource in one pool, on a day for which there's this forecast.
 spec data Shortage {
   plan: Plan,
@@ -76,21 +62,76 @@ spec data Shortage {
   forecast: Forecast,
 }
 
-// Whether it has begun once the day has brought its growth, its new hardware and its departing
-// workloads, and then whatever the plan's first so many workloads and hosts do on that day.
+// Some hosts' capacity, and how many they are.
+spec data Hosts { capacity: Resources, count: Int }
+
+// The hosts that an arrival replaces, and that leave the pool on the day.
+spec fn leaving_with(plan: Plan, hosts: [Decommission], pool: Str, name: Str, day: Int) -> Hosts {
+  last = hosts.last() else return Hosts { capacity: Resources {}, count: 0 }
+  others = leaving_with(plan, hosts[..hosts.size - 1], pool, name, day)
+  leaves = is_gone(plan, last, day) and not was_gone(plan, last, day)
+  if not (last.pool == pool and last.replacement == name and leaves) { return others }
+  Hosts { capacity: others.capacity + last.capacity, count: others.count + 1 }
+}
+
+// They add up to no more than the arrival, to six decimals, but for a float's error.
+spec fn is_even(hosts: Hosts, arrival: Resources, resource: Resource) -> Bool {
+  opaque
+
+  fits_int(hosts.count)
+    and amount_of(hosts.capacity.rounded(), resource)
+      <= amount_of((arrival + error_in(arrival, hosts.count)).rounded(), resource)
+}
+
+// Whether an arrival comes to the pool on the day, and its swap is even in the resource.
+spec fn is_even_swap(shortage: Shortage, name: Str) -> Bool {
+  opaque
+
+  Shortage { plan, pool, resource, day, .. } = shortage
+  any arrival in plan.arrivals {
+    arrival.name == name
+      and arrival.pool == pool.name
+      and arrival.day == day
+      and is_even(
+        leaving_with(plan, plan.decommissions, pool.name, name, day),
+        arrival.capacity,
+        resource,
+      )
+  }
+}
+
+spec fn is_swapped(shortage: Shortage, host: Decommission) -> Bool {
+  host.replacement is some(name) and is_even_swap(shortage, name)
+}
+
+// The capacity that's gone partway through a day, when only the first `count` hosts and those in
+// even swaps can have left.
+spec fn removed_partway(shortage: Shortage, hosts: [Decommission], count: Int) -> Resources {
+  Shortage { plan, pool, day, .. } = shortage
+  last = hosts.last() else return Resources {}
+  others = removed_partway(shortage, hosts[..hosts.size - 1], count)
+  is_to_come = hosts.size > count and not is_swapped(shortage, last)
+  has_left = if is_to_come { was_gone(plan, last, day) } else { is_gone(plan, last, day) }
+  if last.pool == pool.name and has_left { others + last.capacity } else { others }
+}
+
+// Whether it has begun once the day has brought its growth, its new hardware, its even swaps and
+// its departing workloads, and then whatever the plan's first so many workloads and hosts do on
+// that day.
 spec fn has_begun(shortage: Shortage, workloads: Int, hosts: Int) -> Bool {
   Shortage { plan, answers, pool, resource, day, forecast } = shortage
   used = remaining_demand(plan.workloads, answers, pool.name, day, forecast.demand)
     + load_partway(plan.workloads, answers, pool.name, day, workloads)
   capacity = pool.capacity
     + arrived_capacity(plan.arrivals, pool.name, day)
-    - removed_partway(plan, plan.decommissions, pool.name, day, hosts)
+    - removed_partway(shortage, plan.decommissions, hosts)
   limit = limit_for(pool, capacity, used.rounded(), allowed_error(plan, answers, pool, day))
   amount_of(used.rounded(), resource) > amount_of(limit, resource)
 }
 
 // A change is only blamed if it happens to that pool on that day, and the resource fits just before
 // it and is short just after. Growth or the current use is only blamed if it's short without any.
+// A host in an even swap is never blamed.
 spec fn is_cause(cause: Cause, shortage: Shortage) -> Bool {
   Shortage { plan, pool, day, forecast, .. } = shortage
   match cause {
@@ -108,6 +149,7 @@ spec fn is_cause(cause: Cause, shortage: Shortage) -> Bool {
         and host.pool == pool.name
         and is_gone(plan, host, day)
         and not was_gone(plan, host, day)
+        and not is_swapped(shortage, host)
         and not has_begun(shortage, plan.workloads.size, at)
         and has_begun(shortage, plan.workloads.size, at + 1)
     }

@@ -25,36 +25,76 @@ Cause is Shown {
   }
 }
 
-// The pool has to be short of the resource at the end of the day. A day is taken to go in this
-// order: whatever makes room, growth, a step for each workload, and a step for each removal. No
-// step makes room, so a binary search finds the one that began the shortage.
-fn Schedule.cause(self, resource: Resource, day: Day, forecasts: [Forecast]) -> Cause {
+// The pool has to be short of the resource at the end of the day. The plan and its removals are
+// only here for the claims.
+fn Schedule.cause(
+  self,
+  plan: Plan,
+  removals: [Removal],
+  resource: Resource,
+  day: Day,
+  forecasts: [Forecast],
+) -> Cause {
   require 0 <= day < forecasts.size
-  claim if is_short_after(
-    self,
+  proved require is_schedule_for(self, plan, removals)
+
+  spec shortage = Shortage {
+    plan,
+    answers: @answers,
+    pool: @pool,
     resource,
     day,
-    forecasts[day].demand,
-    @workloads.size + @removals.size,
-  ) {
-    is_tipping_step(result, self, resource, day, forecasts[day])
+    forecast: forecasts[day],
+  }
+
+  claim if is_short_by_dusk(self, resource, day, forecasts[day].demand) {
+    is_cause(result, shortage)
+  }
+
+  claim if day > 0 { is_scheduled_riser(result, self, resource, day, forecasts) }
+
+  swaps = @even_swaps(resource, day)
+  cause = @tipping_step(resource, day, forecasts, swaps)
+  prove if is_short_by_dusk(self, resource, day, forecasts[day].demand) {
+    is_cause(cause, shortage)
+  } by {
+    same_swaps(swaps, self, removals, shortage)
+    tipping_step_is_cause(cause, self, removals, swaps, shortage)
+  }
+
+  cause
+}
+
+// A day is taken to go in this order: the swaps and whatever makes room, growth, a step for each
+// workload, and a step for each other removal. No step makes room, so a binary search finds the one
+// that began the shortage.
+fn Schedule.tipping_step(
+  self,
+  resource: Resource,
+  day: Day,
+  forecasts: [Forecast],
+  swaps: Set<Text>,
+) -> Cause {
+  require 0 <= day < forecasts.size
+  claim if is_short_by_dusk(self, resource, day, forecasts[day].demand) {
+    is_tipping_step(result, self, resource, day, forecasts[day], swaps)
   }
 
   claim if day > 0 { is_scheduled_riser(result, self, resource, day, forecasts) }
 
   forecast = forecasts[day]
-  if @level_after(0, day, forecast.demand).is_short_of(resource) {
+  if @level_after(0, day, forecast.demand, swaps).is_short_of(resource) {
     return if day == 0 { :already_short } else { @growth_cause(resource, day, forecasts) }
   }
 
   var fits = 0, short = @workloads.size + @removals.size
   while short - fits > 1 {
-    invariant not is_short_after(self, resource, day, forecast.demand, fits)
+    invariant not is_short_after(self, resource, day, forecast.demand, swaps, fits)
     invariant short == @workloads.size + @removals.size
-      or is_short_after(self, resource, day, forecast.demand, short)
+      or is_short_after(self, resource, day, forecast.demand, swaps, short)
 
     middle = fits + (short - fits) / 2
-    if @level_after(middle, day, forecast.demand).is_short_of(resource) {
+    if @level_after(middle, day, forecast.demand, swaps).is_short_of(resource) {
       short = middle
     } else {
       fits = middle
@@ -110,13 +150,13 @@ fn Schedule.top_riser(self, resource: Resource, day: Day) -> Riser? {
 
 // The pool's figures after some of a day's steps. They're added up afresh, since taking a change
 // back out of a rounded total doesn't always give the figure from before it.
-fn Schedule.level_after(self, steps: Int, day: Day, demand: Resources) -> Level {
+fn Schedule.level_after(self, steps: Int, day: Day, demand: Resources, swaps: Set<Text>) -> Level {
   claim every resource: Resource {
-    result.is_short_of(resource) == is_short_after(self, resource, day, demand, steps)
+    result.is_short_of(resource) == is_short_after(self, resource, day, demand, swaps, steps)
   }
 
   used = @remaining_on(day, demand) + @load_after(steps, day)
-  removed = @removed_after(steps - @workloads.size, day)
+  removed = @removed_after(steps - @workloads.size, day, swaps)
   @pool.level(used, @pool.capacity + @arrived_by(day) - removed, @error_on(day))
 }
 
@@ -135,13 +175,17 @@ fn Schedule.load_after(self, count: Int, day: Day) -> Resources {
   load
 }
 
-// A host that leaves on this day only counts if it's among the first `count`.
-fn Schedule.removed_after(self, count: Int, day: Day) -> Resources {
-  claim identical(result, done_partway(@removals, day, count))
+// A host that leaves on this day only counts if it's among the first `count`, or in one of the
+// swaps.
+fn Schedule.removed_after(self, count: Int, day: Day, swaps: Set<Text>) -> Resources {
+  claim identical(result, done_partway(@removals, day, swaps, count))
 
   var removed = Resources {}
   for at, loss in @losses {
-    if loss.is_done_by(if at < count { day } else { day - 1 }) { removed += loss.capacity }
+    if not loss.is_done_by(day) { continue }
+    if at < count or loss.is_done_by(day - 1) or @removals[at].decommission.is_in_one_of(swaps) {
+      removed += loss.capacity
+    }
   }
 
   removed

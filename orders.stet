@@ -149,7 +149,7 @@ fn Schedule.totals_on(
   var totals = Totals {
     load: @used_on(day, forecasts[day].demand),
     arrived: @arrived_by(day),
-    removed: @removed_after(@removals.size, day),
+    removed: @removed_by(day),
     peak_load: @peak_loads[day],
     change_count: @arrivals.size + @removals.size + @workloads.size,
   }

@@ -113,7 +113,7 @@ fn project_pool(
   day = days.find_where(level => level.is_short())
     else return Outlook { pool: pool.name, days, exhaustion: none }
 
-  shortfalls = schedule.shortfalls(day, days[day], forecasts)
+  shortfalls = schedule.shortfalls(plan, removals, day, days[day], forecasts)
   prove every shortfall in shortfalls {
     is_cause(shortfall.cause, Shortage {
       plan,
@@ -129,14 +129,6 @@ fn project_pool(
     other_workloads_add_nothing(plan.workloads, answers, pool.name, day)
     done_hosts_are_gone(plan, removals, removals.size, pool.name, day)
     same_error(schedule, plan, removals, day)
-    tipping_step_is_cause(shortfall.cause, schedule, removals, Shortage {
-      plan,
-      answers,
-      pool,
-      resource: shortfall.resource,
-      day,
-      forecast: forecasts[day],
-    })
   }
 
   prove every shortfall in shortfalls {
@@ -157,18 +149,28 @@ fn project_pool(
   Outlook { pool: pool.name, days, exhaustion: Exhaustion { day, shortfalls } }
 }
 
-fn Schedule.shortfalls(self, day: Day, level: Level, forecasts: [Forecast]) -> List<Shortfall> {
+fn Schedule.shortfalls(
+  self,
+  plan: Plan,
+  removals: [Removal],
+  day: Day,
+  level: Level,
+  forecasts: [Forecast],
+) -> List<Shortfall> {
   require 0 <= day < forecasts.size
+  proved require is_schedule_for(self, plan, removals)
   claim lists_shortfalls(level, result)
   claim every shortfall in result {
-    if is_short_after(
-      self,
-      shortfall.resource,
-      day,
-      forecasts[day].demand,
-      @workloads.size + @removals.size,
-    ) {
-      is_tipping_step(shortfall.cause, self, shortfall.resource, day, forecasts[day])
+    Shortfall { resource, cause, .. } = shortfall
+    if is_short_by_dusk(self, resource, day, forecasts[day].demand) {
+      is_cause(cause, Shortage {
+        plan,
+        answers: @answers,
+        pool: @pool,
+        resource,
+        day,
+        forecast: forecasts[day],
+      })
     }
   }
 
@@ -182,6 +184,6 @@ fn Schedule.shortfalls(self, day: Day, level: Level, forecasts: [Forecast]) -> L
     resource,
     used: level.used.get(resource),
     limit: level.limit.get(resource),
-    cause: @cause(resource, day, forecasts),
+    cause: @cause(plan, removals, resource, day, forecasts),
   })
 }

@@ -166,6 +166,12 @@ fn Schedule.capacity_on(self, day: Day) -> Resources {
     @pool.capacity + arrived_capacity(@arrivals, @pool.name, day) - done_capacity(@removals, day),
   )
 
+  @pool.capacity + @arrived_by(day) - @removed_by(day)
+}
+
+fn Schedule.removed_by(self, day: Day) -> Resources {
+  claim identical(result, done_capacity(@removals, day))
+
   var removed = Resources {}
   for at, loss in @losses {
     invariant identical(removed, done_capacity(@removals[..at], day))
@@ -173,7 +179,7 @@ fn Schedule.capacity_on(self, day: Day) -> Resources {
     if loss.is_done_by(day) { removed += loss.capacity }
   }
 
-  @pool.capacity + @arrived_by(day) - removed
+  removed
 }
 
 fn Schedule.arrived_by(self, day: Day) -> Resources {

@@ -391,7 +391,21 @@ test "every removal day agrees with the simulation" (drawn: Drawn) {
   }
 }
 
-test "a replacement gives just what setting the host's day by hand does" (drawn: Drawn) {
+// A host that's set by hand isn't part of a swap, so only the causes can differ.
+fn without_causes(take projection: Projection) -> List<Outlook> {
+  var pools = projection.pools
+  for edit outlook in pools {
+    if edit outlook.exhaustion is some(exhaustion) {
+      for edit shortfall in exhaustion.shortfalls { shortfall.cause = :already_short }
+    }
+  }
+
+  pools
+}
+
+test "a replacement gives just the figures that setting the host's day by hand does" (
+  drawn: Drawn,
+) {
   var by_hand = drawn.plan()
   for edit host in by_hand.decommissions {
     arrival = by_hand.arrivals.first_where(each => each.name == host.replacement) else continue
@@ -399,8 +413,8 @@ test "a replacement gives just what setting the host's day by hand does" (drawn:
     host.replacement = none
   }
 
-  expect project(drawn.plan(), last_day, (pool, day) => drawn.forecast(pool, day)).pools
-    == project(by_hand, last_day, (pool, day) => drawn.forecast(pool, day)).pools
+  expect without_causes(project(drawn.plan(), last_day, (pool, day) => drawn.forecast(pool, day)))
+    == without_causes(project(by_hand, last_day, (pool, day) => drawn.forecast(pool, day)))
 }
 
 test "no host leaves before its replacement has arrived" (drawn: Drawn) {
