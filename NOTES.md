@@ -49,6 +49,9 @@ The spec and the ticket leave these open. Each has the answer that the package g
 - A swap's hosts and its arrival are each rounded to six decimals before they're compared. It's also
   even if a float's error could explain the excess, which is 2^-52 of the arrival for each of those
   hosts, and for eight more.
+- A swap that's only even once it's rounded can still tip a full pool over. If the pool is short from
+  the start of the day, though its use hasn't risen (or today, though its current use fits), then
+  rules 4 and 5 come first, and that swap's hosts are taken like any others.
 - Where growth is the cause, what's named is whatever rose most in that resource since the day
   before, with each rise rounded to six decimals. That's the pool's remaining demand, or a workload
   that was in the pool on both days. Ties go to the pool, and then by the plan's order.

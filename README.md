@@ -107,7 +107,8 @@ Here h leaves on day 107, and web's capacity never changes.
   counts like any other arrival, so a shortage from a smaller one is put down to the decommission.
 - **An even swap isn't blamed.** A *swap* is an arrival, with the hosts that name it and leave that
   same pool on the day that it arrives. It's *even* in a resource if those hosts add up to no more
-  than the arrival, to six decimals. It then counts at the start of the day.
+  than the arrival, to six decimals. It then counts at the start of the day. If the sliver that
+  rounding lets pass tips over a pool whose use hasn't risen, its host is still named.
 - A name that isn't one of the plan's arrivals fails with `:unknown_replacement(host, replacement)`.
   An order can only be named once you've added its arrival to the plan.
 

@@ -46,12 +46,18 @@ spec fn is_total(outgoing: Outgoing, hosts: Hosts) -> Bool {
 }
 
 // The same as `is_even_swap` for each name, but from a schedule's own changes.
-spec fn are_even_swaps(swaps: Set<Text>, schedule: Schedule, resource: Resource, day: Int) -> Bool {
+spec fn are_even_swaps(
+  swaps: Set<Text>,
+  schedule: Schedule,
+  resource: Resource,
+  day: Int,
+  precision: Precision,
+) -> Bool {
   every name: Text {
     swaps.has(name) == any arrival in schedule.arrivals {
       arrival.name == name
         and arrival.day == day
-        and is_even(done_with(schedule.removals, name, day), arrival.capacity, resource)
+        and is_even(done_with(schedule.removals, name, day), arrival.capacity, resource, precision)
     }
   }
 }
@@ -82,7 +88,7 @@ proof fn same_swaps(swaps: Set<Text>, schedule: Schedule, removals: [Removal], s
   require is_schedule_for(schedule, shortage.plan, removals),
     identical(schedule.pool, shortage.pool)
   require 0 <= shortage.day <= Int.max_value()
-  require are_even_swaps(swaps, schedule, shortage.resource, shortage.day)
+  require are_even_swaps(swaps, schedule, shortage.resource, shortage.day, shortage.precision)
   claim every name: Text { swaps.has(name) == is_even_swap(shortage, name) } by {
     same_hosts_leave(shortage.plan, removals, removals.size, shortage.pool.name, name, shortage.day)
   }
@@ -408,6 +414,16 @@ proof fn host_is_cause(
   prove identical(plan.decommissions[position], schedule.removals[at].decommission)
 }
 
+proof fn same_dawn(schedule: Schedule, removals: [Removal], swaps: Set<Text>, shortage: Shortage) {
+  require is_search_for(schedule, removals, swaps, shortage)
+  claim is_short_at(schedule, swaps, shortage, 0) == has_begun(shortage, 0, 0)
+
+  Shortage { plan, answers, pool, day, .. } = shortage
+  same_load_at_dawn(plan.workloads, answers, pool.name, day)
+  same_hosts_at_dawn(removals, swaps, shortage, removals.size, -schedule.workloads.size)
+  same_totals_same_verdict(schedule, removals, swaps, shortage, 0, 0, 0)
+}
+
 proof fn tipping_step_is_cause(
   cause: Cause,
   schedule: Schedule,
@@ -421,14 +437,10 @@ proof fn tipping_step_is_cause(
   )
   claim is_cause(cause, shortage)
 
-  Shortage { plan, answers, pool, day, .. } = shortage
   moves = schedule.workloads.size
   match cause {
-    :already_short | :growth(_) | :workload_growth(_, _) => {
-      same_load_at_dawn(plan.workloads, answers, pool.name, day)
-      same_hosts_at_dawn(removals, swaps, shortage, removals.size, -moves)
-      same_totals_same_verdict(schedule, removals, swaps, shortage, 0, 0, 0)
-    }
+    :already_short | :growth(_) | :workload_growth(_, _) =>
+      same_dawn(schedule, removals, swaps, shortage)
     :migration(_) => prove every at, workload in schedule.workloads {
       if not is_short_at(schedule, swaps, shortage, at)
           and is_short_at(schedule, swaps, shortage, at + 1) {

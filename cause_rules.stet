@@ -60,6 +60,7 @@ spec data Shortage {
   resource: Resource,
   day: Int,
   forecast: Forecast,
+  precision: Precision = :six_decimals,
 }
 
 // Some hosts' capacity, and how many they are.
@@ -74,20 +75,27 @@ spec fn leaving_with(plan: Plan, hosts: [Decommission], pool: Str, name: Str, da
   Hosts { capacity: others.capacity + last.capacity, count: others.count + 1 }
 }
 
-// They add up to no more than the arrival, to six decimals, but for a float's error.
-spec fn is_even(hosts: Hosts, arrival: Resources, resource: Resource) -> Bool {
+// They add up to no more than the arrival, but for a float's error and any rounding.
+spec fn is_even(
+  hosts: Hosts,
+  arrival: Resources,
+  resource: Resource,
+  precision: Precision,
+) -> Bool {
   opaque
 
-  fits_int(hosts.count)
-    and amount_of(hosts.capacity.rounded(), resource)
-      <= amount_of((arrival + error_in(arrival, hosts.count)).rounded(), resource)
+  if not fits_int(hosts.count) { return false }
+  most = arrival + error_in(arrival, hosts.count)
+  amount_of(hosts.capacity, resource) <= amount_of(most, resource)
+    or (precision is :six_decimals
+      and amount_of(hosts.capacity.rounded(), resource) <= amount_of(most.rounded(), resource))
 }
 
 // Whether an arrival comes to the pool on the day, and its swap is even in the resource.
 spec fn is_even_swap(shortage: Shortage, name: Str) -> Bool {
   opaque
 
-  Shortage { plan, pool, resource, day, .. } = shortage
+  Shortage { plan, pool, resource, day, precision, .. } = shortage
   any arrival in plan.arrivals {
     arrival.name == name
       and arrival.pool == pool.name
@@ -96,6 +104,7 @@ spec fn is_even_swap(shortage: Shortage, name: Str) -> Bool {
         leaving_with(plan, plan.decommissions, pool.name, name, day),
         arrival.capacity,
         resource,
+        precision,
       )
   }
 }
@@ -119,7 +128,7 @@ spec fn removed_partway(shortage: Shortage, hosts: [Decommission], count: Int) -
 // its departing workloads, and then whatever the plan's first so many workloads and hosts do on
 // that day.
 spec fn has_begun(shortage: Shortage, workloads: Int, hosts: Int) -> Bool {
-  Shortage { plan, answers, pool, resource, day, forecast } = shortage
+  Shortage { plan, answers, pool, resource, day, forecast, .. } = shortage
   used = remaining_demand(plan.workloads, answers, pool.name, day, forecast.demand)
     + load_partway(plan.workloads, answers, pool.name, day, workloads)
   capacity = pool.capacity
@@ -156,6 +165,14 @@ spec fn is_cause(cause: Cause, shortage: Shortage) -> Bool {
   }
 }
 
+// Swaps are judged to six decimals. Only if it's then short from the start of the day can one be
+// blamed, for what the rounding let pass.
+spec fn explains(cause: Cause, shortage: Shortage) -> Bool {
+  is_cause(cause, shortage)
+    or (has_begun(shortage, 0, 0)
+      and is_cause(cause, Shortage { ..shortage, precision: :unrounded }))
+}
+
 spec fn names_causes(
   plan: Plan,
   answers: Answers,
@@ -164,7 +181,7 @@ spec fn names_causes(
   forecast: Forecast,
 ) -> Bool {
   every shortfall in exhaustion.shortfalls {
-    is_cause(shortfall.cause, Shortage {
+    explains(shortfall.cause, Shortage {
       plan,
       answers,
       pool,

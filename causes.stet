@@ -48,21 +48,52 @@ fn Schedule.cause(
   }
 
   claim if is_short_by_dusk(self, resource, day, forecasts[day].demand) {
-    is_cause(result, shortage)
+    explains(result, shortage)
   }
 
   claim if day > 0 { is_scheduled_riser(result, self, resource, day, forecasts) }
 
-  swaps = @even_swaps(resource, day)
+  var swaps = @even_swaps(resource, day, :six_decimals)
+  spec var judged = shortage
+  proof same_swaps(swaps, self, removals, shortage)
+  if @is_tipped_by(swaps, resource, day, forecasts) {
+    proof same_dawn(self, removals, swaps, shortage)
+    swaps = @even_swaps(resource, day, :unrounded)
+    spec judged = Shortage { ..shortage, precision: :unrounded }
+    proof same_swaps(swaps, self, removals, judged)
+  }
+
   cause = @tipping_step(resource, day, forecasts, swaps)
   prove if is_short_by_dusk(self, resource, day, forecasts[day].demand) {
-    is_cause(cause, shortage)
+    is_cause(cause, judged)
   } by {
-    same_swaps(swaps, self, removals, shortage)
-    tipping_step_is_cause(cause, self, removals, swaps, shortage)
+    tipping_step_is_cause(cause, self, removals, swaps, judged)
   }
 
   cause
+}
+
+// A swap that's even to six decimals can still take a sliver away, and that can tip a full pool
+// over. Growth mustn't be blamed for it if the use hasn't risen, nor the current use if that fits.
+fn Schedule.is_tipped_by(
+  self,
+  swaps: Set<Text>,
+  resource: Resource,
+  day: Day,
+  forecasts: [Forecast],
+) -> Bool {
+  require 0 <= day < forecasts.size
+  claim if result {
+    is_short_after(self, resource, day, forecasts[day].demand, swaps, 0)
+  }
+
+  dawn = @level_after(0, day, forecasts[day].demand, swaps)
+  if not dawn.is_short_of(resource) { return false }
+  if day == 0 {
+    return not @pool.level(@pool.used, @pool.capacity, @error_on(0)).is_short_of(resource)
+  }
+
+  dawn.used.get(resource) <= @used_on(day - 1, forecasts[day - 1].demand).rounded().get(resource)
 }
 
 // A day is taken to go in this order: the swaps and whatever makes room, growth, a step for each

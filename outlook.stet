@@ -115,7 +115,7 @@ fn project_pool(
 
   shortfalls = schedule.shortfalls(plan, removals, day, days[day], forecasts)
   prove every shortfall in shortfalls {
-    is_cause(shortfall.cause, Shortage {
+    explains(shortfall.cause, Shortage {
       plan,
       answers,
       pool,
@@ -163,7 +163,7 @@ fn Schedule.shortfalls(
   claim every shortfall in result {
     Shortfall { resource, cause, .. } = shortfall
     if is_short_by_dusk(self, resource, day, forecasts[day].demand) {
-      is_cause(cause, Shortage {
+      explains(cause, Shortage {
         plan,
         answers: @answers,
         pool: @pool,

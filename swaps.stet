@@ -3,19 +3,22 @@
 
 part of headroom
 
+// How closely a swap's hosts are compared with its arrival.
+type Precision = six_decimals | unrounded
+
 // A swap's hosts, added up.
 type Outgoing { capacity: Resources = Resources {}, hosts: Size = 0 }
 
 // The names of the day's arrivals whose swaps are even in this resource.
-fn Schedule.even_swaps(self, resource: Resource, day: Day) -> Set<Text> {
-  claim are_even_swaps(result, self, resource, day)
+fn Schedule.even_swaps(self, resource: Resource, day: Day, precision: Precision) -> Set<Text> {
+  claim are_even_swaps(result, self, resource, day, precision)
 
   outgoing = @outgoing_by_replacement(day)
   var names = Set<Text>()
   for arrival in @arrivals {
     if arrival.day != day { continue }
     hosts = outgoing.get(arrival.name) else Outgoing {}
-    if hosts.is_within(arrival.capacity, resource) { names.add(arrival.name) }
+    if hosts.is_within(arrival.capacity, resource, precision) { names.add(arrival.name) }
   }
 
   names
@@ -42,10 +45,12 @@ fn Schedule.outgoing_by_replacement(self, day: Day) -> Map<Text, Outgoing> {
   outgoing
 }
 
-// Rounding alone won't do, since adding up many hosts can be out by more than a millionth.
-fn Outgoing.is_within(self, incoming: Resources, resource: Resource) -> Bool {
+// Adding up many hosts can be out by more than a millionth, so a float's error is always let pass.
+fn Outgoing.is_within(self, incoming: Resources, resource: Resource, precision: Precision) -> Bool {
   most = incoming + incoming.float_error(@hosts)
-  @capacity.rounded().get(resource) <= most.rounded().get(resource)
+  @capacity.get(resource) <= most.get(resource)
+    or (precision is :six_decimals
+      and @capacity.rounded().get(resource) <= most.rounded().get(resource))
 }
 
 fn Decommission.is_in_one_of(self, swaps: Set<Text>) -> Bool {

@@ -106,3 +106,25 @@ test "a swap of thousands of hosts is even despite a float's error" {
   plan = Plan { ..swap(hosts, all), pools: [pool("web", all - 100, all)] }
   expect verdict(plan).1[0].cause == :growth("linear")
 }
+
+// Web's limit rounds to 1,000.000001 before the swap, and to 1,000 after it.
+fn barely_smaller(day: Day, used: F64 = 1000.000001) -> Plan {
+  Plan { ..swap([replaced("h", 500.0000004)], day: day), pools: [pool("web", used, 1000.0000008)] }
+}
+
+test "a swap that's only even once it's rounded is blamed if nothing else made the pool short" {
+  day = each(0, 1, 51)
+  var plan = barely_smaller(day)
+  expect verdict(plan, growth: 0) == (day, short(1000.000001, 1000, :decommission("h")))
+
+  plan.arrivals.push(Arrival { ..arrival("web", day, 64), name: "shelf" })
+  plan.decommissions.push(Decommission { ..replaced("same size", 64), replacement: "shelf" })
+  expect verdict(plan, growth: 0) == (day, short(1000.000001, 1000, :decommission("h")))
+}
+
+test "it isn't blamed if the use has risen, or is too much already" {
+  expect verdict(barely_smaller(1)) == (1, short(1002.000001, 1000, :growth("linear")))
+  expect verdict(barely_smaller(1, used: 998.000001))
+    == (1, short(1000.000001, 1000, :growth("linear")))
+  expect verdict(barely_smaller(0, used: 1001)) == (0, short(1001, 1000, :already_short))
+}
