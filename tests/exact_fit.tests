@@ -7,9 +7,10 @@ import headroom {
 }
 import ./helpers { only }
 
-// With the last two, many figures lie halfway between two millionths.
+// With the last two, many figures lie halfway between two millionths. In bytes, all are huge.
 table Unit   | per_whole: F64 {
   whole      | 1
+  bytes      | 3e-11
   third      | 3
   tenth      | 10
   tie        | 640

@@ -1,9 +1,13 @@
 // One huge figure mustn't hide a shortage, and a plan whose figures are all large gets its answer.
 
-import headroom { Day, Forecast, Headroom, Plan, Pool, Projection, plan_purchases, project }
-import ./helpers {
-  arrival, cpu, decommission, move, pool, web_forecast, web_offer, web_plan, workload,
+import headroom {
+  Arrival, Day, Decommission, Forecast, Headroom, Plan, Pool, Projection, Resource, Resources,
+  Workload, plan_purchases, project,
 }
+import ./helpers {
+  arrival, cpu, decommission, move, only, pool, web_forecast, web_offer, web_plan, workload,
+}
+import ./model { Drawn, last_day }
 
 // When the first pool is short, or why the plan is refused.
 fn verdict<E: Shown>(answer: fn() -> Projection fails E) -> Text {
@@ -75,4 +79,72 @@ test "a pool whose figures are all large gets its answer, even if it's empty tod
     model: "linear",
     demand: cpu(if day < first_day { 0 } else { 7e17 + 2e15 * F64(day) }),
   })) == "short on day 51"
+}
+
+// Where a huge figure goes. A workload that has one moves out today, and the last has it for good,
+// with its old pool's forecast to match. The others are over by day 2.
+type Place = arrival | current_capacity | current_use | one_forecast | every_forecast
+
+type Exponent = Int where 0 <= it <= 20
+
+// A generated plan, with a huge figure that makes no difference to pool 0 from day 2.
+data Outlier { drawn: Drawn, place: Place, resource: Resource, exponent: Exponent? }
+
+fn Outlier.size(self) -> Resources { only(@resource, 10.0.pow(F64(@exponent else 300))) }
+
+fn Outlier.plan(self) -> Plan {
+  var plan = @drawn.plan()
+  plan.pools.push(pool("elsewhere", 0, 0))
+  var wild = workload("wild", "0", 0, [move("elsewhere", 0)])
+  match @place {
+    :arrival => plan.arrivals.push(Arrival { name: "cloud", pool: "0", day: 1, capacity: @size() })
+    :current_capacity => plan.pools[0].capacity += @size()
+    :current_use => {
+      plan.pools[0].used += @size()
+      wild.load = @size()
+    }
+    :one_forecast | :every_forecast => {}
+  }
+
+  if @place is :arrival | :current_capacity {
+    plan.decommissions.push(Decommission { host: "cloud", pool: "0", day: 2, capacity: @size() })
+  }
+
+  plan.workloads.push(wild)
+  plan
+}
+
+fn Outlier.forecast(self, each_pool: Pool, day: Day) -> Forecast {
+  if each_pool.name == "elsewhere" { return Forecast { model: "none", demand: Resources {} } }
+  var forecast = @drawn.forecast(each_pool, day)
+  if each_pool.name == "0" and @place is :every_forecast { forecast.demand += @size() }
+  forecast
+}
+
+fn Outlier.workload_forecast(self, each_workload: Workload, day: Day) -> Forecast? {
+  if each_workload.name != "wild" { return none }
+  is_huge = @place is :every_forecast or (@place is :one_forecast and day == 1)
+  Forecast { model: "wild", demand: if is_huge { @size() } else { Resources {} } }
+}
+
+test "whatever its size and place, a huge figure leaves each later day right or is refused" (
+  outlier: Outlier,
+) {
+  drawn = outlier.drawn
+  right = project(drawn.plan(), last_day, (each_pool, day) => drawn.forecast(each_pool, day))
+  projection = project(
+    outlier.plan(),
+    last_day,
+    (each_pool, day) => outlier.forecast(each_pool, day),
+    (each_workload, day) => outlier.workload_forecast(each_workload, day),
+  ) catch problem {
+    expect "{problem}".starts_with("the figures for 0 are too far apart in size")
+    expect (outlier.exponent else 300) > 6
+    return
+  }
+
+  for day in 2..=last_day {
+    expect projection.pools[0].days[day].is_short_of(outlier.resource)
+      == right.pools[0].days[day].is_short_of(outlier.resource)
+  }
 }
