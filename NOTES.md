@@ -69,8 +69,6 @@ The spec and the ticket leave these open. Each has the answer that the package g
   Its totals are its capacity with all arrivals so far, plus the highest load so far of the workloads
   that start in it. Removals that slightly exceed the capacity get the same allowance, and workloads
   that slightly exceed the current use get a like one, which goes by that use.
-- Since the allowance never shrinks, one absurd load, such as 1e18, can hide a later shortage in the
-  pool where that workload started.
 - A workload's migrations are listed by due day. One that's late or stalled holds up those after it,
   and so their hosts too.
 - An arrival or a migration that should have finished before today is refused, since there's no
@@ -91,8 +89,8 @@ The spec and the ticket leave these open. Each has the answer that the package g
 - Later orders don't count in judging an order. Each adds to the allowance for a float's error, so a
   pack can be bought for an excess that's so slight that the finished plan would have let it pass.
 - A purchase is refused first for whatever a projection refuses without the orders, even if they'd
-  have made up for it. Next comes the first bad offer in the list, and last a total that the orders
-  make overflow.
+  have made up for it. Next comes the first bad offer in the list, and last a total that overflows,
+  or figures that are too far apart in size, once the orders are counted.
 - Each order is one arrival, and they count after the plan's own, in the order that they're listed.
   Adding them to the plan in another order can move a figure by a float's error.
 - An order's arrival is named like "order for web on day 90". If the plan has anything of that name,

@@ -56,7 +56,7 @@ demo/main.stet is a longer example, which `stet run demo/main.stet` builds and r
 
 ## What goes in
 Days are counted from today, which is day 0. The units are yours, and figures are rounded to six
-decimal places. Past about a billion a float can't hold those, so count in GiB and not in bytes.
+decimal places. Past about a billion a float can't hold those, so GiB are more exact than bytes.
 
 | In a `Plan` | What it says |
 |-|-|
@@ -133,6 +133,24 @@ A migration that should have finished fails with `:overdue_migration(workload, t
 finished, mark it stalled, or late until today or after. If it has, leave out only that migration and
 any before it, and put the workload in the pool that it went to, whose use and forecast then include
 it. **Keep the workload**, since hosts may be waiting for its later migrations.
+
+### Figures that are far apart in size
+Floats can't add 1,000 to 1e18, so **don't use a huge figure to mean "unlimited"**. Each pool has an
+*allowance* for a float's error, and an excess within it isn't a shortage. It's 2^-52 of all the
+capacity that the pool has had so far, plus the highest load of the workloads that start in it, times
+eight more than its number of changes.
+
+**The rule: a resource is only said to fit if its allowance is at most a millionth of the pool's size
+that day.** Otherwise the plan fails with `:too_far_apart(pool, day)`. The size is the largest of 1,
+that day's limit, and that day's forecast, which counts for no more than the current use if there is
+any. So a pool of 1,000 can have 1e9 come and go, but not 1e12, and a pool that counts bytes is fine.
+
+It still lets these through:
+- An excess of up to a millionth of that size, which can put a shortage late if growth is that slow.
+- So a pool whose own forecast stays huge, and whose current use is huge or zero, can still hide a small
+  shortage once its load has moved out.
+- A day on which the resource is short despite the allowance, or has no use and no forecast. Whether
+  it's short is then right, but its figures and cause can be out by as much as the allowance.
 
 ## What comes out
 | In a `Projection` | What it says |
@@ -215,8 +233,8 @@ period, or else as many whole packs as the room allows.
 | `arrivals` | The orders as arrivals, to add to the end of the plan's own. Their names clash with nothing in it. |
 
 Whatever `project` refuses without the orders is refused in the same way. After that, an offer that
-makes no sense fails with a `BadOffer`, which names its pool and its flaw, and a total that the orders
-make overflow fails with a `Problem`.
+makes no sense fails with a `BadOffer`, which names its pool and its flaw, and a plan that overflows or
+is too far apart in size once the orders are counted fails with a `Problem`.
 
 Five years of monthly orders for 1,000 pools takes 2 to 3 seconds and 450 MB, however many hosts they
 come to. With an order for each pool on every day, it's about 12 seconds and 1.5 GB.
@@ -246,7 +264,7 @@ These are proved of `project` itself, for any plan and whatever your lookups ans
   and if one did, the pool is only named for a rise that's more than a float's error.
 - **Refusals.** It fails if, and only if, the plan makes no sense (as with a repeated or unknown name,
   a negative amount or an overdue arrival), a lookup fails or gives a bad number, or by the last day
-  a total overflows or a pool loses more capacity than it has.
+  a total overflows, a pool loses more capacity than it has, or its figures are too far apart in size.
 
 It's also proved that `soonest_first` lists just the pools that run short, in order of day, and
 that `Headroom.percent` gives every resource that percentage.
@@ -264,8 +282,8 @@ These are proved of `plan_purchases`, in the same way:
   plan without them.
 - **The gaps** cover just the days on which that projection is short. Each is a longest run with one
   reason, and a pool's are in order of day. "No room" is given just when no other reason applies.
-- **Refusals.** It fails if `project` would refuse the plan, an offer makes no sense, or the orders
-  make a total overflow. That it refuses nothing else is only tested.
+- **Refusals.** It fails if `project` would refuse the plan, an offer makes no sense, or with the
+  orders a total overflows or figures are too far apart in size. That it refuses nothing else is only tested.
 
 The claims' terms are in rules.stet, and the files whose names end in _rules.stet.
 
@@ -273,10 +291,9 @@ The claims' terms are in rules.stet, and the files whose names end in _rules.ste
 - They're about floats, added in the plan's order and then rounded, and not about exact sums.
   Rounding is proved to move a figure by little more than half a millionth up to a million, and by
   three millionths at most beyond that.
-- An excess that a float's error could explain isn't a shortage, or a reason to refuse a plan. With
-  1,000 changes to a pool, that's under a trillionth of its largest totals so far (NOTES.md has the
-  rule). So one absurd load, such as 1e18, can hide a later shortage. That the allowance is enough to
-  cover the error is only tested.
+- An excess that a float's error could explain isn't a shortage, or a reason to refuse a plan. It's
+  proved to be within a millionth of the pool's size, as that rule says. That it's enough to cover
+  the error is only tested, and so is that a huge figure leaves the later days right or is refused.
 - Buying enough, and nothing in excess, are proved counting each order and the earlier ones, but not
   the later ones. Those slightly raise the allowance. That a covered day stays covered once they're
   counted is only tested, and so is that the room has really run out in a "no room" gap.

@@ -18,6 +18,7 @@ pub type Problem =
   | unknown_replacement(Text, Text)
   | overdue_replacement(Text, Text)
   | overdue_migration(Text, Text, Day)
+  | too_far_apart(Text, Day)
 
 const arrival_advice = "If it hasn't come, give it a new day. If it has, leave it out, "
   + "since it's part of its pool's capacity"
@@ -48,6 +49,8 @@ Problem is Shown {
         "the migration of {workload} to {to}, due on day {due}, should have finished before today. "
           + "If it hasn't, mark it late or stalled. If it has, leave out only that migration and "
           + "any before it, and put {workload} in {to}"
+      :too_far_apart(pool, day) =>
+        "the figures for {pool} are too far apart in size to tell whether it's short on day {day}"
     }
   }
 }
@@ -230,6 +233,27 @@ fn Level.check(self, pool: Str, day: Day, error: Resources) fails Problem {
   }
 
   if not @capacity.is_amount() { fail :removes_too_much(pool, day) }
+}
+
+// A figure that dwarfs the rest leaves an `error` that could hide a real shortage, long after it's
+// gone. So a resource that's in demand is only said to fit if that's slight beside the pool's size.
+fn Level.check_precision(self, pool: Pool, day: Day, demand: Resources, error: Resources)
+    fails Problem {
+  claim succeeds == is_precise(pool, demand, @used, @limit, error)
+
+  for resource in Resource.all {
+    least_size = error.get(resource) * 1e6
+    if least_size <= 1.0 or @is_short_of(resource) { continue }
+    forecast = demand.get(resource)
+    if forecast == 0.0 and @used.get(resource) == 0.0 { continue }
+
+    // A pool's forecast includes its workloads', so a wild one of theirs mustn't pass for its size.
+    current = pool.used.get(resource)
+    usual = if 0.0 < current < forecast { current } else { forecast }
+    if least_size > @limit.get(resource) and least_size > usual {
+      fail :too_far_apart(pool.name, day)
+    }
+  }
 }
 
 fn add_name(edit names: Set<Text>, name: Str) fails Problem {

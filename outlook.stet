@@ -107,6 +107,7 @@ fn project_pool(
         .rounded_to_meet(Resources {}, allowed_error(plan, answers, pool, day)),
     )
     level.check(pool.name, day, error)
+    level.check_precision(pool, day, forecast.demand, error)
     days.push(level)
   }
 

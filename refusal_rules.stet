@@ -128,16 +128,48 @@ spec fn is_sensible(plan: Plan) -> Bool {
     and every pool in plan.pools { loads_fit_use(plan, pool) }
 }
 
-// What can still go wrong on one day: a demand that isn't an amount, a total that overflows, or
-// more capacity removed than there is.
+// The error is at most a millionth of one of these: 1, the limit, or both the day's demand and any
+// current use. That doesn't matter if the resource is short anyway, or if there's no call for it.
+spec fn is_precise_in(
+  resource: Resource,
+  pool: Pool,
+  demand: Resources,
+  used: Resources,
+  limit: Resources,
+  error: Resources,
+) -> Bool {
+  least = amount_of(error, resource) * 1e6
+  current = amount_of(pool.used, resource)
+  amount_of(used, resource) > amount_of(limit, resource)
+    or (amount_of(used, resource) == 0.0 and amount_of(demand, resource) == 0.0)
+    or least <= 1.0
+    or least <= amount_of(limit, resource)
+    or (least <= amount_of(demand, resource) and (current <= 0.0 or least <= current))
+}
+
+spec fn is_precise(
+  pool: Pool,
+  demand: Resources,
+  used: Resources,
+  limit: Resources,
+  error: Resources,
+) -> Bool {
+  opaque
+
+  every resource: Resource { is_precise_in(resource, pool, demand, used, limit, error) }
+}
+
+// What can still go wrong on one day: a demand that isn't an amount, a total that overflows, more
+// capacity removed than there is, or an error that could hide a shortage.
 spec fn adds_up(plan: Plan, answers: Answers, pool: Pool, day: Int, demand: Resources) -> Bool {
+  used = planned_use(plan, answers, pool, day, demand)
+  capacity = planned_capacity(plan, pool, day)
+  error = allowed_error(plan, answers, pool, day)
   is_real_amount(demand)
-    and is_finite_mix(planned_use(plan, answers, pool, day, demand))
-    and is_finite_mix(allowed_error(plan, answers, pool, day))
-    and is_real_amount(
-      planned_capacity(plan, pool, day)
-        .rounded_to_meet(Resources {}, allowed_error(plan, answers, pool, day))
-    )
+    and is_finite_mix(used)
+    and is_finite_mix(error)
+    and is_real_amount(capacity.rounded_to_meet(Resources {}, error))
+    and is_precise(pool, demand, used, limit_for(pool, capacity, used, error), error)
 }
 
 spec fn every_day_adds_up(plan: Plan, answers: Answers, pool: Pool, last_day: Int) -> Bool {

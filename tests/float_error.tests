@@ -1,6 +1,6 @@
 // A float's error must never be taken for a shortage, or for a flaw in the plan.
 
-import headroom { Forecast, Headroom, Offer, Plan, Pool, plan_purchases, project }
+import headroom { Forecast, Headroom, Offer, Plan, Pool, Projection, plan_purchases, project }
 import ./helpers { arrival, cpu, decommission, exhaustion_days, figures, move, pool, workload }
 
 // 4,680 GiB is 4.5703125 TiB, which is halfway between two millionths.
@@ -57,15 +57,15 @@ test "thousands of workloads can grow far beyond the pool that they left" {
 }
 
 // Pool a is left with 2^-10, which a float's error in a trillion could explain.
-test "a workload that shrinks elsewhere doesn't make its old pool short" {
+fn shrinking_to(load: F64) -> Projection {
   excess = 1.0 / 1024
   plan = Plan {
     pools: [pool("a", 0, 0), pool("b", 0, 1e12)],
     workloads: [workload("x", "a", 0, [move("b", 1)])],
   }
 
-  loads: List<F64> = [0, 1e12, 1]
-  projection = project(
+  loads: List<F64> = [0, 1e12, load]
+  project(
     plan,
     2,
     (each_pool, day) => Forecast {
@@ -74,9 +74,13 @@ test "a workload that shrinks elsewhere doesn't make its old pool short" {
     },
     (_, day) => Forecast { model: "spike", demand: cpu(loads[day]) },
   )
+}
 
+test "a workload that shrinks elsewhere doesn't make its old pool short" {
+  projection = shrinking_to(10_000)
   expect projection.pools[0].days[1].used == projection.pools[0].days[2].used
   expect projection.soonest_first().is_empty()
+  expect shrinking_to(1) fails :too_far_apart("a", 2)
 }
 
 // At 2^52, the allowance is 8, and 1 more for each arrival. The first order's own makes it 9. The

@@ -5,7 +5,7 @@ import headroom {
   Workload, plan_purchases, project,
 }
 import ./helpers {
-  arrival, cpu, decommission, move, only, pool, web_forecast, web_offer, web_plan, workload,
+  arrival, cpu, decommission, flat, move, only, pool, web_forecast, web_offer, web_plan, workload,
 }
 import ./model { Drawn, last_day }
 
@@ -79,6 +79,44 @@ test "a pool whose figures are all large gets its answer, even if it's empty tod
     model: "linear",
     demand: cpu(if day < first_day { 0 } else { 7e17 + 2e15 * F64(day) }),
   })) == "short on day 51"
+}
+
+// With two changes, the allowance is 10 x 2^-52 of the cloud. Web's limit is 800.
+test "a plan is refused once the allowance is more than a millionth of the pool's size" {
+  expect verdict(() => project(with_cloud(3.6e11), 365, web_forecast)) == "short on day 51"
+  expect project(with_cloud(3.7e11), 365, web_forecast) fails :too_far_apart("web", 20)
+}
+
+test "huge capacity that stays, or that's of a resource with no demand, is let through" {
+  var plan = with_cloud(1e18)
+  expect verdict(() => project(Plan { ..plan, decommissions: [] }, 365, web_forecast))
+    == "never short"
+
+  plan.arrivals[0].capacity = only(:disk, 1e18)
+  plan.decommissions[0].capacity = only(:disk, 1e18)
+  expect verdict(() => project(plan, 365, web_forecast)) == "short on day 51"
+}
+
+test "a pool that's short despite the allowance gets its answer, but no orders that go by it" {
+  plan = Plan { ..with_cloud(1e18), pools: [pool("web", 1e6, 1000)] }
+  expect verdict(() => project(plan, 365, flat)) == "short on day 0"
+  expect plan_purchases(plan, 365, [web_offer()], flat) fails :too_far_apart("web", 30)
+}
+
+// Taking the two loads out of old's use leaves a float's error, and it has no capacity for that.
+test "a pool that counts bytes can be retired" {
+  (one, other) = (1e18 / 3, 1e18 / each(7.0, 11.0, 13.0))
+  plan = Plan {
+    pools: [pool("old", (one + other) * (1.0 + F64.epsilon()), 1e18), pool("new", 0, 1e18)],
+    workloads: [
+      workload("one", "old", one, [move("new", 5)]),
+      workload("other", "old", other, [move("new", 5)]),
+    ],
+    decommissions: [decommission("h", "old", 5, 1e18)],
+  }
+
+  projection = project(plan, 365, flat)
+  expect projection.pools[0].days[5].used.cpu > 0.0 and projection.soonest_first().is_empty()
 }
 
 // Where a huge figure goes. A workload that has one moves out today, and the last has it for good,
