@@ -32,6 +32,8 @@ The spec and the ticket leave these open. Each has the answer that the package g
     day, below what it would be with no swap.
 11. Doing as an overdue refusal advises gives the answer for the plan as it really stands.
 12. A swap that doesn't lower a resource's capacity is never the cause of its shortage.
+13. The time grows only in step with the plan's size times the number of days. A purchase's orders
+    count as part of its plan.
 
 ## Other rules
 - A headroom is an amount or a percentage. A percentage is of that day's capacity, so it moves as

@@ -164,8 +164,9 @@ Where growth is the cause, it names whatever rose most since the day before: the
 demand, or a workload that was there on both days. A workload's model is none if it has no forecast
 for that day.
 
-The time grows with the plan's size times the number of days. Five years of 1,000 pools with 30,000
-changes takes about half a second and 250 MB, and a year with 400,000 workloads about 5 seconds.
+The time grows with the plan's size times the number of days, however many pools a workload visits.
+Five years of 1,000 pools with 30,000 changes takes about half a second and up to 350 MB, and a year
+with 400,000 workloads about 3 seconds.
 
 Each workload that has a forecast also keeps about 40 bytes for each day, until `project` returns. So
 a year of forecasts for 40,000 workloads takes 550 MB, and for 400,000 over 5 GB and up to 15

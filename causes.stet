@@ -167,9 +167,7 @@ fn Schedule.top_riser(self, resource: Resource, day: Day) -> Riser? {
 
     rise = workload.load_on(day, @loads[at]).get(resource)
       - workload.load_on(day - 1, @loads[at]).get(resource)
-    if rise > 0.0
-        and workload.pool_on(day) == @pool.name
-        and workload.pool_on(day - 1) == @pool.name {
+    if rise > 0.0 and @is_here(at, day) and @is_here(at, day - 1) {
       riser = Riser { name: workload.name, rise: to_millionths(rise) }
       if top is some(leader) and leader.rise >= riser.rise { continue }
       top = riser
@@ -197,8 +195,7 @@ fn Schedule.load_after(self, count: Int, day: Day) -> Resources {
 
   var load = Resources {}
   for at, workload in @workloads {
-    is_here = workload.pool_on(day) == @pool.name
-    if is_here and (at < count or workload.pool_on(day - 1) == @pool.name) {
+    if @is_here(at, day) and (at < count or @is_here(at, day - 1)) {
       load += workload.load_on(day, @loads[at])
     }
   }

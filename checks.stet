@@ -182,7 +182,7 @@ fn Plan.check_loads(self) fails Problem {
     own = starters.get(pool.name) else []
     prove identical(own, @workloads.filter(workload => workload.pool == pool.name))
     proof only_starters_have_starting_load(@workloads, pool.name)
-    spare = (pool.used - starting_load(own, pool.name)).rounded_to_meet(
+    spare = (pool.used - starting_load(own.map(workload => workload), pool.name)).rounded_to_meet(
       Resources {},
       pool.used.float_error(own.size),
     )

@@ -86,7 +86,7 @@ spec fn lists_changes(changes: Changes, plan: Plan, removals: [Removal]) -> Bool
       plan.arrivals.filter(arrival => arrival.pool == pool),
     )
       and identical(changes.removals.get(pool) else [], removals_from(removals, pool))
-      and identical(changes.workloads.get(pool) else [], visitors(plan.workloads, pool))
+      and lists_visitors(changes.visitors.get(pool) else [], plan.workloads, pool)
   }
 }
 
@@ -140,6 +140,25 @@ spec fn lists_loads(loads: [[Resources]], workloads: [Workload], answers: Answer
   loads.size == workloads.size and every at, workload in workloads {
     identical(loads[at], answers.get(workload.name)?.loads else [])
   }
+}
+
+spec fn is_staying(stays: [Stay], day: Int) -> Bool {
+  any stay in stays { has_come(stay.from, day) and not has_come(stay.until, day) }
+}
+
+// Whether these stays cover just the days on which a workload is in a pool.
+spec fn are_stays(stays: [Stay], workload: Workload, pool: Str) -> Bool {
+  every day: Day { is_staying(stays, day) == is_in(workload, pool, day) }
+}
+
+spec fn lists_stays(stays: [[Stay]], workloads: [Workload], pool: Str) -> Bool {
+  stays.size == workloads.size
+    and every at, workload in workloads { are_stays(stays[at], workload, pool) }
+}
+
+spec fn lists_visitors(group: [Visitor], workloads: [Workload], pool: Str) -> Bool {
+  identical(group.map(visitor => visitor.workload), visitors(workloads, pool))
+    and every visitor in group { are_stays(visitor.stays, visitor.workload, pool) }
 }
 
 spec fn lists_losses(losses: [Loss], removals: [Removal]) -> Bool {

@@ -11,7 +11,9 @@ type Schedule {
   // One for each of those removals.
   losses: List<Loss>,
   // Those that are in the pool at any time.
-  workloads: List<Workload>,
+  workloads: List<read Workload>,
+  // Each of those workloads' stays here.
+  stays: List<[Stay]>,
   answers: read Answers,
   // Each of those workloads' loads, so that they needn't be found in `answers` every day.
   loads: List<[Resources]>,
@@ -22,6 +24,7 @@ type Schedule {
 }
   claim every arrival in @arrivals { arrival.pool == @pool.name }
   claim lists_losses(@losses, @removals)
+  claim lists_stays(@stays, @workloads, @pool.name)
   claim lists_loads(@loads, @workloads, @answers)
   claim every day, load in @starting_loads {
     identical(load, starters_load(@workloads, @answers, @pool.name, day))
@@ -35,7 +38,7 @@ type Schedule {
 type Changes {
   arrivals: Map<Text, List<Arrival>>,
   removals: Map<Text, List<Removal>>,
-  workloads: Map<Text, List<read Workload>>,
+  visitors: Map<Text, List<Visitor>>,
 }
   claim every pool, group in @arrivals {
     every arrival in group { arrival.pool == pool }
@@ -47,31 +50,21 @@ fn Plan.changes(self, removals: [Removal]) -> Changes {
   Changes {
     arrivals: @arrivals.group_by(arrival => arrival.pool),
     removals: removals.group_by(removal => removal.decommission.pool),
-    workloads: @visitors_by_pool(),
+    visitors: @visitors_by_pool(),
   }
 }
 
-fn Plan.visitors_by_pool(self) -> Map<Text, List<read Workload>> {
-  claim every pool: Text {
-    identical(result.get(pool) else [], visitors(@workloads, pool))
-  }
+fn Plan.visitors_by_pool(self) -> Map<Text, List<Visitor>> {
+  claim every pool: Text { lists_visitors(result.get(pool) else [], @workloads, pool) }
 
-  var groups = Map<Text, List<read Workload>>()
+  var groups = Map<Text, List<Visitor>>()
   for at, workload in @workloads {
     invariant every pool: Text {
-      identical(groups.get(pool) else [], visitors(@workloads[..at], pool))
+      lists_visitors(groups.get(pool) else [], @workloads[..at], pool)
     }
 
-    pools = workload.pools()
-    for done, pool in pools {
-      invariant every name: Text {
-        identical(
-          groups.get(name) else [],
-          visitors(@workloads[..if pools[..done].has(name) { at + 1 } else { at }], name),
-        )
-      }
-
-      groups.get_or_insert(pool, []).push(workload)
+    for pool, stays in take workload.stays() {
+      groups.get_or_insert(pool, []).push(Visitor { workload, stays })
     }
   }
 
@@ -79,7 +72,8 @@ fn Plan.visitors_by_pool(self) -> Map<Text, List<read Workload>> {
 }
 
 fn Changes.schedule_for(self, pool: Pool, answers: Answers, day_count: Size) -> Schedule {
-  workloads: List<Workload> = (@workloads.get(pool.name) else []).map(workload => workload)
+  own: [Visitor] = @visitors.get(pool.name) else []
+  workloads: List<read Workload> = own.map(visitor => visitor.workload)
   loads: List<[Resources]> = workloads.map(workload => answers.get(workload.name)?.loads else [])
   starting = starting_loads(workloads, answers, loads, pool.name, day_count)
   peak_loads = peaks(starting)
@@ -99,6 +93,7 @@ fn Changes.schedule_for(self, pool: Pool, answers: Answers, day_count: Size) -> 
     starting_loads: starting,
     peak_loads,
     workloads,
+    stays: own.map(visitor => visitor.stays[..]),
     answers,
     loads,
   }
@@ -106,7 +101,7 @@ fn Changes.schedule_for(self, pool: Pool, answers: Answers, day_count: Size) -> 
 
 // The answers are only here for the claims.
 fn starting_loads(
-  workloads: [Workload],
+  workloads: [read Workload],
   answers: Answers,
   loads: [[Resources]],
   pool: Str,
@@ -149,7 +144,7 @@ fn peaks(loads: [Resources]) -> List<Resources> {
   highest
 }
 
-fn starting_load(workloads: [Workload], pool: Str) -> Resources {
+fn starting_load(workloads: [read Workload], pool: Str) -> Resources {
   claim identical(result, load_at_start(workloads, pool))
 
   var load = Resources {}
@@ -222,11 +217,19 @@ fn Schedule.used_on(self, day: Day, demand: Resources) -> Resources {
   for at, workload in @workloads {
     invariant identical(load, load_on_day(@workloads[..at], @answers, @pool.name, day))
 
-    if workload.pool_on(day) != @pool.name { continue }
+    if not @is_here(at, day) { continue }
     load += if has_growth { workload.load_on(day, @loads[at]) } else { workload.load }
   }
 
   @remaining_on(day, demand) + load
+}
+
+// Whether the workload at this position is in the pool on a day.
+fn Schedule.is_here(self, at: Int, day: Day) -> Bool {
+  proved require 0 <= at < @workloads.size
+  claim result == is_in(@workloads[at], @pool.name, day)
+
+  @stays[at].any(stay => stay.includes(day))
 }
 
 // The one pool in which a workload's load is counted on a day.
@@ -243,16 +246,6 @@ pub fn Workload.pool_on(self, day: Day) -> Str {
 // How many migrations have finished by a day. One that's unfinished holds up all those after it.
 fn Workload.finished_count(self, day: Day) -> Int {
   @migrations.find_where(migration => not migration.can_finish_by(day)) else @migrations.size
-}
-
-// Each pool that a workload is ever meant to be in, listed once.
-fn Workload.pools(self) -> List<Text> {
-  claim every pool: Text { result.has(pool) == @visits(pool) }
-  claim every at, pool in result { not result[..at].has(pool) }
-
-  var pools = Set.of(@migrations.map(migration => migration.to))
-  pools.add(@pool)
-  pools.keys()
 }
 
 // When a migration finishes, if no earlier one holds it up. It's none if it's stalled.
