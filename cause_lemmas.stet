@@ -62,6 +62,31 @@ spec fn are_even_swaps(
   }
 }
 
+// A swap that lowers nothing is even, whatever the precision, so it's never blamed.
+pub proof fn no_loss_is_even(
+  hosts: Hosts,
+  arrival: Resources,
+  resource: Resource,
+  precision: Precision,
+) {
+  require is_real_amount(arrival), 0 <= hosts.count <= Int.max_value()
+  require amount_of(hosts.capacity, resource) <= amount_of(arrival, resource)
+  claim is_even(hosts, arrival, resource, precision)
+
+  amount = amount_of(arrival, resource)
+  factor = (F64(hosts.count) + 8.0) * 2.220446049250313e-16
+  prove 0.0 <= F64(hosts.count) <= 1e19
+  prove 0.0 <= factor <= 1e4
+  prove amount * factor >= 0.0
+  prove amount + amount * factor >= amount
+  prove identical(
+    amount_of(arrival + error_in(arrival, hosts.count), resource),
+    amount + amount * factor,
+  ) by {
+    cases resource
+  }
+}
+
 spec fn lists_swaps(swaps: Set<Text>, shortage: Shortage) -> Bool {
   every name: Text { swaps.has(name) == is_even_swap(shortage, name) }
 }
@@ -357,6 +382,19 @@ proof fn same_totals_same_verdict(
   other_arrivals_add_nothing(plan.arrivals, pool, day)
   only_visitors_have_starting_load(plan.workloads, shortage.answers, pool, day)
   same_error(schedule, plan, removals, day)
+  forecast = shortage.forecast
+  prove identical(
+    remaining_demand(schedule.workloads, schedule.answers, pool, day, forecast.demand),
+    remaining_demand(plan.workloads, shortage.answers, pool, day, forecast.demand),
+  )
+  prove identical(
+    arrived_capacity(schedule.arrivals, pool, day),
+    arrived_capacity(plan.arrivals, pool, day),
+  )
+  prove identical(
+    scheduled_error(schedule, day),
+    allowed_error(plan, shortage.answers, shortage.pool, day),
+  )
 }
 
 proof fn workload_is_cause(

@@ -250,7 +250,7 @@ fn Level.check_precision(self, pool: Pool, day: Day, demand: Resources, error: R
     // A pool's forecast includes its workloads', so a wild one of theirs mustn't pass for its size.
     current = pool.used.get(resource)
     usual = if 0.0 < current < forecast { current } else { forecast }
-    if least_size > @limit.get(resource) and least_size > usual {
+    if not (least_size <= @limit.get(resource) or least_size <= usual) {
       fail :too_far_apart(pool.name, day)
     }
   }

@@ -148,6 +148,8 @@ spec fn is_staying(stays: [Stay], day: Int) -> Bool {
 
 // Whether these stays cover just the days on which a workload is in a pool.
 spec fn are_stays(stays: [Stay], workload: Workload, pool: Str) -> Bool {
+  opaque
+
   every day: Day { is_staying(stays, day) == is_in(workload, pool, day) }
 }
 

@@ -181,10 +181,16 @@ fn Schedule.shortfalls(
     }
   }
 
-  Resource.all.filter(resource => level.is_short_of(resource)).map(resource => Shortfall {
-    resource,
-    used: level.used.get(resource),
-    limit: level.limit.get(resource),
-    cause: @cause(plan, removals, resource, day, forecasts),
-  })
+  var shortfalls = List<Shortfall>()
+  for resource in Resource.all {
+    if not level.is_short_of(resource) { continue }
+    shortfalls.push(Shortfall {
+      resource,
+      used: level.used.get(resource),
+      limit: level.limit.get(resource),
+      cause: @cause(plan, removals, resource, day, forecasts),
+    })
+  }
+
+  shortfalls
 }

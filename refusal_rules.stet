@@ -144,7 +144,7 @@ spec fn is_precise_in(
     or (amount_of(used, resource) == 0.0 and amount_of(demand, resource) == 0.0)
     or least <= 1.0
     or least <= amount_of(limit, resource)
-    or (least <= amount_of(demand, resource) and (current <= 0.0 or least <= current))
+    or (least <= amount_of(demand, resource) and not (0.0 < current < least))
 }
 
 spec fn is_precise(

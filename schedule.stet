@@ -43,6 +43,9 @@ type Changes {
   claim every pool, group in @arrivals {
     every arrival in group { arrival.pool == pool }
   }
+  claim every pool, group in @visitors {
+    every visitor in group { are_stays(visitor.stays, visitor.workload, pool) }
+  }
 
 fn Plan.changes(self, removals: [Removal]) -> Changes {
   claim lists_changes(result, self, removals)
@@ -63,7 +66,16 @@ fn Plan.visitors_by_pool(self) -> Map<Text, List<Visitor>> {
       lists_visitors(groups.get(pool) else [], @workloads[..at], pool)
     }
 
-    for pool, stays in take workload.stays() {
+    by_pool = workload.stays()
+    for pool, stays in by_pool {
+      invariant every name: Text {
+        lists_visitors(
+          groups.get(name) else [],
+          @workloads[..if by_pool.has(name) and not _rest.has(name) { at + 1 } else { at }],
+          name,
+        )
+      }
+
       groups.get_or_insert(pool, []).push(Visitor { workload, stays })
     }
   }
