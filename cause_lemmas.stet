@@ -334,7 +334,6 @@ proof fn only_leaving_takes_capacity(shortage: Shortage, hosts: [Decommission], 
     only_leaving_takes_capacity(shortage, others, at)
   } else {
     all_hosts_by_dusk(shortage, others, at)
-    all_hosts_by_dusk(shortage, others, at + 1)
   }
 }
 
@@ -386,10 +385,6 @@ proof fn same_totals_same_verdict(
   prove identical(
     remaining_demand(schedule.workloads, schedule.answers, pool, day, forecast.demand),
     remaining_demand(plan.workloads, shortage.answers, pool, day, forecast.demand),
-  )
-  prove identical(
-    arrived_capacity(schedule.arrivals, pool, day),
-    arrived_capacity(plan.arrivals, pool, day),
   )
   prove identical(
     scheduled_error(schedule, day),

@@ -93,6 +93,7 @@ fn project_pool(
   var days = List<Level>()
   days.reserve(forecasts.size)
   for day, forecast in forecasts {
+    // The days so far have the plan's capacity and its use.
     invariant days.size == day and follows_capacity(plan, answers, pool, days)
     invariant follows_use(plan, answers, pool, forecasts, days)
     invariant every level in days { is_never_negative(level.limit) }
@@ -128,7 +129,6 @@ fn project_pool(
     other_arrivals_add_nothing(plan.arrivals, pool.name, day)
     only_visitors_have_starting_load(plan.workloads, answers, pool.name, day)
     other_workloads_add_nothing(plan.workloads, answers, pool.name, day)
-    done_hosts_are_gone(plan, removals, removals.size, pool.name, day)
     same_error(schedule, plan, removals, day)
   }
 

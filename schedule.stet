@@ -180,9 +180,7 @@ fn Schedule.removed_by(self, day: Day) -> Resources {
   claim identical(result, done_capacity(@removals, day))
 
   var removed = Resources {}
-  for at, loss in @losses {
-    invariant identical(removed, done_capacity(@removals[..at], day))
-
+  for loss in @losses {
     if loss.is_done_by(day) { removed += loss.capacity }
   }
 
