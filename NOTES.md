@@ -1,17 +1,11 @@
 # Notes
 
 ## Open questions
-The spec and the ticket leave these open. Each has the answer that the package goes by today.
+The spec and the ticket leave this open. It has the answer that the package goes by today.
 
-- **Does a host leave when its replacement arrives, even if a migration off it hasn't finished?** No.
-  The ticket says that it leaves on that day, but SPEC.md says that a removal always waits for its
-  migrations (rule 1). So it leaves on the later of the two days, or never if a migration is stalled.
-  Until then, both the host and its replacement count.
-- **Does rule 10 have to hold to a float's last digit?** No. A swap is added up like any other arrival
-  and decommission, so it gives just the figures that setting the day by hand does. A capacity in the
-  billions, or one that's halfway between two millionths, can then move by a float's error: swapping
-  7e11 + 0.3 out of 1e12 + 0.1 leaves 0.0001 less. The allowance below covers that, so it isn't a
-  shortage.
+- **Should a purchase with daily orders take time in step with the plan as it was given?** Today its
+  orders count as part of the plan (rule 13), since each is an arrival that's added up on every later
+  day. So with an order for each pool on every day, twice the days take three to four times as long.
 
 ## Rules that must always hold
 1. A host's capacity never leaves its pool before every migration off it has finished. If one runs
@@ -29,7 +23,7 @@ The spec and the ticket leave these open. Each has the answer that the package g
    orders before it, a helped resource is short in that order's period.
 9. A host never leaves before its replacement has arrived.
 10. Swapping a host for as much capacity in the same pool never lowers that pool's capacity on any
-    day, below what it would be with no swap.
+    day, below what it would be with no swap, by more than a float's error.
 11. Doing as an overdue refusal advises gives the answer for the plan as it really stands.
 12. A swap that doesn't lower a resource's capacity is never the cause of its shortage.
 13. The time grows only in step with the plan's size times the number of days. A purchase's orders
@@ -80,6 +74,8 @@ The spec and the ticket leave these open. Each has the answer that the package g
 - A decommission with no replacement, whose day has passed, happens today, or as soon as its
   migrations have finished.
 - A decommission with a replacement goes by that arrival's day, and its own day has no effect.
+- A swap's figures are added up like any other arrival's and decommission's. So swapping 7e11 + 0.3
+  out of 1e12 + 0.1 leaves 0.0001 less, which the allowance covers.
 - A replacement has to be the name of one of the plan's arrivals, and not of an order that a purchase
   has yet to make.
 - Removing more than a pool has is only refused if it would happen by the last day.

@@ -102,7 +102,7 @@ Here h leaves on day 107, and web's capacity never changes.
 - The host leaves on the day that its replacement arrives, whether that's before or after its own
   `day`, and even if it's after the last day. Purchases go by the same day.
 - **It still waits for the migrations off it.** Until they've finished, both it and its replacement
-  count.
+  count, and that's for good if one is stalled.
 - The replacement may be in any pool and of any size, and several hosts may name the same one. It
   counts like any other arrival, so a shortage from a smaller one is put down to the decommission.
 - **An even swap isn't blamed.** A *swap* is an arrival, with the hosts that name it and leave that
@@ -233,6 +233,9 @@ period, or else as many whole packs as the room allows.
 | `gaps` | By pool and then by day, each longest run of days that's still short for one reason. That's the first to apply of `:no_offer`, `:too_soon` (no order could have arrived), `:wrong_host` (a short resource isn't helped) and `:no_room`. |
 | `arrivals` | The orders as arrivals, to add to the end of the plan's own. Their names clash with nothing in it. |
 
+**Give a pool that's being retired no offer.** It can be left with demand, from rounded loads, or from
+forecasts that stop early or disagree, and hosts would be ordered for that.
+
 Whatever `project` refuses without the orders is refused in the same way. After that, an offer that
 makes no sense fails with a `BadOffer`, which names its pool and its flaw, and a plan that overflows or
 is too far apart in size once the orders are counted fails with a `Problem`.
@@ -308,7 +311,10 @@ The claims' terms are in rules.stet, and the files whose names end in _rules.ste
 - That a lookup is asked just once for each pool or workload and day.
 - That a pool's remaining demand rose, when its growth is blamed and none of its workloads rose.
 - That swapping a host for as much capacity doesn't lower its pool's, or make it short. The figure can
-  still move by a float's error, which NOTES.md has as an open question.
+  still move by a float's error.
+- That a swap that's only even once it's rounded is blamed just when it tips over a pool whose use
+  hasn't risen. What's proved is that the pool was short from the start of that day.
+- That doing as an overdue refusal advises gives the true answer, and how the time grows.
 - That the pools' use adds up to what was forecast, unless a pool's forecast is below its workloads'
   load.
 - The order of shortfalls, and of pools that tie in `soonest_first`.
@@ -320,5 +326,5 @@ The tests compare every figure, removal day and cause with a separate simulation
 Its generated plans have fractions, percentages, late and stalled migrations, days before today,
 replacements, workloads that grow, shrink or miss a day's forecast, and pools whose forecasts fall
 below their workloads' load. Other plans, of up to thousands of hosts, are built to fit exactly or to
-be just over.
+be just over, or are given one huge figure.
 Orders and gaps are compared with a plain buyer, who adds one pack at a time to that simulation.
