@@ -260,8 +260,10 @@ These are proved of `project` itself, for any plan and whatever your lookups ans
   day's use and limit.
 - **The cause** is the step of that day after which the resource no longer fits. Hardware arrives, even
   swaps are made and workloads leave first. Then demand grows, then workloads move in, and other hosts
-  leave last. Today, the current use takes the place of growth.
-- **A swap that doesn't lower a resource's capacity** is never the cause of its shortage.
+  leave last. Today, the current use takes the place of growth. If it's short from the start of the
+  day, a swap that's only even once it's rounded may be taken last instead.
+- **A swap whose hosts add up to no more of a resource than its arrival** is never the cause of that
+  resource's shortage.
 - **Whose growth.** If growth is the cause, it names whichever rose most since the day before, to six
   decimals, with that day's model: the pool's remaining demand, or a workload that was there on both
   days. Ties go to the pool, and then by the plan's order. A workload is only named if its load rose,
@@ -287,7 +289,8 @@ These are proved of `plan_purchases`, in the same way:
 - **The gaps** cover just the days on which that projection is short. Each is a longest run with one
   reason, and a pool's are in order of day. "No room" is given just when no other reason applies.
 - **Refusals.** It fails if `project` would refuse the plan, an offer makes no sense, or with the
-  orders a total overflows or figures are too far apart in size. That it refuses nothing else is only tested.
+  orders a total overflows or figures are too far apart in size. That it refuses nothing else is only
+  tested.
 
 The claims' terms are in rules.stet, and the files whose names end in _rules.stet.
 
@@ -295,9 +298,10 @@ The claims' terms are in rules.stet, and the files whose names end in _rules.ste
 - They're about floats, added in the plan's order and then rounded, and not about exact sums.
   Rounding is proved to move a figure by little more than half a millionth up to a million, and by
   three millionths at most beyond that.
-- An excess that a float's error could explain isn't a shortage, or a reason to refuse a plan. It's
-  proved to be within a millionth of the pool's size, as that rule says. That it's enough to cover
-  the error is only tested, and so is that a huge figure leaves the later days right or is refused.
+- An excess within the allowance isn't a shortage, or a removal of too much. On a day when a resource
+  has use or a forecast and is said to fit, the allowance is proved to be at most a millionth of the
+  pool's size. That it's enough to cover the error is only tested, and so is that a huge figure leaves
+  the later days right or is refused.
 - Buying enough, and nothing in excess, are proved counting each order and the earlier ones, but not
   the later ones. Those slightly raise the allowance. That a covered day stays covered once they're
   counted is only tested, and so is that the room has really run out in a "no room" gap.
@@ -313,7 +317,7 @@ The claims' terms are in rules.stet, and the files whose names end in _rules.ste
 - That swapping a host for as much capacity doesn't lower its pool's, or make it short. The figure can
   still move by a float's error.
 - That a swap that's only even once it's rounded is blamed just when it tips over a pool whose use
-  hasn't risen. What's proved is that the pool was short from the start of that day.
+  hasn't risen.
 - That doing as an overdue refusal advises gives the true answer, and how the time grows.
 - That the pools' use adds up to what was forecast, unless a pool's forecast is below its workloads'
   load.

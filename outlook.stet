@@ -150,6 +150,7 @@ fn project_pool(
   Outlook { pool: pool.name, days, exhaustion: Exhaustion { day, shortfalls } }
 }
 
+// The plan and its removals are only here for the claims.
 fn Schedule.shortfalls(
   self,
   plan: Plan,
