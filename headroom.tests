@@ -46,4 +46,6 @@ test "a problem's message names what's at fault" {
   expect "{Problem.overflow("web", 12)}" == "the totals for web on day 12 are too large for a float"
   expect "{Problem.unknown_replacement("h", "rack")}"
     == "h is replaced by rack, which isn't one of the plan's arrivals"
+  expect "{Problem.too_far_apart("web", 20)}"
+    == "the figures for web are too far apart in size to tell whether it's short on day 20"
 }

@@ -1,7 +1,7 @@
 // Some days go by, and a planner asks again with the pools' new figures and an old list of changes.
 // Doing just what each refusal's words say has to give the rest of the first projection.
 
-import headroom { Arrival, Day, Migration, Plan, Pool, Projection, Workload, project }
+import headroom { Day, Migration, Plan, Pool, Projection, Workload, project }
 import ./helpers { flat }
 import ./model { Drawn, last_day }
 

@@ -1,14 +1,8 @@
-import headroom { Cause, Forecast, Migration, Plan, Pool, Resources, Workload, project }
-import ./helpers { arrival, cpu, decommission, move, outlooks, pool, workload }
+import headroom { Forecast, Migration, Plan, Pool, Resources, Workload, project }
+import ./helpers { arrival, cpu, decommission, move, outlooks, pool, verdict, workload }
 
 // Pool a has room for 10 more, and b has plenty.
 fn tight() -> Plan { Plan { pools: [pool("a", 90, 100), pool("b", 500, 1000)] } }
-
-// When pool a runs short of CPU, and why.
-fn verdict(plan: Plan, growth: F64 = 0.0) -> (Int, Cause) {
-  exhaustion = outlooks(plan, growth)[0].exhaustion else panic("pool a isn't exhausted")
-  (exhaustion.day, exhaustion.shortfalls[0].cause)
-}
 
 fn incoming(name: Str, load: F64, day: Int) -> Workload {
   workload(name, "b", load, [move("a", day)])
@@ -26,8 +20,8 @@ test "growth is reported with the model that applies on that day" {
 
 test "a pool that's short now isn't blamed on today's changes, but one that isn't can be" {
   plan = Plan { ..tight(), workloads: [incoming("x", 11, 0)] }
-  expect verdict(plan) == (0, :migration("x"))
-  expect verdict(Plan { ..plan, pools: [pool("a", 101, 100), pool("b", 11, 99)] })
+  expect verdict(outlooks(plan)[0]) == (0, :migration("x"))
+  expect verdict(outlooks(Plan { ..plan, pools: [pool("a", 101, 100), pool("b", 11, 99)] })[0])
     == (0, :already_short)
 }
 
@@ -38,13 +32,13 @@ test "an earlier change that left room isn't the cause" {
     decommissions: [decommission("old", "a", 1, 3)],
   }
 
-  expect verdict(plan, growth: 1) == (5, :growth("linear"))
+  expect verdict(outlooks(plan, growth: 1)[0]) == (5, :growth("linear"))
 }
 
 test "a change isn't blamed on a day when growth would have been enough" {
   plan = Plan { ..tight(), workloads: [incoming("x", 50, 4)] }
-  expect verdict(plan, growth: 3) == (4, :growth("linear"))
-  expect verdict(plan, growth: 2) == (4, :migration("x"))
+  expect verdict(outlooks(plan, growth: 3)[0]) == (4, :growth("linear"))
+  expect verdict(outlooks(plan, growth: 2)[0]) == (4, :migration("x"))
 }
 
 test "of several changes on one day, the one that crosses the limit is blamed" {
@@ -54,10 +48,11 @@ test "of several changes on one day, the one that crosses the limit is blamed" {
     decommissions: [decommission("one", "a", 1, 4), decommission("two", "a", 1, 4)],
   }
 
-  expect verdict(plan, growth: 7) == (1, :migration("x"))
-  expect verdict(plan, growth: 3) == (1, :migration("y"))
-  expect verdict(plan) == (1, :decommission("one"))
-  expect verdict(Plan { ..plan, arrivals: [arrival("a", 1, 2)] }) == (1, :decommission("two"))
+  expect verdict(outlooks(plan, growth: 7)[0]) == (1, :migration("x"))
+  expect verdict(outlooks(plan, growth: 3)[0]) == (1, :migration("y"))
+  expect verdict(outlooks(plan)[0]) == (1, :decommission("one"))
+  expect verdict(outlooks(Plan { ..plan, arrivals: [arrival("a", 1, 2)] })[0])
+    == (1, :decommission("two"))
 }
 
 test "a removal that waited is blamed on the day that it happens" {
@@ -68,12 +63,12 @@ test "a removal that waited is blamed on the day that it happens" {
     decommissions: [decommission("old", "a", 3, 20)],
   }
 
-  expect verdict(plan) == (7, :decommission("old"))
+  expect verdict(outlooks(plan)[0]) == (7, :decommission("old"))
 }
 
 test "a move within the pool isn't blamed" {
   plan = Plan { ..tight(), workloads: [workload("x", "a", 50, [move("a", 4)])] }
-  expect verdict(plan, growth: 3) == (4, :growth("linear"))
+  expect verdict(outlooks(plan, growth: 3)[0]) == (4, :growth("linear"))
 }
 
 test "each resource has its own cause" {
@@ -97,14 +92,16 @@ test "a change is blamed even if its size has more than six decimals" {
   third = 1.0 / 3
   day = each(0, 2)
   pools: List<Pool> = [pool("a", third, third), pool("b", 1, 1)]
-  expect verdict(Plan { pools, workloads: [incoming("x", third, day)] }) == (day, :migration("x"))
+  expect verdict(outlooks(Plan { pools, workloads: [incoming("x", third, day)] })[0])
+    == (day, :migration("x"))
 
   full = pool("a", 2 * third, 2 * third)
   plan = Plan { pools: [full], decommissions: [decommission("old", "a", day, third)] }
-  expect verdict(plan) == (day, :decommission("old"))
+  expect verdict(outlooks(plan)[0]) == (day, :decommission("old"))
 }
 
 test "a workload is blamed even if it dwarfs the pool" {
   pools: List<Pool> = [pool("a", 0.3, 0.3), pool("b", 1e12, 1e12)]
-  expect verdict(Plan { pools, workloads: [incoming("x", 1e12, 2)] }) == (2, :migration("x"))
+  expect verdict(outlooks(Plan { pools, workloads: [incoming("x", 1e12, 2)] })[0])
+    == (2, :migration("x"))
 }

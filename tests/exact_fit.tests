@@ -2,10 +2,10 @@
 // error mustn't make one short or get it refused, and a slight real excess mustn't be missed.
 
 import headroom {
-  Arrival, Cause, Decommission, Forecast, Headroom, Migration, Offer, Plan, Pool, Resource,
-  Resources, Workload, plan_purchases, project,
+  Arrival, Cause, Day, Decommission, Forecast, Headroom, Migration, Offer, Outlook, Plan, Pool,
+  Resource, Resources, Workload, plan_purchases, project,
 }
-import ./helpers { only }
+import ./helpers { only, verdict }
 
 // With the last two, many figures lie halfway between two millionths. In bytes, all are huge.
 table Unit   | per_whole: F64 {
@@ -76,23 +76,23 @@ fn Fleet.plan(self) -> Plan {
   }
 }
 
-// Each pool's exhaustion day and its cause, if demand is flat until it grows on day 2.
-fn verdicts(plan: Plan, growth: Resources = Resources {}) -> List<(Int, Cause)?> {
-  projection = project(plan, 2, (pool, day) => Forecast {
-    model: "step",
-    demand: if day < 2 { pool.used } else { pool.used + growth },
-  })
+// Demand is flat until it grows on day 2.
+fn step(pool: Pool, day: Day, growth: Resources) -> Forecast {
+  Forecast { model: "step", demand: if day < 2 { pool.used } else { pool.used + growth } }
+}
 
-  projection.pools.map(outlook => outlook.exhaustion.map(it => (it.day, it.shortfalls[0].cause)))
+fn three_days(plan: Plan, growth: Resources = Resources {}) -> List<Outlook> {
+  project(plan, 2, (pool, day) => step(pool, day, growth)).pools
 }
 
 test "a plan that fits exactly is accepted, and no pool is short" (fleet: Fleet) {
-  expect verdicts(fleet.plan()) == [none, none]
+  expect three_days(fleet.plan()).map(verdict) == [none, none]
 }
 
 test "slight growth after an exact fit exhausts both pools" (fleet: Fleet) {
-  verdict = (2, Cause.growth("step"))
-  expect verdicts(fleet.plan(), growth: fleet.slight_excess()) == [verdict, verdict]
+  from_growth = (2, Cause.growth("step"))
+  expect three_days(fleet.plan(), growth: fleet.slight_excess()).map(verdict)
+    == [from_growth, from_growth]
 }
 
 test "a slight workload after an exact fit is blamed" (fleet: Fleet) {
@@ -101,27 +101,23 @@ test "a slight workload after an exact fit is blamed" (fleet: Fleet) {
   plan.pools.push(Pool { name: "spare", used: load, capacity: load, headroom: :fixed(load * 0) })
   move = Migration { to: "new", due: 1, off_hosts: [] }
   plan.workloads.push(Workload { name: "straw", pool: "spare", load, migrations: [move] })
-  expect verdicts(plan) == [none, (1, Cause.migration("straw")), none]
+  expect three_days(plan).map(verdict) == [none, (1, Cause.migration("straw")), none]
 }
 
 test "slightly more than a pool has can't be taken from it" (fleet: Fleet) {
   whole_pool = Fleet { ..fleet, kept: none }
   var plan = whole_pool.plan()
   plan.decommissions[0].capacity += whole_pool.slight_excess()
-  expect verdicts(plan) fails :removes_too_much("old", 1)
+  expect three_days(plan) fails :removes_too_much("old", 1)
   plan.workloads[0].load += whole_pool.slight_excess()
-  expect verdicts(plan) fails :loads_exceed_use("old")
+  expect three_days(plan) fails :loads_exceed_use("old")
 }
 
 // The new pool's hosts are left for a purchase to find.
 fn Fleet.hosts_bought(self, growth: Resources) -> List<Int> {
   offer = Offer { pool: "new", host: @host(), lead_time: 0 }
   plan = Plan { ..@plan(), arrivals: [] }
-  purchases = plan_purchases(plan, 2, [offer], (pool, day) => Forecast {
-    model: "step",
-    demand: if day < 2 { pool.used } else { pool.used + growth },
-  })
-
+  purchases = plan_purchases(plan, 2, [offer], (pool, day) => step(pool, day, growth))
   expect purchases.gaps.all(gap => gap.pool == "old")
   purchases.orders.map(order => order.hosts)
 }

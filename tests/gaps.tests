@@ -1,6 +1,4 @@
-import headroom {
-  Forecast, Gap, GapReason, Headroom, Offer, Plan, Progress, Purchases, Resources, plan_purchases,
-}
+import headroom { Forecast, Gap, Offer, Plan, Progress, Purchases, Resources, plan_purchases }
 import ./helpers { cpu, pool, web_offer, web_purchases }
 import ./orders { flat_purchases, memory_purchases, search_purchases }
 

@@ -1,9 +1,9 @@
 // A workload's growth moves with it.
 
 import headroom {
-  Day, Forecast, Migration, Outlook, Plan, Progress, Projection, Resource, Workload, project,
+  Day, Forecast, Migration, Plan, Progress, Projection, Resource, Workload, project,
 }
-import ./helpers { cpu, decommission, move, only, pool, workload }
+import ./helpers { cpu, decommission, move, only, pool, short_on, workload }
 
 // Search is all that the pool old uses, and h is its only host.
 fn retiring_old(progress: Progress = :on_time) -> Plan {
@@ -19,8 +19,8 @@ fn linear(each_workload: Workload, day: Day) -> Forecast? {
   Forecast { model: "linear", demand: each_workload.load + cpu(F64(day)) }
 }
 
-// Each pool's own forecast grows by so much a day.
-fn year<E>(
+// Projects a year, in which each pool's own forecast grows by so much a day.
+fn with_lookup<E>(
   plan: Plan,
   lookup: readonly fn(Workload, Day) -> Forecast? fails E,
   old_growth: F64 = 1.0,
@@ -32,53 +32,47 @@ fn year<E>(
   }, lookup)
 }
 
-fn verdict(outlook: Outlook) -> Text {
-  exhaustion = outlook.exhaustion else return "never short"
-  [shortfall] = exhaustion.shortfalls else panic("only CPU is used")
-  "day {exhaustion.day}: {shortfall.used} of {shortfall.limit}, from {shortfall.cause}"
-}
-
 test "a workload takes its growth along, even if its old pool's forecast leaves that out" {
   [old_pool, new_pool] =
-    year(retiring_old(), linear, old_growth: each(1.0, 0.0)).pools else panic("two pools")
+    with_lookup(retiring_old(), linear, old_growth: each(1.0, 0.0)).pools else panic("two pools")
   expect old_pool.days[29].used == cpu(129) and new_pool.days[29].used == cpu(0)
   expect old_pool.days[30..].all(level => level.used == cpu(0) and level.limit == cpu(0))
-  expect verdict(old_pool) == "never short"
+  expect old_pool.exhaustion is none
   expect new_pool.days[30].used == cpu(130)
-  expect verdict(new_pool) == "day 101: 201 of 200, from the growth of search (linear)"
+  expect new_pool.exhaustion == short_on(101, 201, 200, :workload_growth("search", "linear"))
 }
 
 test "a late workload brings the load that it has by then" {
-  projection = year(retiring_old(:late_until(120)), linear)
+  projection = with_lookup(retiring_old(:late_until(120)), linear)
   expect projection.removals[0].day == 120
-  expect projection.pools.map(verdict)
-    == ["never short", "day 120: 220 of 200, from the migration of search"]
+  expect projection.pools.map(outlook => outlook.exhaustion)
+    == [none, short_on(120, 220, 200, :migration("search"))]
 }
 
 test "a stalled workload grows where it is" {
-  pools = year(retiring_old(:stalled), linear).pools
-  expect pools.map(verdict)
-    == ["day 191: 291 of 290, from the growth of search (linear)", "never short"]
+  pools = with_lookup(retiring_old(:stalled), linear).pools
+  expect pools.map(outlook => outlook.exhaustion)
+    == [short_on(191, 291, 290, :workload_growth("search", "linear")), none]
 }
 
 test "whatever rose most is named, and a tie goes to the pool" {
   (new_growth, expected) = each(
-    (2.0, "day 34: 202 of 200, from growth (new's own)"),
-    (1.0, "day 51: 202 of 200, from growth (new's own)"),
-    (0.5, "day 67: 200.5 of 200, from the growth of search (linear)"),
+    (2.0, short_on(34, 202, 200, :growth("new's own"))),
+    (1.0, short_on(51, 202, 200, :growth("new's own"))),
+    (0.5, short_on(67, 200.5, 200, :workload_growth("search", "linear"))),
   )
 
-  expect verdict(year(retiring_old(), linear, new_growth: new_growth).pools[1]) == expected
+  expect with_lookup(retiring_old(), linear, new_growth: new_growth).pools[1].exhaustion == expected
 }
 
 test "without a forecast of its own, a workload leaves the growth behind" {
-  pools = year(retiring_old(), (_, _) => none).pools
-  expect pools.map(verdict) == ["day 30: 30 of 0, from the decommission of h", "never short"]
+  pools = with_lookup(retiring_old(), (_, _) => none).pools
+  expect pools.map(outlook => outlook.exhaustion) == [short_on(30, 30, 0, :decommission("h")), none]
   expect pools[1].days[30..].all(level => level.used == cpu(100))
 }
 
 test "on a day without a forecast, the load is the plan's" {
-  pools = year(retiring_old(), (search, day) => {
+  pools = with_lookup(retiring_old(), (search, day) => {
     if day == 31 or day == 33 { linear(search, day) } else { none }
   }).pools
 
@@ -89,7 +83,7 @@ test "on a day without a forecast, the load is the plan's" {
 test "a load that's negative or not finite is refused" {
   demand = only(each(Resource.all), each(-1.0, F64.infinity(), 0.0 / 0.0))
   bad_day = each(1, 7, 365)
-  expect year(retiring_old(), (search, day) => {
+  expect with_lookup(retiring_old(), (search, day) => {
     if day == bad_day { Forecast { model: "broken", demand } } else { linear(search, day) }
   }) fails :bad_forecast("search", bad_day)
 }
@@ -100,10 +94,8 @@ test "loads that are too large to add up are refused" {
     workloads: ["x", "y"].map(name => workload(name, "a", 0, [])),
   }
 
-  expect year(plan, (_, _) => Forecast { model: "huge", demand: cpu(1e308) }) fails :overflow(
-    "a",
-    1,
-  )
+  huge = Forecast { model: "huge", demand: cpu(1e308) }
+  expect with_lookup(plan, (_, _) => huge) fails :overflow("a", 1)
 }
 
 // The allowance for a float's error was then infinite, so pool a was all clear.
@@ -114,7 +106,7 @@ test "loads that are too large to add up are refused, even if they're in differe
   }
 
   huge = Forecast { model: "huge", demand: cpu(1e308) }
-  expect year(plan, (_, _) => huge) fails :overflow("a", 1)
+  expect with_lookup(plan, (_, _) => huge) fails :overflow("a", 1)
 }
 
 port LoadHistory {
@@ -138,7 +130,7 @@ fn as_recorded(each_workload: Workload, day: Day) -> Forecast? {
 }
 
 test "the lookup's failure reaches the caller" with LoadHistory = RecordedLoads { days: 6 } {
-  expect year(retiring_old(), as_recorded) fails NoLoad { workload: "search", day: 7 }
+  expect with_lookup(retiring_old(), as_recorded) fails NoLoad { workload: "search", day: 7 }
 }
 
 test "the lookup is asked once for each workload and day, however many pools it visits"
@@ -151,7 +143,7 @@ test "the lookup is asked once for each workload and day, however many pools it 
     ],
   }
 
-  _ = year(plan, as_recorded)
+  _ = with_lookup(plan, as_recorded)
   expect LoadHistory.load.calls.map(call => "{call.args.workload} {call.args.day}")
     == ["x", "y"].flat_map(name => List.filled_by(365, at => "{name} {at + 1}"))
 }

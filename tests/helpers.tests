@@ -1,8 +1,8 @@
 // Shorthand for plans in which only one resource matters, which is usually CPU.
 
 import headroom {
-  Arrival, Day, Decommission, Forecast, Headroom, Migration, Offer, Outlook, Plan, Pool, Progress,
-  Projection, Purchases, Resource, Resources, Workload,
+  Arrival, Cause, Day, Decommission, Exhaustion, Forecast, Headroom, Migration, Offer, Outlook,
+  Plan, Pool, Progress, Projection, Purchases, Resource, Resources, Shortfall, Workload,
 }
 
 pub fn cpu(amount: F64) -> Resources { Resources { cpu: amount } }
@@ -40,13 +40,15 @@ pub fn flat(each_pool: Pool, _day: Day) -> Forecast {
   Forecast { model: "flat", demand: each_pool.used }
 }
 
-// Projects ten days, in which every pool's CPU demand grows by the same amount each day.
-pub fn projection(plan: Plan, growth: F64 = 0.0) -> Projection {
-  headroom.project(plan, 10, (each_pool, day) => Forecast {
+// Every pool's CPU demand grows by the same amount each day.
+pub fn projection(plan: Plan, growth: F64 = 0.0, last_day: Size = 10) -> Projection {
+  headroom.project(plan, last_day, (each_pool, day) => Forecast {
     model: "linear",
     demand: each_pool.used + cpu(growth) * F64(day),
   })
 }
+
+pub fn year(plan: Plan, growth: F64 = 0.0) -> Projection { projection(plan, growth, 365) }
 
 pub fn outlooks(plan: Plan, growth: F64 = 0.0) -> List<Outlook> { projection(plan, growth).pools }
 
@@ -54,13 +56,35 @@ pub fn exhaustion_days(plan: Plan, growth: F64 = 0.0) -> List<Day?> {
   outlooks(plan, growth).map(outlook => outlook.exhaustion?.day)
 }
 
-// The pool that most tests of purchases start from. It's short on day 51.
+// When a pool runs short, and the cause of its first shortfall.
+pub fn verdict(outlook: Outlook) -> (Day, Cause)? {
+  exhaustion = try outlook.exhaustion
+  (exhaustion.day, exhaustion.shortfalls[0].cause)
+}
+
+// The exhaustion of a pool that's short of just CPU.
+pub fn short_on(day: Day, used: F64, limit: F64, cause: Cause) -> Exhaustion {
+  Exhaustion { day, shortfalls: [Shortfall { resource: :cpu, used, limit, cause }] }
+}
+
+// Web uses 700 of 1,000, and keeps 20% free. With `web_forecast`, it's short on day 51.
 pub fn web_plan() -> Plan {
   Plan { pools: [Pool { ..pool("web", 700, 1000), headroom: Headroom.percent(20) }] }
 }
 
 pub fn web_forecast(_pool: Pool, day: Day) -> Forecast {
   Forecast { model: "linear", demand: cpu(700 + 2 * F64(day)) }
+}
+
+// One of web's hosts, whose own day is 100.
+pub fn replaced(host: Str, capacity: F64, take replacement: Text? = "rack") -> Decommission {
+  Decommission { ..decommission(host, "web", 100, capacity), replacement }
+}
+
+// Web loses these hosts, and gets an arrival called rack.
+pub fn web_swap(hosts: [Decommission], rack_size: F64 = 500.0, rack_day: Day = 51) -> Plan {
+  rack = Arrival { name: "rack", pool: "web", day: rack_day, capacity: cpu(rack_size) }
+  Plan { ..web_plan(), arrivals: [rack], decommissions: hosts }
 }
 
 pub fn web_offer() -> Offer {

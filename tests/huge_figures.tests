@@ -9,17 +9,6 @@ import ./helpers {
 }
 import ./model { Drawn, last_day }
 
-// When the first pool is short, or why the plan is refused.
-fn verdict<E: Shown>(answer: fn() -> Projection fails E) -> Text {
-  projection = answer() catch problem { return "{problem}" }
-  exhaustion = projection.pools[0].exhaustion else return "never short"
-  "short on day {exhaustion.day}"
-}
-
-fn too_far_apart(name: Str, day: Day) -> Text {
-  "the figures for {name} are too far apart in size to tell whether it's short on day {day}"
-}
-
 fn with_cloud(size: F64) -> Plan {
   Plan {
     ..web_plan(),
@@ -30,14 +19,13 @@ fn with_cloud(size: F64) -> Plan {
 
 test "large capacity that comes and goes doesn't move a later shortage" {
   plan = with_cloud(each(1e6, 1e9))
-  expect verdict(() => project(plan, 365, web_forecast)) == "short on day 51"
+  expect project(plan, 365, web_forecast).pools[0].exhaustion?.day == 51
 }
 
 test "huge capacity that comes and goes is refused, by a projection and by a purchase" {
   plan = with_cloud(each(1e15, 1e18, 1e300))
-  expect verdict(() => project(plan, 365, web_forecast)) == too_far_apart("web", 20)
-  expect verdict(() => plan_purchases(plan, 365, [web_offer()], web_forecast).projection)
-    == too_far_apart("web", 20)
+  expect project(plan, 365, web_forecast) fails :too_far_apart("web", 20)
+  expect plan_purchases(plan, 365, [web_offer()], web_forecast) fails :too_far_apart("web", 20)
 }
 
 // The workload moves out of old on day 30, and has a forecast for day 40 alone.
@@ -59,8 +47,8 @@ fn with_forecast(load: F64) -> Projection {
 }
 
 test "one wild forecast for a workload is refused, in the pool that it left" {
-  expect verdict(() => with_forecast(1e9)) == "short on day 151"
-  expect verdict(() => with_forecast(1e18)) == too_far_apart("old", 40)
+  expect with_forecast(1e9).pools[0].exhaustion?.day == 151
+  expect with_forecast(1e18) fails :too_far_apart("old", 40)
 }
 
 test "a pool whose figures are all large gets its answer, even if it's empty today" {
@@ -75,31 +63,32 @@ test "a pool whose figures are all large gets its answer, even if it's empty tod
     ),
   )
 
-  expect verdict(() => project(plan, 365, (_, day) => Forecast {
+  projection = project(plan, 365, (_, day) => Forecast {
     model: "linear",
     demand: cpu(if day < first_day { 0 } else { 7e17 + 2e15 * F64(day) }),
-  })) == "short on day 51"
+  })
+
+  expect projection.pools[0].exhaustion?.day == 51
 }
 
 // With two changes, the allowance is 10 x 2^-52 of the cloud. Web's limit is 800.
 test "a plan is refused once the allowance is more than a millionth of the pool's size" {
-  expect verdict(() => project(with_cloud(3.6e11), 365, web_forecast)) == "short on day 51"
+  expect project(with_cloud(3.6e11), 365, web_forecast).pools[0].exhaustion?.day == 51
   expect project(with_cloud(3.7e11), 365, web_forecast) fails :too_far_apart("web", 20)
 }
 
 test "huge capacity that stays, or that's of a resource with no demand, is let through" {
   var plan = with_cloud(1e18)
-  expect verdict(() => project(Plan { ..plan, decommissions: [] }, 365, web_forecast))
-    == "never short"
+  expect project(Plan { ..plan, decommissions: [] }, 365, web_forecast).pools[0].exhaustion is none
 
   plan.arrivals[0].capacity = only(:disk, 1e18)
   plan.decommissions[0].capacity = only(:disk, 1e18)
-  expect verdict(() => project(plan, 365, web_forecast)) == "short on day 51"
+  expect project(plan, 365, web_forecast).pools[0].exhaustion?.day == 51
 }
 
 test "a pool that's short despite the allowance gets its answer, but no orders that go by it" {
   plan = Plan { ..with_cloud(1e18), pools: [pool("web", 1e6, 1000)] }
-  expect verdict(() => project(plan, 365, flat)) == "short on day 0"
+  expect project(plan, 365, flat).pools[0].exhaustion?.day == 0
   expect plan_purchases(plan, 365, [web_offer()], flat) fails :too_far_apart("web", 30)
 }
 

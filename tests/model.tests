@@ -4,7 +4,7 @@
 
 import headroom {
   Arrival, Cause, Decommission, Exhaustion, Forecast, Headroom, Level, Migration, Outlook, Plan,
-  Pool, Progress, Resource, Resources, Projection, Shortfall, Workload, project,
+  Pool, Progress, Projection, Resource, Resources, Shortfall, Workload, project,
 }
 
 pub const last_day = 12

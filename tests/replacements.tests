@@ -1,10 +1,10 @@
 import headroom {
-  Arrival, Day, Decommission, Exhaustion, Forecast, Migration, Offer, Outlook, Plan, Pool, Progress,
-  Projection, Purchases, Shortfall, plan_purchases, project,
+  Arrival, Day, Decommission, Migration, Offer, Outlook, Plan, Progress, Projection, Purchases,
+  plan_purchases,
 }
-import ./helpers { cpu, decommission, figures, flat, pool, web_offer, web_plan, workload }
-
-fn year(plan: Plan) -> Projection { project(plan, 365, flat) }
+import ./helpers {
+  cpu, decommission, figures, flat, pool, replaced, short_on, web_offer, web_swap, workload, year,
+}
 
 fn purchases(plan: Plan) -> Purchases { plan_purchases(plan, 365, [web_offer()], flat) }
 
@@ -16,47 +16,34 @@ fn has_capacity(outlook: Outlook, on_day: fn(Day) -> F64) -> Bool {
   outlook.days.map(level => level.capacity) == List.filled_by(366, day => cpu(on_day(day)))
 }
 
-fn short_from(host: Str, day: Day, used: F64, limit: F64) -> Exhaustion {
-  shortfall = Shortfall { resource: :cpu, used, limit, cause: :decommission(host) }
-  Exhaustion { day, shortfalls: [shortfall] }
-}
-
 // Web uses 700 of 1,000. Its host h is 500 of that, and is decommissioned on day 100.
-fn web_swap(take replacement: Text? = "rack", rack_day: Day = 107, rack_size: F64 = 500.0) -> Plan {
-  Plan {
-    ..web_plan(),
-    arrivals: [Arrival { name: "rack", pool: "web", day: rack_day, capacity: cpu(rack_size) }],
-    decommissions: [Decommission { ..decommission("h", "web", 100, 500), replacement }],
-  }
-}
+const h = replaced("h", 500)
+const unreplaced_h = replaced("h", 500, none)
 
 test "a host leaves on the day that its replacement arrives, early or late" {
   rack_day = each(107, 100, 60, 0, 400, Int.max_value())
-  projection = year(web_swap(rack_day: rack_day))
+  projection = year(web_swap([h], rack_day: rack_day))
   expect removal_days(projection) == [rack_day]
   expect has_capacity(projection.pools[0], _ => 1000)
   expect projection.pools[0].exhaustion is none
 }
 
 test "a host with no replacement doesn't wait for an arrival" {
-  projection = year(web_swap(none))
+  projection = year(web_swap([unreplaced_h], rack_day: 107))
   expect removal_days(projection) == [100]
-  expect projection.pools[0].exhaustion == short_from("h", 100, 700, 400)
+  expect projection.pools[0].exhaustion == short_on(100, 700, 400, :decommission("h"))
 }
 
 test "a smaller replacement can leave the pool short, from the decommission" {
-  web = year(web_swap(rack_size: 300)).pools[0]
+  web = year(web_swap([h], rack_size: 300, rack_day: 107)).pools[0]
   expect has_capacity(web, day => if day <= 106 { 1000 } else { 800 })
-  expect web.exhaustion == short_from("h", 107, 700, 640)
+  expect web.exhaustion == short_on(107, 700, 640, :decommission("h"))
 }
 
 test "several hosts can share a replacement" {
-  decommissions: List<Decommission> = [
-    Decommission { ..decommission("h1", "web", -5, 250), replacement: "rack" },
-    Decommission { ..decommission("h2", "web", 200, 250), replacement: "rack" },
-  ]
-
-  projection = year(Plan { ..web_swap(), decommissions })
+  h1 = Decommission { ..replaced("h1", 250), day: -5 }
+  h2 = Decommission { ..replaced("h2", 250), day: 200 }
+  projection = year(web_swap([h1, h2], rack_day: 107))
   expect removal_days(projection) == [107, 107]
   expect has_capacity(projection.pools[0], _ => 1000)
 }
@@ -95,25 +82,30 @@ test "a stalled migration keeps its host, even once it's replaced" {
 }
 
 test "purchases go by the same removal days" {
-  expect figures(purchases(web_swap())).is_empty()
-  expect figures(purchases(web_swap(none))) == [(0, 30, 8, 100)]
-  expect figures(purchases(web_swap(rack_size: 300))) == [(0, 30, 2, 107)]
+  expect figures(purchases(web_swap([h], rack_day: 107))).is_empty()
+  expect figures(purchases(web_swap([unreplaced_h], rack_day: 107))) == [(0, 30, 8, 100)]
+  expect figures(purchases(web_swap([h], rack_size: 300, rack_day: 107))) == [(0, 30, 2, 107)]
 
-  plan = each(web_swap(), web_swap(none), web_swap(rack_size: 300))
+  plan = each(
+    web_swap([h], rack_day: 107),
+    web_swap([unreplaced_h], rack_day: 107),
+    web_swap([h], rack_size: 300, rack_day: 107),
+  )
   expect purchases(plan).gaps.is_empty()
   expect purchases(plan).projection.removals == year(plan).removals
 }
 
 test "a replacement that isn't one of the plan's arrivals is refused" {
   name: Text = each("nothing", "Rack", "", "web", "h")
-  expect year(web_swap(name)) fails :unknown_replacement("h", name)
-  expect purchases(web_swap(name)) fails :unknown_replacement("h", name)
-  expect year(Plan { ..web_swap(), arrivals: [] }) fails :unknown_replacement("h", "rack")
+  plan = web_swap([replaced("h", 500, name)])
+  expect year(plan) fails :unknown_replacement("h", name)
+  expect purchases(plan) fails :unknown_replacement("h", name)
+  expect year(Plan { ..web_swap([h]), arrivals: [] }) fails :unknown_replacement("h", "rack")
 }
 
 test "an order can only be a replacement once it's in the plan" {
-  order = purchases(web_swap(none)).arrivals[0]
-  plan = web_swap(order.name)
+  order = purchases(web_swap([unreplaced_h], rack_day: 107)).arrivals[0]
+  plan = web_swap([replaced("h", 500, order.name)], rack_day: 107)
   expect purchases(plan) fails :unknown_replacement("h", order.name)
   expect removal_days(year(Plan { ..plan, arrivals: plan.arrivals + [order] })) == [30]
 }
