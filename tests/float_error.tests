@@ -1,7 +1,8 @@
 // A float's error must never be taken for a shortage, or for a flaw in the plan.
 
 import headroom { Forecast, Headroom, Offer, Plan, Pool, Projection, plan_purchases, project }
-import ./helpers { arrival, cpu, decommission, exhaustion_days, figures, move, pool, workload }
+import ./helpers { arrival, cpu, decommission, exhaustion_days, move, pool, workload }
+import ./purchase_plans { figures }
 
 // 4,680 GiB is 4.5703125 TiB, which is halfway between two millionths.
 test "a pool that's just at its limit isn't short, even if that's a tie to round" {

@@ -1,6 +1,8 @@
 import headroom { Forecast, Gap, Offer, Plan, Progress, Purchases, Resources, plan_purchases }
-import ./helpers { cpu, pool, web_offer, web_purchases }
-import ./orders { flat_purchases, memory_purchases, search_purchases }
+import ./helpers { cpu, pool }
+import ./purchase_plans {
+  flat_purchases, memory_purchases, search_purchases, web_offer, web_purchases,
+}
 
 fn runs(purchases: Purchases) -> List<Text> {
   purchases.gaps.map(gap => "{gap.pool} {gap.first_day} to {gap.last_day}, {gap.reason}")

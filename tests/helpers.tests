@@ -1,8 +1,8 @@
 // Shorthand for plans in which only one resource matters, which is usually CPU.
 
 import headroom {
-  Arrival, Cause, Day, Decommission, Exhaustion, Forecast, Headroom, Migration, Offer, Outlook,
-  Plan, Pool, Progress, Projection, Purchases, Resource, Resources, Shortfall, Workload,
+  Arrival, Cause, Day, Decommission, Exhaustion, Forecast, Headroom, Migration, Outlook, Plan, Pool,
+  Progress, Projection, Resource, Resources, Shortfall, Workload,
 }
 
 pub fn cpu(amount: F64) -> Resources { Resources { cpu: amount } }
@@ -85,19 +85,4 @@ pub fn replaced(host: Str, capacity: F64, take replacement: Text? = "rack") -> D
 pub fn web_swap(hosts: [Decommission], rack_size: F64 = 500.0, rack_day: Day = 51) -> Plan {
   rack = Arrival { name: "rack", pool: "web", day: rack_day, capacity: cpu(rack_size) }
   Plan { ..web_plan(), arrivals: [rack], decommissions: hosts }
-}
-
-pub fn web_offer() -> Offer {
-  Offer { pool: "web", host: cpu(50), lead_time: 30, days_between_orders: 90 }
-}
-
-pub fn web_purchases(offers: [Offer], plan: Plan = web_plan()) -> Purchases {
-  headroom.plan_purchases(plan, 365, offers, web_forecast)
-}
-
-// Each order's day, arrival day, hosts and first day needed.
-pub fn figures(purchases: Purchases) -> List<(Int, Int, Int, Int)> {
-  purchases.orders.map(
-    order => (order.order_day, order.arrival_day, order.hosts, order.first_needed)
-  )
 }

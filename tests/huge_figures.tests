@@ -5,9 +5,10 @@ import headroom {
   Workload, plan_purchases, project,
 }
 import ./helpers {
-  arrival, cpu, decommission, flat, move, only, pool, web_forecast, web_offer, web_plan, workload,
+  arrival, cpu, decommission, flat, move, only, pool, web_forecast, web_plan, workload,
 }
 import ./model { Drawn, last_day }
+import ./purchase_plans { web_offer }
 
 fn with_cloud(size: F64) -> Plan {
   Plan {

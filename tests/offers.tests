@@ -3,9 +3,8 @@
 import headroom {
   BadOffer, Forecast, Offer, Plan, Pool, Resource, Workload, plan_purchases, project,
 }
-import ./helpers {
-  cpu, decommission, move, only, pool, web_forecast, web_offer, web_plan, web_purchases, workload,
-}
+import ./helpers { cpu, decommission, move, only, pool, web_forecast, web_plan, workload }
+import ./purchase_plans { web_offer, web_purchases }
 
 test "with no offers, the projection is the plain one" {
   expect web_purchases([]).projection == project(web_plan(), 365, web_forecast)

@@ -1,10 +1,7 @@
-import headroom {
-  Arrival, Forecast, Headroom, Migration, Offer, Plan, Pool, Progress, Purchases, Resources,
-  plan_purchases, project,
-}
-import ./helpers {
-  arrival, cpu, decommission, figures, pool, web_forecast, web_offer, web_plan, web_purchases,
-  workload,
+import headroom { Arrival, Headroom, Offer, Plan, Pool, Purchases, Resources, project }
+import ./helpers { arrival, cpu, decommission, pool, web_forecast, web_plan, workload }
+import ./purchase_plans {
+  figures, flat_purchases, memory_purchases, search_purchases, web_offer, web_purchases,
 }
 
 test "each order covers its period, with the headroom's share of the new hosts" {
@@ -48,17 +45,6 @@ test "a late first arrival leaves the shortage before it" {
   expect delayed.projection == slow.projection
 }
 
-// Web also uses 700 of 1,000 of memory, which grows by 1 a day.
-pub fn memory_purchases(host_memory: F64, headroom: Headroom = Headroom.percent(20)) -> Purchases {
-  used = Resources { cpu: 700, memory: 700 }
-  web = Pool { name: "web", used, capacity: Resources { cpu: 1000, memory: 1000 }, headroom }
-  offer = Offer { ..web_offer(), host: Resources { cpu: 50, memory: host_memory } }
-  plan_purchases(Plan { pools: [web] }, 365, [offer], (_, day) => Forecast {
-    model: "linear",
-    demand: used + Resources { cpu: 2, memory: 1 } * F64(day),
-  })
-}
-
 test "an order covers every resource that its host helps" {
   purchases = memory_purchases(10)
   expect figures(purchases)
@@ -70,27 +56,6 @@ test "nothing is bought for a resource that the host lacks, or that's all headro
   for_cpu = web_purchases([web_offer()]).orders
   expect memory_purchases(0).orders == for_cpu
   expect memory_purchases(10, :fraction(Resources { cpu: 0.2, memory: 1 })).orders == for_cpu
-}
-
-// Search is all that old uses, and is due to move to new so that old's only host can go.
-pub fn search_purchases(progress: Progress) -> Purchases {
-  move = Migration { to: "new", due: 100, off_hosts: ["h"], progress }
-  plan = Plan {
-    pools: [pool("old", 100, 300, margin: 10), pool("new", 0, 0, margin: 10)],
-    workloads: [workload("search", "old", 100, [move])],
-    decommissions: [decommission("h", "old", 100, 300)],
-  }
-
-  plan_purchases(
-    plan,
-    365,
-    ["old", "new"].map(name => Offer { ..web_offer(), pool: name, host: cpu(100) }),
-    (each_pool, day) => Forecast {
-      model: "linear",
-      demand: cpu(if each_pool.name == "old" { 100 + F64(day) } else { 0 }),
-    },
-    (_, day) => Forecast { model: "linear", demand: cpu(100 + F64(day)) },
-  )
 }
 
 fn pools_of(purchases: Purchases) -> List<Text> { purchases.orders.map(order => order.pool) }
@@ -105,14 +70,6 @@ test "orders follow a growing workload, however late it moves" {
   stalled = search_purchases(:stalled)
   expect figures(stalled) == [(90, 120, 1, 191), (180, 210, 1, 291)]
   expect pools_of(stalled) == ["old", "old"]
-}
-
-pub fn flat_purchases(only_pool: Pool, host: F64, room: Int = 1_000_000) -> Purchases {
-  offer = Offer { pool: only_pool.name, host: cpu(host), lead_time: 0, room }
-  plan_purchases(Plan { pools: [only_pool] }, 365, [offer], (each_pool, _) => Forecast {
-    model: "flat",
-    demand: each_pool.used,
-  })
 }
 
 test "an empty pool has to buy its fixed headroom too" {

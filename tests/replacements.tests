@@ -2,9 +2,8 @@ import headroom {
   Arrival, Day, Decommission, Migration, Offer, Outlook, Plan, Progress, Projection, Purchases,
   plan_purchases,
 }
-import ./helpers {
-  cpu, decommission, figures, flat, pool, replaced, short_on, web_offer, web_swap, workload, year,
-}
+import ./helpers { cpu, decommission, flat, pool, replaced, short_on, web_swap, workload, year }
+import ./purchase_plans { figures, web_offer }
 
 fn purchases(plan: Plan) -> Purchases { plan_purchases(plan, 365, [web_offer()], flat) }
 
