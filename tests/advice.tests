@@ -3,7 +3,7 @@
 
 import headroom { Day, Migration, Plan, Pool, Projection, Workload, project }
 import ./helpers { flat }
-import ./model { Drawn, last_day }
+import ./drawn { Drawn, last_day }
 
 type Wait = Int where 1 <= it <= 7
 

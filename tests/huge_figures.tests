@@ -7,7 +7,7 @@ import headroom {
 import ./helpers {
   arrival, cpu, decommission, flat, move, only, pool, web_forecast, web_plan, workload,
 }
-import ./model { Drawn, last_day }
+import ./drawn { Drawn, last_day }
 import ./purchase_plans { web_offer }
 
 fn with_cloud(size: F64) -> Plan {
@@ -159,7 +159,7 @@ test "whatever its size and place, a huge figure leaves each later day right or 
   outlier: Outlier,
 ) {
   drawn = outlier.drawn
-  right = project(drawn.plan(), last_day, (each_pool, day) => drawn.forecast(each_pool, day))
+  right = drawn.project(drawn.plan())
   projection = project(
     outlier.plan(),
     last_day,

@@ -1,10 +1,9 @@
 // Compares purchases with a plain buyer, who adds one pack at a time to the simulation's whole
 // numbers. The two rules that must hold are also checked through `project` alone.
 
-import headroom {
-  Gap, GapReason, Offer, Order, Plan, Projection, Purchases, Resource, plan_purchases, project,
-}
-import ./model { Drawn, Mix, Simulated, last_day, pool_count }
+import headroom { Gap, GapReason, Offer, Order, Purchases, Resource, plan_purchases }
+import ./drawn { Drawn, Mix, last_day, pool_count }
+import ./simulation { Simulated, limit_of, simulate_pool }
 
 type Few = Int where 0 <= it <= 4
 type Step = Int where 1 <= it <= 5
@@ -60,7 +59,7 @@ fn Buyer.short_of(self, day: Int, more_hosts: Int = 0) -> List<Resource> {
   Resource.all.filter(resource => {
     Simulated { used, capacity, .. } = @runs[Int(resource)][day]
     bought = (@hosts_by(day) + more_hosts) * @host(resource)
-    100 * used > @market.drawn.pools[@pool].limit(resource, capacity + bought)
+    100 * used > limit_of(@market.drawn.pools[@pool], resource, capacity + bought)
   })
 }
 
@@ -114,7 +113,7 @@ test "every order and gap agrees with the plain buyer" (market: Market) {
   var buyers = List.filled_by(pool_count, pool => Buyer {
     market,
     pool,
-    runs: Resource.all.map(resource => market.drawn.simulate_pool(pool, resource)),
+    runs: Resource.all.map(resource => simulate_pool(market.drawn, pool, resource)),
   })
 
   var orders = List<Order>()
@@ -130,21 +129,11 @@ test "every order and gap agrees with the plain buyer" (market: Market) {
   expect purchases.gaps == buyers.flat_map(buyer => buyer.gaps())
 }
 
-fn Market.projection(self, purchases: Purchases) -> Projection {
-  plan = @drawn.plan()
-  project(
-    Plan { ..plan, arrivals: plan.arrivals + purchases.arrivals },
-    last_day,
-    (pool, day) => @drawn.forecast(pool, day),
-    (workload, day) => @drawn.workload_forecast(workload, day),
-  )
-}
-
 test "the plan with its orders gives the same projection, short on just the days of the gaps" (
   market: Market,
 ) {
   purchases = market.purchases()
-  expect market.projection(purchases) == purchases.projection
+  expect market.drawn.projection(purchases.arrivals) == purchases.projection
   for outlook in purchases.projection.pools {
     for day, level in outlook.days {
       expect purchases.gaps.count(
@@ -160,9 +149,9 @@ test "with one pack fewer in any order, a helped resource is short in its period
     pool = order.pool.to_int() else panic("a pool is named by its index")
     offer = market.offer(pool) else panic("it was ordered from")
     host = market.drawn.unit.resources(offer.host)
-    var fewer = copy purchases
-    fewer.arrivals[at].capacity = host * F64(order.hosts - offer.pack)
-    days = market.projection(fewer).pools[pool].days
+    var fewer = copy purchases.arrivals
+    fewer[at].capacity = host * F64(order.hosts - offer.pack)
+    days = market.drawn.projection(fewer).pools[pool].days
     expect offer.period(order.arrival_day).any(
       day => Resource.all.any(
         resource => host.get(resource) > 0.0 and days[day].is_short_of(resource)

@@ -6,7 +6,7 @@ import headroom {
   project,
 }
 import ./helpers { decommission, move, only, workload }
-import ./model { Drawn, last_day }
+import ./drawn { Drawn, last_day }
 
 table BadNumber   | value: F64 {
   barely_negative | -1e-9
@@ -15,7 +15,7 @@ table BadNumber   | value: F64 {
 }
 
 fn problem_with(plan: Plan, drawn: Drawn) -> Problem? {
-  _ = project(plan, last_day, (pool, day) => drawn.forecast(pool, day)) catch e { return e }
+  _ = drawn.project(plan) catch e { return e }
   none
 }
 
