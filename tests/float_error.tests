@@ -1,7 +1,9 @@
 // A float's error must never be taken for a shortage, or for a flaw in the plan.
 
-import headroom { Forecast, Headroom, Offer, Plan, Pool, Projection, plan_purchases, project }
-import ./helpers { arrival, cpu, decommission, exhaustion_days, move, pool, workload }
+import headroom {
+  Day, Forecast, Headroom, Offer, Plan, Pool, Projection, Purchases, plan_purchases, project,
+}
+import ./helpers { arrival, cpu, decommission, exhaustion_days, flat, move, pool, workload }
 import ./purchase_plans { figures }
 
 // 4,680 GiB is 4.5703125 TiB, which is halfway between two millionths.
@@ -57,23 +59,31 @@ test "thousands of workloads can grow far beyond the pool that they left" {
   expect projection.soonest_first().is_empty()
 }
 
-// Pool a is left with 2^-10, which a float's error in a trillion could explain.
-fn shrinking_to(load: F64) -> Projection {
-  excess = 1.0 / 1024
-  plan = Plan {
+// X moves from a to b on day 1. Its load is a trillion on that day, and then shrinks.
+fn spiking() -> Plan {
+  Plan {
     pools: [pool("a", 0, 0), pool("b", 0, 1e12)],
     workloads: [workload("x", "a", 0, [move("b", 1)])],
   }
+}
 
-  loads: List<F64> = [0, 1e12, load]
+fn spike(day: Day, last_load: F64) -> Forecast {
+  Forecast { model: "spike", demand: cpu(if day == 1 { 1e12 } else { last_load }) }
+}
+
+// Pool a's forecast is x's, and an excess that stays behind.
+fn with_excess(each_pool: Pool, day: Day, last_load: F64, excess: F64) -> Forecast {
+  if each_pool.name != "a" { return flat(each_pool, day) }
+  Forecast { model: "spike", demand: spike(day, last_load).demand + cpu(excess) }
+}
+
+// Pool a is left with 2^-10, which a float's error in a trillion could explain.
+fn shrinking_to(load: F64) -> Projection {
   project(
-    plan,
+    spiking(),
     2,
-    (each_pool, day) => Forecast {
-      model: "spike",
-      demand: cpu(if each_pool.name == "a" { loads[day] + excess } else { 0 }),
-    },
-    (_, day) => Forecast { model: "spike", demand: cpu(loads[day]) },
+    (each_pool, day) => with_excess(each_pool, day, load, 1.0 / 1024),
+    (_, day) => spike(day, load),
   )
 }
 
@@ -82,6 +92,24 @@ test "a workload that shrinks elsewhere doesn't make its old pool short" {
   expect projection.pools[0].days[1].used == projection.pools[0].days[2].used
   expect projection.soonest_first().is_empty()
   expect shrinking_to(1) fails :too_far_apart("a", 2)
+}
+
+fn purchases_for_excess(excess: F64) -> Purchases {
+  plan_purchases(
+    spiking(),
+    2,
+    [Offer { pool: "a", host: cpu(1), lead_time: 0 }],
+    (each_pool, day) => with_excess(each_pool, day, 10_000, excess),
+    (_, day) => spike(day, 10_000),
+  )
+}
+
+test "a host is only bought for its old pool if what's left there is beyond the allowance" {
+  within = purchases_for_excess(1.0 / 1024)
+  expect within.orders.is_empty() and within.gaps.is_empty()
+
+  beyond = purchases_for_excess(1)
+  expect figures(beyond) == [(1, 1, 1, 1)] and beyond.gaps.is_empty()
 }
 
 // At 2^52, the allowance is 8, and 1 more for each arrival. The first order's own makes it 9. The

@@ -1,5 +1,5 @@
 import headroom { Migration, Plan, Workload }
-import ./helpers { exhaustion_days, move, outlooks, pool, workload }
+import ./helpers { decommission, exhaustion_days, move, outlooks, pool, short_on, workload, year }
 
 fn three_pools(workloads: [Workload]) -> Plan {
   Plan { pools: [pool("a", 10, 99), pool("b", 20, 99), pool("c", 0, 99)], workloads }
@@ -38,6 +38,22 @@ test "a workload can move today, within its pool, and back to where it began" {
   plan = three_pools([workload("search", "a", 4, [move("b", 0), move("b", 2), move("a", 4)])])
   expect used(plan, each(0..4)) == [6.0, 24.0, 0.0]
   expect used(plan, 4) == [10.0, 20.0, 0.0]
+}
+
+test "a late migration holds up the next and its host, and pool_on agrees with the projection" {
+  off_h = Migration { to: "c", due: 15, off_hosts: ["h"] }
+  search = workload("search", "a", 100, [move("b", 10, :late_until(20)), off_h, move("a", 30)])
+  expect [0, 19, 20, 29, 30].map(day => copy search.pool_on(day)) == ["a", "a", "c", "c", "a"]
+
+  projection = year(Plan {
+    pools: [pool("a", 100, 200), pool("b", 0, 30), pool("c", 0, 50)],
+    workloads: [search],
+    decommissions: [decommission("h", "b", 5, 30)],
+  })
+
+  expect projection.removals[0].day == 20
+  expect projection.pools.map(outlook => outlook.exhaustion)
+    == [none, none, short_on(20, 100, 50, :migration("search"))]
 }
 
 test "a falling forecast doesn't eat into the load of a workload that moved" {

@@ -50,6 +50,13 @@ test "every removal day agrees with the simulation" (drawn: Drawn) {
   }
 }
 
+test "pool_on agrees with the simulation on every day" (drawn: Drawn) {
+  workloads = drawn.plan().workloads
+  for day, simulated in simulate_pool(drawn, 0, :cpu) {
+    for at, workload in workloads { expect workload.pool_on(day) == "{simulated.places[at]}" }
+  }
+}
+
 // A host that's set by hand isn't part of a swap, so only the causes can differ.
 fn without_causes(take projection: Projection) -> List<Outlook> {
   var pools = projection.pools

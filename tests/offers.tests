@@ -1,7 +1,8 @@
 // What a purchase refuses, in what order, and how it asks the lookups.
 
 import headroom {
-  BadOffer, Forecast, Offer, Plan, Pool, Resource, Workload, plan_purchases, project,
+  BadOffer, Forecast, Offer, Plan, Pool, Problem, Projection, Purchases, Resource, Resources,
+  Workload, plan_purchases, project,
 }
 import ./helpers { cpu, decommission, move, only, pool, web_forecast, web_plan, workload }
 import ./purchase_plans { web_offer, web_purchases }
@@ -78,6 +79,68 @@ test "whatever a projection refuses comes before a bad offer, and in the same or
 
 fn fails_for_b(each_pool: Pool, _day: Int) -> Forecast {
   Forecast { model: "flat", demand: cpu(if each_pool.name == "b" { -1 } else { 1 }) }
+}
+
+// Four flaws, in the order that they're refused.
+const refusals: List<Problem> = [
+  :bad_forecast("search", 9),
+  :bad_forecast("a", 8),
+  :removes_too_much("a", 5),
+  :bad_forecast("b", 1),
+]
+
+// A plan with the last `count` of those flaws.
+data Flawed { count: Int }
+
+fn Flawed.has(self, flaw: Problem) -> Bool { refusals.last_items(@count).has(flaw) }
+
+fn Flawed.plan(self) -> Plan {
+  Plan {
+    pools: [pool("a", 10, 100), pool("b", 10, 100)],
+    workloads: [workload("search", "b", 1, [])],
+    decommissions: [
+      decommission("h", "a", 5, if @has(:removes_too_much("a", 5)) { 101 } else { 1 }),
+    ],
+  }
+}
+
+fn Flawed.forecast(self, name: Str, demand: Resources, day: Int) -> Forecast {
+  Forecast { model: "flat", demand: if @has(:bad_forecast(name, day)) { cpu(-1) } else { demand } }
+}
+
+fn Flawed.projection(self) -> Projection {
+  project(
+    @plan(),
+    365,
+    (each_pool, day) => @forecast(each_pool.name, each_pool.used, day),
+    (search, day) => @forecast(search.name, search.load, day),
+  )
+}
+
+fn Flawed.purchases(self) -> Purchases {
+  plan_purchases(
+    @plan(),
+    365,
+    [Offer { pool: "a", host: cpu(1), lead_time: -1 }],
+    (each_pool, day) => @forecast(each_pool.name, each_pool.used, day),
+    (search, day) => @forecast(search.name, search.load, day),
+  )
+}
+
+fn Flawed.purchase_problem(self) -> Problem? {
+  _ = @purchases() catch Problem(problem) { return problem }
+  none
+}
+
+test "workloads' forecasts are refused first, then each pool in turn, and then an offer" {
+  for mended, refusal in refusals {
+    flawed = Flawed { count: refusals.size - mended }
+    expect flawed.projection() fails refusal
+    expect flawed.purchase_problem() == refusal
+  }
+
+  expect Flawed { count: 0 }.projection() succeeds
+  expect Flawed { count: 0 }.purchases() fails BadOffer { pool: "a", flaw: :bad_lead_time }
 }
 
 port Tool {

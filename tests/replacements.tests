@@ -94,6 +94,24 @@ test "purchases go by the same removal days" {
   expect purchases(plan).projection.removals == year(plan).removals
 }
 
+// H's replacement is smaller, and comes on day 50. Search is due to move off h on day 40.
+fn waiting_for_search(progress: Progress) -> Purchases {
+  var plan = web_swap([h], rack_size: 300, rack_day: 50)
+  migration = Migration { to: "b", due: 40, off_hosts: ["h"], progress }
+  plan.pools.push(pool("b", 0, 100))
+  plan.workloads.push(workload("search", "web", 10, [migration]))
+  purchases(plan)
+}
+
+test "nothing is bought for a smaller replacement until its host can leave" {
+  late = waiting_for_search(:late_until(140))
+  expect removal_days(late.projection) == [140]
+  expect figures(late) == [(90, 120, 2, 140)] and late.gaps.is_empty()
+
+  stalled = waiting_for_search(:stalled)
+  expect removal_days(stalled.projection) == [none] and stalled.orders.is_empty()
+}
+
 test "a replacement that isn't one of the plan's arrivals is refused" {
   name: Text = each("nothing", "Rack", "", "web", "h")
   plan = web_swap([replaced("h", 500, name)])

@@ -36,6 +36,8 @@ pub data Simulated {
   capacity: Int,
   limit: Int,
   is_removed: [Bool; host_count],
+  // Which pool each workload is in.
+  places: List<Int>,
   cause: Cause?,
 }
 
@@ -121,6 +123,7 @@ pub fn simulate_pool(drawn: Drawn, pool: Int, resource: Resource) -> List<Simula
       capacity,
       limit: limit_of(own, resource, capacity),
       is_removed,
+      places: List.filled_by(finished.size, at => drawn.workloads[at].source(finished[at])),
       cause,
     })
   }

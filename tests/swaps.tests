@@ -1,8 +1,11 @@
 // A swap that brings as much as it takes away isn't the cause of a shortage.
 
-import headroom { Arrival, Day, Decommission, Exhaustion, Migration, Plan, Shortfall }
+import headroom {
+  Arrival, Cause, Day, Decommission, Exhaustion, Forecast, Migration, Plan, Shortfall, project,
+}
 import ./helpers {
-  arrival, cpu, decommission, move, pool, replaced, short_on, web_swap, workload, year,
+  arrival, cpu, decommission, move, pool, replaced, short_on, web_forecast, web_swap, workload,
+  year,
 }
 
 fn web_exhaustion(plan: Plan, growth: F64 = 2.0) -> Exhaustion {
@@ -14,6 +17,18 @@ const from_growth = short_on(51, 802, 800, :growth("linear"))
 test "growth is blamed on the day of an even swap" {
   expect web_exhaustion(web_swap([replaced("h", 500)])) == from_growth
   expect web_exhaustion(web_swap([replaced("h1", 250), replaced("h2", 250)])) == from_growth
+}
+
+test "whatever rose most is named on the day of an even swap" {
+  (rise, cause) =
+    each((1.5, Cause.workload_growth("search", "linear")), (1.0, Cause.growth("linear")))
+  plan = Plan { ..web_swap([replaced("h", 500)]), workloads: [workload("search", "web", 100, [])] }
+  projection = project(plan, 365, web_forecast, (search, day) => Forecast {
+    model: "linear",
+    demand: search.load + cpu(rise * F64(day)),
+  })
+
+  expect projection.pools[0].exhaustion == short_on(51, 802, 800, cause)
 }
 
 test "a pool that's short already isn't blamed on today's swap" {
@@ -32,6 +47,13 @@ test "a workload that moves in on the day of an even swap is blamed" {
 
 test "another host that leaves on the day of an even swap is blamed" {
   plan = web_swap([decommission("g", "web", 51, 200), replaced("h", 500)])
+  expect web_exhaustion(plan, growth: 0) == short_on(51, 700, 640, :decommission("g"))
+}
+
+test "of two swaps on one day, the uneven one is blamed, whichever is listed first" {
+  (h, g) = (replaced("h", 500), replaced("g", 300, "shelf"))
+  var plan = web_swap(each([h, g], [g, h]))
+  plan.arrivals.push(Arrival { ..arrival("web", 51, 100), name: "shelf" })
   expect web_exhaustion(plan, growth: 0) == short_on(51, 700, 640, :decommission("g"))
 }
 
