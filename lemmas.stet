@@ -76,6 +76,12 @@ proof fn has_one_pool(pools: [Pool], workload: Workload, day: Day) {
 
 spec fn has_come(day: Day?, by: Int) -> Bool { day is some(due) and due <= by }
 
+spec fn are_finish_days(days: [Day?], workload: Workload) -> Bool {
+  every at, finish in days {
+    every day: Day { has_come(finish, day) == has_finished(workload, at, day) }
+  }
+}
+
 spec fn is_clear(waits: Waits, host: Str, day: Int) -> Bool { has_come(waits.day_clear(host), day) }
 
 // Whether each pool's changes are just those that a search of the whole plan would find.

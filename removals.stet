@@ -10,7 +10,7 @@ pub data Removal { decommission: Decommission, day: Day? }
 // less memory to read.
 type Loss { capacity: Resources, day: Day? }
 
-fn Loss.is_done_by(self, day: Day) -> Bool { @day is some(removed) and removed <= day }
+fn Loss.is_done_by(self, day: Day) -> Bool { is_by(@day, day) }
 
 fn Plan.removals(self) -> List<Removal> {
   proved require are_named_apart(@arrivals)
@@ -73,13 +73,7 @@ fn Waits.add_migrations(edit self, workload: Workload) {
     }
   }
 
-  // A migration can't finish before those that come before it.
-  var finish: Day? = 0
-  for at, migration in workload.migrations {
-    invariant every day: Day {
-      if day >= 0 { has_come(finish, day) == has_finished(workload, at - 1, day) }
-    }
-
+  for at, finish in workload.finish_days() {
     invariant every host: Text {
       every day: Day {
         if day >= 0 {
@@ -93,8 +87,7 @@ fn Waits.add_migrations(edit self, workload: Workload) {
       }
     }
 
-    finish = later_of(finish, migration.expected_day())
-    @add(migration.off_hosts, finish)
+    @add(workload.migrations[at].off_hosts, finish)
   }
 }
 
@@ -110,6 +103,3 @@ fn Waits.add(edit self, hosts: [Text], until: Day?) {
 
   for host in hosts { @days[host] = later_of(@day_clear(host), until) }
 }
-
-// A day that's none never comes.
-fn later_of(one: Day?, other: Day?) -> Day? { max(try one, try other) }

@@ -241,32 +241,3 @@ fn Schedule.is_here(self, at: Int, day: Day) -> Bool {
 
   @stays[at].any(stay => stay.includes(day))
 }
-
-// The one pool in which a workload's load is counted on a day.
-pub fn Workload.pool_on(self, day: Day) -> Str {
-  claim is_in(self, result, day)
-  claim every pool: Text {
-    if is_in(self, pool, day) { pool == result }
-  }
-
-  finished = @finished_count(day)
-  if finished == 0 { @pool } else { @migrations[finished - 1].to }
-}
-
-// How many migrations have finished by a day. One that's unfinished holds up all those after it.
-fn Workload.finished_count(self, day: Day) -> Int {
-  @migrations.find_where(migration => not migration.can_finish_by(day)) else @migrations.size
-}
-
-// When a migration finishes, if no earlier one holds it up. It's none if it's stalled.
-fn Migration.expected_day(self) -> Day? {
-  match @progress {
-    :on_time => @due
-    :late_until(day) => day
-    :stalled => none
-  }
-}
-
-fn Migration.can_finish_by(self, day: Day) -> Bool {
-  @expected_day() is some(expected) and expected <= day
-}
