@@ -80,7 +80,7 @@ pub proof fn no_loss_is_even(
   prove amount * factor >= 0.0
   prove amount + amount * factor >= amount
   prove identical(
-    amount_of(arrival + error_in(arrival, hosts.count), resource),
+    amount_of(arrival + allowance_in(arrival, hosts.count), resource),
     amount + amount * factor,
   ) by {
     cases resource
@@ -133,7 +133,7 @@ spec fn is_short_after(
   capacity = pool.capacity
     + arrived_capacity(schedule.arrivals, pool.name, day)
     - done_partway(schedule.removals, day, swaps, steps - schedule.workloads.size)
-  limit = limit_for(pool, capacity, used.rounded(), scheduled_error(schedule, day))
+  limit = limit_for(pool, capacity, used.rounded(), scheduled_allowance(schedule, day))
   amount_of(used.rounded(), resource) > amount_of(limit, resource)
 }
 
@@ -150,7 +150,7 @@ spec fn is_short_by_dusk(
   capacity = pool.capacity
     + arrived_capacity(schedule.arrivals, pool.name, day)
     - done_capacity(schedule.removals, day)
-  limit = limit_for(pool, capacity, used.rounded(), scheduled_error(schedule, day))
+  limit = limit_for(pool, capacity, used.rounded(), scheduled_allowance(schedule, day))
   amount_of(used.rounded(), resource) > amount_of(limit, resource)
 }
 
@@ -380,15 +380,15 @@ proof fn same_totals_same_verdict(
 
   other_arrivals_add_nothing(plan.arrivals, pool, day)
   only_visitors_have_starting_load(plan.workloads, shortage.answers, pool, day)
-  same_error(schedule, plan, removals, day)
+  same_allowance(schedule, plan, removals, day)
   forecast = shortage.forecast
   prove identical(
     remaining_demand(schedule.workloads, schedule.answers, pool, day, forecast.demand),
     remaining_demand(plan.workloads, shortage.answers, pool, day, forecast.demand),
   )
   prove identical(
-    scheduled_error(schedule, day),
-    allowed_error(plan, shortage.answers, shortage.pool, day),
+    scheduled_allowance(schedule, day),
+    planned_allowance(plan, shortage.answers, shortage.pool, day),
   )
 }
 
@@ -509,7 +509,7 @@ spec fn is_scheduled_riser(
       rises,
       workloads,
       rises.of_pool(workloads, forecasts[day - 1].demand, forecasts[day].demand),
-      scheduled_error(schedule, day),
+      scheduled_allowance(schedule, day),
     )
 }
 
@@ -543,11 +543,11 @@ proof fn same_riser(
     rises,
     plan.workloads,
     rises.of_pool(plan.workloads, forecasts[day - 1].demand, forecasts[day].demand),
-    allowed_error(plan, schedule.answers, pool, day),
+    planned_allowance(plan, schedule.answers, pool, day),
   )
 
   only_visitors_rise(rises, plan.workloads)
   only_visitors_have_starting_load(plan.workloads, schedule.answers, pool.name, day)
   only_visitors_have_starting_load(plan.workloads, schedule.answers, pool.name, day - 1)
-  same_error(schedule, plan, removals, day)
+  same_allowance(schedule, plan, removals, day)
 }

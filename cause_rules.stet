@@ -75,7 +75,7 @@ spec fn leaving_with(plan: Plan, hosts: [Decommission], pool: Str, name: Str, da
   Hosts { capacity: others.capacity + last.capacity, count: others.count + 1 }
 }
 
-// They add up to no more than the arrival, but for a float's error and any rounding.
+// They add up to no more than the arrival, but for its allowance and any rounding.
 spec fn is_even(
   hosts: Hosts,
   arrival: Resources,
@@ -85,7 +85,7 @@ spec fn is_even(
   opaque
 
   if not fits_int(hosts.count) { return false }
-  most = arrival + error_in(arrival, hosts.count)
+  most = arrival + allowance_in(arrival, hosts.count)
   amount_of(hosts.capacity, resource) <= amount_of(most, resource)
     or (precision is :six_decimals
       and amount_of(hosts.capacity.rounded(), resource) <= amount_of(most.rounded(), resource))
@@ -134,7 +134,7 @@ spec fn has_begun(shortage: Shortage, workloads: Int, hosts: Int) -> Bool {
   capacity = pool.capacity
     + arrived_capacity(plan.arrivals, pool.name, day)
     - removed_partway(shortage, plan.decommissions, hosts)
-  limit = limit_for(pool, capacity, used.rounded(), allowed_error(plan, answers, pool, day))
+  limit = limit_for(pool, capacity, used.rounded(), planned_allowance(plan, answers, pool, day))
   amount_of(used.rounded(), resource) > amount_of(limit, resource)
 }
 

@@ -90,7 +90,7 @@ fn Schedule.is_tipped_by(
   dawn = @level_after(0, day, forecasts[day].demand, swaps)
   if not dawn.is_short_of(resource) { return false }
   if day == 0 {
-    return not @pool.level(@pool.used, @pool.capacity, @error_on(0)).is_short_of(resource)
+    return not @pool.level(@pool.used, @pool.capacity, @allowance_on(0)).is_short_of(resource)
   }
 
   dawn.used.get(resource) <= @used_on(day - 1, forecasts[day - 1].demand).rounded().get(resource)
@@ -137,7 +137,7 @@ fn Schedule.tipping_step(
 }
 
 // Names what rose most since the day before. Rises that round to zero tie with no rise at all, so
-// the pool only takes part if it rose, and by more than the error of taking its workloads out.
+// the pool only takes part if it rose, and by more than the allowance.
 fn Schedule.growth_cause(self, resource: Resource, day: Day, forecasts: [Forecast]) -> Cause {
   require 0 < day < forecasts.size
   claim result is :workload_growth(_, _) or result == :growth(forecasts[day].model)
@@ -147,7 +147,7 @@ fn Schedule.growth_cause(self, resource: Resource, day: Day, forecasts: [Forecas
   Riser { name, rise } = @top_riser(resource, day) else return own
   own_rise = @remaining_on(day, forecasts[day].demand).get(resource)
     - @remaining_on(day - 1, forecasts[day - 1].demand).get(resource)
-  if own_rise > @error_on(day).get(resource) and to_millionths(own_rise) >= rise { return own }
+  if own_rise > @allowance_on(day).get(resource) and to_millionths(own_rise) >= rise { return own }
   :workload_growth(name, @answers.get(name)?.model_on(day))
 }
 
@@ -186,7 +186,7 @@ fn Schedule.level_after(self, steps: Int, day: Day, demand: Resources, swaps: Se
 
   used = @remaining_on(day, demand) + @load_after(steps, day)
   removed = @removed_after(steps - @workloads.size, day, swaps)
-  @pool.level(used, @pool.capacity + @arrived_by(day) - removed, @error_on(day))
+  @pool.level(used, @pool.capacity + @arrived_by(day) - removed, @allowance_on(day))
 }
 
 // A workload that moves in on this day only counts if it's among the first `count`.

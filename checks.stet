@@ -184,7 +184,7 @@ fn Plan.check_loads(self) fails Problem {
     proof only_starters_have_starting_load(@workloads, pool.name)
     spare = (pool.used - starting_load(own.map(workload => workload), pool.name)).rounded_to_meet(
       Resources {},
-      pool.used.float_error(own.size),
+      pool.used.allowance_for(own.size),
     )
     if not spare.is_amount() { fail :loads_exceed_use(pool.name) }
   }
@@ -223,37 +223,17 @@ fn Workload.check_hosts(self, host_pools: Map<Text, Text>) fails Problem {
   }
 }
 
-// Catches what only shows once a day's changes have been added up. An infinite `error` would
+// Catches what only shows once a day's changes have been added up. An infinite allowance would
 // excuse any shortage.
-fn Level.check(self, pool: Str, day: Day, error: Resources) fails Problem {
-  claim succeeds == (is_finite_mix(@used) and is_finite_mix(error) and is_real_amount(@capacity))
+fn Level.check(self, pool: Str, day: Day, allowance: Resources) fails Problem {
+  claim succeeds
+    == (is_finite_mix(@used) and is_finite_mix(allowance) and is_real_amount(@capacity))
 
-  if not (@used.is_finite() and @capacity.is_finite() and error.is_finite()) {
+  if not (@used.is_finite() and @capacity.is_finite() and allowance.is_finite()) {
     fail :overflow(pool, day)
   }
 
   if not @capacity.is_amount() { fail :removes_too_much(pool, day) }
-}
-
-// A figure that dwarfs the rest leaves an `error` that could hide a real shortage, long after it's
-// gone. So a resource that's in demand is only said to fit if that's slight beside the pool's size.
-fn Level.check_precision(self, pool: Pool, day: Day, demand: Resources, error: Resources)
-    fails Problem {
-  claim succeeds == is_precise(pool, demand, @used, @limit, error)
-
-  for resource in Resource.all {
-    least_size = error.get(resource) * 1e6
-    if least_size <= 1.0 or @is_short_of(resource) { continue }
-    forecast = demand.get(resource)
-    if forecast == 0.0 and @used.get(resource) == 0.0 { continue }
-
-    // A pool's forecast includes its workloads', so a wild one of theirs mustn't pass for its size.
-    current = pool.used.get(resource)
-    usual = if 0.0 < current < forecast { current } else { forecast }
-    if not (least_size <= @limit.get(resource) or least_size <= usual) {
-      fail :too_far_apart(pool.name, day)
-    }
-  }
 }
 
 fn add_name(edit names: Set<Text>, name: Str) fails Problem {

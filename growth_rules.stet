@@ -39,18 +39,18 @@ spec fn Rises.top(self, workloads: [Workload]) -> Workload? {
   if others is some(leader) and @rounded(leader) >= @rounded(last) { others } else { last }
 }
 
-// The pool's growth is named if no workload rose, or if its own rise is more than a float's error
+// The pool's growth is named if no workload rose, or if its own rise is more than the allowance
 // and as large as any. Otherwise it's the top workload's, with that day's model.
 spec fn rose_most(
   cause: Cause,
   rises: Rises,
   workloads: [Workload],
   own_rise: F64,
-  error: Resources,
+  allowance: Resources,
 ) -> Bool {
   top = rises.top(workloads) else return cause is not :workload_growth(_, _)
-  pool_wins =
-    own_rise > amount_of(error, rises.resource) and to_millionths(own_rise) >= rises.rounded(top)
+  pool_wins = own_rise > amount_of(allowance, rises.resource)
+    and to_millionths(own_rise) >= rises.rounded(top)
   match cause {
     :growth(_) => pool_wins
     :workload_growth(name, model) =>
@@ -74,7 +74,7 @@ spec fn names_risers(
       rises,
       plan.workloads,
       rises.of_pool(plan.workloads, earlier, later),
-      allowed_error(plan, answers, pool, exhaustion.day),
+      planned_allowance(plan, answers, pool, exhaustion.day),
     )
   }
 }

@@ -2,7 +2,7 @@
 
 pub module
 
-part resources, plan, checks, removals, growth, stays, schedule, outlook, swaps, causes
+part resources, allowance, plan, checks, removals, growth, stays, schedule, outlook, swaps, causes
 part offers, orders, gaps, purchases
 part rules, cause_rules, growth_rules, refusal_rules, lemmas, cause_lemmas
 part order_rules, purchase_rules, order_lemmas

@@ -175,11 +175,11 @@ spec fn lists_losses(losses: [Loss], removals: [Removal]) -> Bool {
   }
 }
 
-spec fn scheduled_error(schedule: Schedule, day: Int) -> Resources {
+spec fn scheduled_allowance(schedule: Schedule, day: Int) -> Resources {
   Schedule { pool, arrivals, removals, workloads, answers, .. } = schedule
   count = arrivals.size + removals.size + workloads.size
-  error_in(pool.capacity + arrived_capacity(arrivals, pool.name, day), count)
-    + error_in(peak_load(workloads, answers, pool.name, day), count)
+  allowance_in(pool.capacity + arrived_capacity(arrivals, pool.name, day), count)
+    + allowance_in(peak_load(workloads, answers, pool.name, day), count)
 }
 
 proof fn same_host_count(plan: Plan, removals: [Removal], count: Int, pool: Str) {
@@ -191,11 +191,11 @@ proof fn same_host_count(plan: Plan, removals: [Removal], count: Int, pool: Str)
   if count > 0 { same_host_count(plan, removals, count - 1, pool) }
 }
 
-proof fn same_error(schedule: Schedule, plan: Plan, removals: [Removal], day: Int) {
+proof fn same_allowance(schedule: Schedule, plan: Plan, removals: [Removal], day: Int) {
   require is_schedule_for(schedule, plan, removals)
   claim identical(
-    scheduled_error(schedule, day),
-    allowed_error(plan, schedule.answers, schedule.pool, day),
+    scheduled_allowance(schedule, day),
+    planned_allowance(plan, schedule.answers, schedule.pool, day),
   )
 
   other_arrivals_add_nothing(plan.arrivals, schedule.pool.name, day)

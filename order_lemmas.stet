@@ -22,10 +22,10 @@ spec fn Totals.need(self, offer: Offer, pool: Pool, hosts: Int, resource: Resour
   if not (fits_int(hosts) and fits_int(count)) { return false }
   used = @load.rounded()
   supplied = pool.capacity + if hosts > 0 { @arrived + offer.host * F64(hosts) } else { @arrived }
-  error = error_in(supplied, count) + error_in(@peak_load, count)
+  allowance = allowance_in(supplied, count) + allowance_in(@peak_load, count)
   is_helped(offer, pool, resource)
     and amount_of(used, resource)
-      > amount_of(limit_for(pool, supplied - @removed, used, error), resource)
+      > amount_of(limit_for(pool, supplied - @removed, used, allowance), resource)
 }
 
 spec fn Totals.need_any(self, offer: Offer, pool: Pool, hosts: Int) -> Bool {

@@ -79,9 +79,9 @@ spec fn Buyer.is_short_of(self, resource: Resource, day: Int, supply: Supply) ->
   capacity = supplied - removed_capacity(plan, plan.decommissions, pool.name, day)
   count = change_count(plan, pool.name) + supply.orders
   if not fits_int(count) { return false }
-  error =
-    error_in(supplied, count) + error_in(peak_load(plan.workloads, answers, pool.name, day), count)
-  amount_of(used, resource) > amount_of(limit_for(pool, capacity, used, error), resource)
+  allowance = allowance_in(supplied, count)
+    + allowance_in(peak_load(plan.workloads, answers, pool.name, day), count)
+  amount_of(used, resource) > amount_of(limit_for(pool, capacity, used, allowance), resource)
 }
 
 spec fn change_count(plan: Plan, pool: Str) -> Int {

@@ -151,7 +151,7 @@ fn Schedule.totals_on(
     arrived: @arrived_by(day),
     removed: @removed_by(day),
     peak_load: @peak_loads[day],
-    change_count: @arrivals.size + @removals.size + @workloads.size,
+    change_count: @change_count(),
   }
 
   proof done_hosts_are_gone(plan, removals, removals.size, @pool.name, day)
@@ -173,11 +173,10 @@ fn Totals.with_arrival(self, capacity: Resources) -> Totals {
   Totals { ..self, arrived: @arrived + capacity, change_count: @change_count + 1 }
 }
 
-// A resource whose capacity overflows isn't short, since its error is infinite too. So the search
-// goes on to smaller orders, and the projection refuses the one that's chosen if it still
+// A resource whose capacity overflows isn't short, since its allowance is infinite too. So the
+// search goes on to smaller orders, and the projection refuses the one that's chosen if it still
 // overflows.
 fn Totals.level(self, pool: Pool) -> Level {
-  supplied = pool.capacity + @arrived
-  error = supplied.float_error(@change_count) + @peak_load.float_error(@change_count)
-  pool.level(@load, supplied - @removed, error)
+  allowance = pool.allowance(@arrived, @peak_load, @change_count)
+  pool.level(@load, pool.capacity + @arrived - @removed, allowance)
 }

@@ -28,17 +28,17 @@ pub fn Level.is_short_of(self, resource: Resource) -> Bool {
 pub fn Level.is_short(self) -> Bool { Resource.all.any(resource => @is_short_of(resource)) }
 
 // Each figure is rounded just once. A limit from the rounded capacity could be a millionth too low.
-fn Pool.level(self, load: Resources, capacity: Resources, error: Resources) -> Level {
+fn Pool.level(self, load: Resources, capacity: Resources, allowance: Resources) -> Level {
   claim identical(result.used, load.rounded())
-  claim identical(result.capacity, capacity.rounded_to_meet(Resources {}, error))
-  claim identical(result.limit, limit_for(self, capacity, result.used, error))
+  claim identical(result.capacity, capacity.rounded_to_meet(Resources {}, allowance))
+  claim identical(result.limit, limit_for(self, capacity, result.used, allowance))
   claim is_never_negative(result.limit)
 
   used = load.rounded()
   Level {
     used,
-    capacity: capacity.rounded_to_meet(Resources {}, error),
-    limit: @headroom.limit(capacity).rounded_to_meet(used, error),
+    capacity: capacity.rounded_to_meet(Resources {}, allowance),
+    limit: @headroom.limit(capacity).rounded_to_meet(used, allowance),
   }
 }
 
@@ -99,16 +99,16 @@ fn project_pool(
     invariant every level in days { is_never_negative(level.limit) }
 
     proof done_hosts_are_gone(plan, removals, removals.size, pool.name, day)
-    error = schedule.error_on(day)
-    level = pool.level(schedule.used_on(day, forecast.demand), schedule.capacity_on(day), error)
+    allowance = schedule.allowance_on(day)
+    level = pool.level(schedule.used_on(day, forecast.demand), schedule.capacity_on(day), allowance)
     prove identical(level.used, planned_use(plan, answers, pool, day, forecast.demand))
     prove identical(
       level.capacity,
       planned_capacity(plan, pool, day)
-        .rounded_to_meet(Resources {}, allowed_error(plan, answers, pool, day)),
+        .rounded_to_meet(Resources {}, planned_allowance(plan, answers, pool, day)),
     )
-    level.check(pool.name, day, error)
-    level.check_precision(pool, day, forecast.demand, error)
+    level.check(pool.name, day, allowance)
+    level.check_allowance(pool, day, forecast.demand, allowance)
     days.push(level)
   }
 
@@ -129,7 +129,7 @@ fn project_pool(
     other_arrivals_add_nothing(plan.arrivals, pool.name, day)
     only_visitors_have_starting_load(plan.workloads, answers, pool.name, day)
     other_workloads_add_nothing(plan.workloads, answers, pool.name, day)
-    same_error(schedule, plan, removals, day)
+    same_allowance(schedule, plan, removals, day)
   }
 
   prove every shortfall in shortfalls {
@@ -140,7 +140,7 @@ fn project_pool(
         rises,
         plan.workloads,
         rises.of_pool(plan.workloads, forecasts[day - 1].demand, forecasts[day].demand),
-        allowed_error(plan, answers, pool, day),
+        planned_allowance(plan, answers, pool, day),
       )
     }
   } by {

@@ -116,7 +116,7 @@ spec fn are_sensible_workloads(
 spec fn loads_fit_use(plan: Plan, pool: Pool) -> Bool {
   spare = pool.used - load_at_start(plan.workloads, pool.name)
   count = plan.workloads.filter(workload => workload.pool == pool.name).size
-  is_real_amount(spare.rounded_to_meet(Resources {}, error_in(pool.used, count)))
+  is_real_amount(spare.rounded_to_meet(Resources {}, allowance_in(pool.used, count)))
 }
 
 spec fn is_sensible(plan: Plan) -> Bool {
@@ -128,17 +128,18 @@ spec fn is_sensible(plan: Plan) -> Bool {
     and every pool in plan.pools { loads_fit_use(plan, pool) }
 }
 
-// The error is at most a millionth of one of these: 1, the limit, or both the day's demand and any
-// current use. That doesn't matter if the resource is short anyway, or if there's no call for it.
-spec fn is_precise_in(
+// The allowance is at most a millionth of one of these: 1, the limit, or both the day's demand and
+// any current use. That doesn't matter if the resource is short anyway, or if there's no call for
+// it.
+spec fn is_slight_in(
   resource: Resource,
   pool: Pool,
   demand: Resources,
   used: Resources,
   limit: Resources,
-  error: Resources,
+  allowance: Resources,
 ) -> Bool {
-  least = amount_of(error, resource) * 1e6
+  least = amount_of(allowance, resource) * 1e6
   current = amount_of(pool.used, resource)
   amount_of(used, resource) > amount_of(limit, resource)
     or (amount_of(used, resource) == 0.0 and amount_of(demand, resource) == 0.0)
@@ -147,29 +148,29 @@ spec fn is_precise_in(
     or (least <= amount_of(demand, resource) and not (0.0 < current < least))
 }
 
-spec fn is_precise(
+spec fn is_slight(
   pool: Pool,
   demand: Resources,
   used: Resources,
   limit: Resources,
-  error: Resources,
+  allowance: Resources,
 ) -> Bool {
   opaque
 
-  every resource: Resource { is_precise_in(resource, pool, demand, used, limit, error) }
+  every resource: Resource { is_slight_in(resource, pool, demand, used, limit, allowance) }
 }
 
 // What can still go wrong on one day: a demand that isn't an amount, a total that overflows, more
-// capacity removed than there is, or an error that could hide a shortage.
+// capacity removed than there is, or an allowance that could hide a shortage.
 spec fn adds_up(plan: Plan, answers: Answers, pool: Pool, day: Int, demand: Resources) -> Bool {
   used = planned_use(plan, answers, pool, day, demand)
   capacity = planned_capacity(plan, pool, day)
-  error = allowed_error(plan, answers, pool, day)
+  allowance = planned_allowance(plan, answers, pool, day)
   is_real_amount(demand)
     and is_finite_mix(used)
-    and is_finite_mix(error)
-    and is_real_amount(capacity.rounded_to_meet(Resources {}, error))
-    and is_precise(pool, demand, used, limit_for(pool, capacity, used, error), error)
+    and is_finite_mix(allowance)
+    and is_real_amount(capacity.rounded_to_meet(Resources {}, allowance))
+    and is_slight(pool, demand, used, limit_for(pool, capacity, used, allowance), allowance)
 }
 
 spec fn every_day_adds_up(plan: Plan, answers: Answers, pool: Pool, last_day: Int) -> Bool {

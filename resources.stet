@@ -90,44 +90,6 @@ fn Resources.rounded(self) -> Resources {
   }
 }
 
-// The most that floats can be out by, when `count` amounts come to this total. That's a rounding
-// for each, as many again in case the caller added them up too, and 16 for the rest of the
-// arithmetic.
-fn Resources.float_error(self, count: Int) -> Resources {
-  claim identical(result, error_in(self, count))
-
-  self * ((F64(count) + 8.0) * F64.epsilon())
-}
-
-// Rounds what's available. If it misses `need`, and a float's `error` could be the reason, it's
-// taken to be just enough. Rounding alone won't do, since a long sum can be out by more than a
-// millionth, and the least error decides which way a tie goes.
-fn Resources.rounded_to_meet(self, need: Resources, error: Resources) -> Resources {
-  claim every resource: Resource {
-    needed = amount_of(need, resource)
-    nearest = amount_of(@rounded(), resource)
-    most = amount_of((self + error).rounded(), resource)
-    identical(amount_of(result, resource), if nearest < needed <= most { needed } else { nearest })
-  }
-
-  claim if is_never_negative(self) { is_never_negative(result) }
-
-  nearest = @rounded()
-  if Resource.all.all(resource => nearest.get(resource) >= need.get(resource)) { return nearest }
-
-  most = (self + error).rounded()
-  Resources {
-    cpu: raised(nearest.cpu, need.cpu, most.cpu),
-    memory: raised(nearest.memory, need.memory, most.memory),
-    disk: raised(nearest.disk, need.disk, most.disk),
-    network: raised(nearest.network, need.network, most.network),
-  }
-}
-
-fn raised(amount: F64, need: F64, most: F64) -> F64 {
-  if amount < need <= most { need } else { amount }
-}
-
 fn to_millionths(amount: F64) -> F64 {
   claim is_close(result, amount)
   claim if result < 0.0 { amount < 0.0 }

@@ -43,8 +43,8 @@ spec fn reports_earliest_day(outlook: Outlook) -> Bool {
   }
 }
 
-// What's put down to a float's error, in a total of `count` amounts. The factor is 2^-52.
-spec fn error_in(total: Resources, count: Int) -> Resources {
+// The allowance for a float's error, in a total of `count` amounts. The factor is 2^-52.
+spec fn allowance_in(total: Resources, count: Int) -> Resources {
   total * ((F64(count) + 8.0) * 2.220446049250313e-16)
 }
 
@@ -52,26 +52,31 @@ spec fn Workload.visits(self, pool: Str) -> Bool {
   @pool == pool or @migrations.any(migration => migration.to == pool)
 }
 
-// A pool's error goes by its own changes, all the capacity it has had, and its workloads'
+// A pool's allowance goes by its own changes, all the capacity it has had, and its workloads'
 // highest load.
-spec fn allowed_error(plan: Plan, answers: Answers, pool: Pool, day: Int) -> Resources {
+spec fn planned_allowance(plan: Plan, answers: Answers, pool: Pool, day: Int) -> Resources {
   opaque
 
   count = plan.arrivals.filter(arrival => arrival.pool == pool.name).size
     + plan.decommissions.filter(host => host.pool == pool.name).size
     + plan.workloads.filter(workload => workload.visits(pool.name)).size
-  error_in(pool.capacity + arrived_capacity(plan.arrivals, pool.name, day), count)
-    + error_in(peak_load(plan.workloads, answers, pool.name, day), count)
+  allowance_in(pool.capacity + arrived_capacity(plan.arrivals, pool.name, day), count)
+    + allowance_in(peak_load(plan.workloads, answers, pool.name, day), count)
 }
 
 // The limit is whatever capacity there is beyond the headroom, or the use if that's above it by no
-// more than the error.
-spec fn limit_for(pool: Pool, capacity: Resources, used: Resources, error: Resources) -> Resources {
+// more than the allowance.
+spec fn limit_for(
+  pool: Pool,
+  capacity: Resources,
+  used: Resources,
+  allowance: Resources,
+) -> Resources {
   opaque
 
   match pool.headroom {
-    :fixed(amount) => capacity.beyond(amount).rounded_to_meet(used, error)
-    :fraction(fraction) => capacity.beyond(capacity * fraction).rounded_to_meet(used, error)
+    :fixed(amount) => capacity.beyond(amount).rounded_to_meet(used, allowance)
+    :fraction(fraction) => capacity.beyond(capacity * fraction).rounded_to_meet(used, allowance)
   }
 }
 
@@ -151,9 +156,9 @@ spec fn planned_capacity(plan: Plan, pool: Pool, day: Int) -> Resources {
 spec fn follows_capacity(plan: Plan, answers: Answers, pool: Pool, days: [Level]) -> Bool {
   every day, level in days {
     capacity = planned_capacity(plan, pool, day)
-    error = allowed_error(plan, answers, pool, day)
-    identical(level.capacity, capacity.rounded_to_meet(Resources {}, error))
-      and identical(level.limit, limit_for(pool, capacity, level.used, error))
+    allowance = planned_allowance(plan, answers, pool, day)
+    identical(level.capacity, capacity.rounded_to_meet(Resources {}, allowance))
+      and identical(level.limit, limit_for(pool, capacity, level.used, allowance))
   }
 }
 

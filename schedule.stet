@@ -198,15 +198,13 @@ fn Schedule.arrived_by(self, day: Day) -> Resources {
   arrived
 }
 
-// How far out a day's figures could be. Subtracting leaves the error of a large total in a small
-// result, so this goes by the totals from before any host or workload has left. It never shrinks,
-// or a pool could run short on a day when nothing rose.
-fn Schedule.error_on(self, day: Day) -> Resources {
-  claim identical(result, scheduled_error(self, day))
+fn Schedule.allowance_on(self, day: Day) -> Resources {
+  claim identical(result, scheduled_allowance(self, day))
 
-  count = @arrivals.size + @removals.size + @workloads.size
-  (@pool.capacity + @arrived_by(day)).float_error(count) + @peak_loads[day].float_error(count)
+  @pool.allowance(@arrived_by(day), @peak_loads[day], @change_count())
 }
+
+fn Schedule.change_count(self) -> Int { @arrivals.size + @removals.size + @workloads.size }
 
 // The pool's demand without the workloads that start here. If it's below their load, nothing else
 // is left, and they still count in full.

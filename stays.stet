@@ -8,6 +8,7 @@ fn Workload.finish_days(self) -> List<Day?> {
   claim are_finish_days(result, self) and result.size == @migrations.size
 
   var days = List<Day?>()
+  days.reserve(@migrations.size)
   for at, migration in @migrations {
     invariant are_finish_days(days, self) and days.size == at
 

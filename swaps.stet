@@ -45,9 +45,9 @@ fn Schedule.outgoing_by_replacement(self, day: Day) -> Map<Text, Outgoing> {
   outgoing
 }
 
-// Adding up many hosts can be out by more than a millionth, so a float's error is always let pass.
+// Adding up many hosts can be out by more than a millionth, so there's always an allowance.
 fn Outgoing.is_within(self, incoming: Resources, resource: Resource, precision: Precision) -> Bool {
-  most = incoming + incoming.float_error(@hosts)
+  most = incoming + incoming.allowance_for(@hosts)
   @capacity.get(resource) <= most.get(resource)
     or (precision is :six_decimals
       and @capacity.rounded().get(resource) <= most.rounded().get(resource))
