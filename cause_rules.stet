@@ -196,7 +196,7 @@ spec fn names_causes(
 spec fn reports_causes(plan: Plan, answers: Answers, pool: Pool, exhaustion: Exhaustion) -> Bool {
   (exhaustion.day == 0
       and names_causes(plan, answers, pool, exhaustion, Forecast { model: "", demand: pool.used }))
-    or any ask(asked, when) returned answer {
+    or any ask_pool(asked, when) returned answer {
       identical(asked, pool)
         and when == exhaustion.day
         and names_causes(plan, answers, pool, exhaustion, answer)

@@ -2,19 +2,10 @@
 
 pub module
 
-part resources, allowance, plan, checks, removals, growth, stays, schedule, outlook, swaps, causes
+part resources, allowance, plan, checks, removals, lookups, stays, schedule, outlook, swaps, causes
 part offers, orders, gaps, purchases
 part rules, cause_rules, growth_rules, refusal_rules, lemmas, cause_lemmas
 part order_rules, purchase_rules, order_lemmas
-
-// The planning tool's answer for one pool or one workload on one day.
-pub data Forecast {
-  // The name of the growth model, which is reported if this growth exhausts a pool.
-  model: Text,
-  // The whole demand or load, and not just its increase. A pool's is as if no workload ever
-  // migrated.
-  demand: Resources,
-}
 
 // An outlook for each pool and a removal for each decommission, both in the plan's order.
 pub data Projection { pools: List<Outlook>, removals: List<Removal> }
@@ -154,54 +145,4 @@ pub fn project<E>(
   }
 
   Projection { pools, removals }
-}
-
-// Returns a forecast for each day from 0 through last_day.
-fn forecasts_for<E>(
-  pool: Pool,
-  last_day: Size,
-  forecast: readonly fn(Pool, Day) -> Forecast fails E,
-) -> List<Forecast> fails Problem | E {
-  claim if succeeds {
-    result.size == last_day + 1 and identical(result[0], Forecast { model: "", demand: pool.used })
-  }
-
-  claim if succeeds {
-    every day in 1..last_day + 1 {
-      any ask(asked, when) returned answer {
-        identical(asked, pool) and when == day and identical(answer, result[day])
-      }
-    }
-  }
-
-  claim if succeeds {
-    every day in 1..last_day + 1 { is_real_amount(result[day].demand) }
-  }
-
-  claim if fails {
-    (any ask(asked, day) failed _ { identical(asked, pool) and 1 <= day <= last_day })
-      or any ask(asked, day) returned answer {
-        identical(asked, pool) and 1 <= day <= last_day and not is_real_amount(answer.demand)
-      }
-  }
-
-  var forecasts: List<Forecast> = [Forecast { model: "", demand: pool.used }]
-  forecasts.reserve(last_day)
-  for yesterday in 0..last_day {
-    day = yesterday + 1
-    answer = ask(pool, day, forecast)
-    if not answer.demand.is_amount() { fail Problem.bad_forecast(pool.name, day) }
-    forecasts.push(answer)
-  }
-
-  forecasts
-}
-
-// A claim can't name a parameter's calls, so the planning tool is only ever asked through this.
-fn ask<E>(pool: Pool, day: Day, forecast: readonly fn(Pool, Day) -> Forecast fails E) -> Forecast
-    fails E {
-  // This can only be said of a `forecast` that uses no ports, since others may change their answer.
-  claim if succeeds { identical(result, forecast(pool, day)) }
-
-  forecast(pool, day)
 }

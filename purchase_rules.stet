@@ -8,7 +8,7 @@ spec fn lists_forecasts(forecasts: [Forecast], pool: Pool, last_day: Int) -> Boo
     and forecasts.size > 0
     and identical(forecasts[0], Forecast { model: "", demand: pool.used })
     and every day in 1..last_day + 1 {
-      any ask(asked, when) returned answer {
+      any ask_pool(asked, when) returned answer {
         identical(asked, pool) and when == day and identical(answer, forecasts[day])
       }
     }

@@ -175,7 +175,7 @@ spec fn adds_up(plan: Plan, answers: Answers, pool: Pool, day: Int, demand: Reso
 
 spec fn every_day_adds_up(plan: Plan, answers: Answers, pool: Pool, last_day: Int) -> Bool {
   adds_up(plan, answers, pool, 0, pool.used) and every day in 1..last_day + 1 {
-    any ask(asked, when) returned answer {
+    any ask_pool(asked, when) returned answer {
       identical(asked, pool) and when == day and adds_up(plan, answers, pool, day, answer.demand)
     }
   }
@@ -184,8 +184,8 @@ spec fn every_day_adds_up(plan: Plan, answers: Answers, pool: Pool, last_day: In
 // Either a day that was asked for doesn't add up, or the planning tool failed on it.
 spec fn has_bad_day(plan: Plan, answers: Answers, pool: Pool, last_day: Int) -> Bool {
   not adds_up(plan, answers, pool, 0, pool.used)
-    or (any ask(asked, day) failed _ { identical(asked, pool) and 1 <= day <= last_day })
-    or any ask(asked, day) returned answer {
+    or (any ask_pool(asked, day) failed _ { identical(asked, pool) and 1 <= day <= last_day })
+    or any ask_pool(asked, day) returned answer {
       identical(asked, pool)
         and 1 <= day <= last_day
         and not adds_up(plan, answers, pool, day, answer.demand)

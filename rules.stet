@@ -282,7 +282,7 @@ spec fn follows_use(
 // Today's demand is the pool's current use, and a later day's is what the planning tool answered.
 spec fn follows_lookup(plan: Plan, answers: Answers, pool: Pool, day: Int, level: Level) -> Bool {
   (day == 0 and identical(level.used, planned_use(plan, answers, pool, 0, pool.used)))
-    or any ask(asked, when) returned answer {
+    or any ask_pool(asked, when) returned answer {
       identical(asked, pool)
         and when == day
         and identical(level.used, planned_use(plan, answers, pool, day, answer.demand))

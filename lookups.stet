@@ -1,6 +1,68 @@
-// Asks the planning tool how each workload grows, and keeps its answers.
+// Asks the planning tool's two lookups, one for pools and one for workloads, and keeps the answers.
 
 part of headroom
+
+// The planning tool's answer for one pool or one workload on one day.
+pub data Forecast {
+  // The name of the growth model, which is reported if this growth exhausts a pool.
+  model: Text,
+  // The whole demand or load, and not just its increase. A pool's is as if no workload ever
+  // migrated.
+  demand: Resources,
+}
+
+// Returns a forecast for each day from 0 through last_day.
+fn forecasts_for<E>(
+  pool: Pool,
+  last_day: Size,
+  forecast: readonly fn(Pool, Day) -> Forecast fails E,
+) -> List<Forecast> fails Problem | E {
+  claim if succeeds {
+    result.size == last_day + 1 and identical(result[0], Forecast { model: "", demand: pool.used })
+  }
+
+  claim if succeeds {
+    every day in 1..last_day + 1 {
+      any ask_pool(asked, when) returned answer {
+        identical(asked, pool) and when == day and identical(answer, result[day])
+      }
+    }
+  }
+
+  claim if succeeds {
+    every day in 1..last_day + 1 { is_real_amount(result[day].demand) }
+  }
+
+  claim if fails {
+    (any ask_pool(asked, day) failed _ { identical(asked, pool) and 1 <= day <= last_day })
+      or any ask_pool(asked, day) returned answer {
+        identical(asked, pool) and 1 <= day <= last_day and not is_real_amount(answer.demand)
+      }
+  }
+
+  var forecasts: List<Forecast> = [Forecast { model: "", demand: pool.used }]
+  forecasts.reserve(last_day)
+  for yesterday in 0..last_day {
+    day = yesterday + 1
+    answer = ask_pool(pool, day, forecast)
+    if not answer.demand.is_amount() { fail Problem.bad_forecast(pool.name, day) }
+    forecasts.push(answer)
+  }
+
+  forecasts
+}
+
+// A claim can't name a parameter's calls, so a pool is only ever asked about through this.
+fn ask_pool<E>(
+  pool: Pool,
+  day: Day,
+  forecast: readonly fn(Pool, Day) -> Forecast fails E,
+) -> Forecast fails E {
+  // This can only be said of a `forecast` that uses no ports, since others may change their answer.
+  claim if succeeds { identical(result, forecast(pool, day)) }
+
+  forecast(pool, day)
+}
 
 // Each workload's growth, by its name. It's kept because several pools may need the same answer. A
 // workload that has no forecast on any day isn't listed, so it takes no room.
@@ -94,7 +156,7 @@ fn growth_of<E>(
   growth
 }
 
-// As with `ask`, the planning tool is only ever asked about a workload through this.
+// As with `ask_pool`, the planning tool is only ever asked about a workload through this.
 fn ask_workload<E>(
   workload: Workload,
   day: Day,
