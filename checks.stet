@@ -2,23 +2,24 @@
 
 part of headroom
 
-// Why there's no projection. The first Text in each case names the thing at fault.
+// Why there's no projection. Each case's fields are listed beside it, and the first names the thing
+// at fault. A `name` can be that of more than one kind of thing.
 pub type Problem =
-  | duplicate_name(Text)
-  | bad_amount(Text)
-  | bad_headroom(Text)
-  | bad_forecast(Text, Day)
-  | unknown_pool(Text, Text)
-  | overdue(Text)
-  | days_out_of_order(Text)
-  | loads_exceed_use(Text)
-  | unknown_host(Text, Text)
-  | removes_too_much(Text, Day)
-  | overflow(Text, Day)
-  | unknown_replacement(Text, Text)
-  | overdue_replacement(Text, Text)
-  | overdue_migration(Text, Text, Day)
-  | too_far_apart(Text, Day)
+  | duplicate_name(Text)                // name
+  | bad_amount(Text)                    // name
+  | bad_headroom(Text)                  // pool
+  | bad_forecast(Text, Day)             // pool or workload, the forecast's day
+  | unknown_pool(Text, Text)            // name, the pool that it refers to
+  | overdue(Text)                       // arrival
+  | days_out_of_order(Text)             // workload
+  | loads_exceed_use(Text)              // pool
+  | unknown_host(Text, Text)            // workload, the host that it migrates off
+  | removes_too_much(Text, Day)         // pool, the first such day
+  | overflow(Text, Day)                 // pool, the first such day
+  | unknown_replacement(Text, Text)     // host, the replacement that it names
+  | overdue_replacement(Text, Text)     // arrival, the first host that it replaces
+  | overdue_migration(Text, Text, Day)  // workload, the pool that it goes to, the day it was due
+  | too_far_apart(Text, Day)            // pool, the first such day
 
 const arrival_advice = "If it hasn't come, give it a new day. If it has, leave it out, "
   + "since it's part of its pool's capacity"
@@ -29,7 +30,7 @@ Problem is Shown {
       :duplicate_name(name) => "{name} is in the plan twice"
       :bad_amount(name) => "{name} has an amount that's negative or not finite"
       :bad_headroom(pool) => "{pool} needs a headroom that's an amount, or a fraction from 0 to 1"
-      :bad_forecast(pool, day) => "the forecast for {pool} on day {day} is negative or not finite"
+      :bad_forecast(name, day) => "the forecast for {name} on day {day} is negative or not finite"
       :unknown_pool(name, pool) => "{name} refers to the pool {pool}, which isn't in the plan"
       :overdue(name) => "{name} was due before today. {arrival_advice}"
       :days_out_of_order(workload) =>

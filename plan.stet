@@ -21,8 +21,8 @@ pub type Headroom = fixed(Resources) | fraction(Resources)
 // New hardware, which counts from its day onward.
 pub data Arrival { name: Text, pool: Text, day: Day, capacity: Resources }
 
-// A workload that's going to migrate. Its load today is part of what `pool` uses now. Its
-// migrations happen in order, so each starts where the last one ended, and can't finish before it.
+// A part of what `pool` uses now, which can migrate or have a forecast of its own. Any migrations
+// happen in order, so each starts where the last one ended, and can't finish before it.
 pub data Workload { name: Text, pool: Text, load: Resources, migrations: List<Migration> }
 
 // A move to the pool `to`, which is scheduled to finish on the day `due`.
