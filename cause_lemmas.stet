@@ -3,12 +3,8 @@
 
 part of headroom
 
-spec fn is_schedule_for(schedule: Schedule, plan: Plan, removals: [Removal]) -> Bool {
-  pool = schedule.pool.name
-  reports_removals(plan, removals)
-    and identical(schedule.arrivals, plan.arrivals.filter(arrival => arrival.pool == pool))
-    and identical(schedule.removals, removals_from(removals, pool))
-    and identical(schedule.workloads, visitors(plan.workloads, pool))
+spec fn arrivals_to(arrivals: [Arrival], pool: Str) -> [Arrival] {
+  arrivals.filter(arrival => arrival.pool == pool)
 }
 
 spec fn visitors(workloads: [Workload], pool: Str) -> [Workload] {
@@ -110,7 +106,7 @@ proof fn same_hosts_leave(
 }
 
 proof fn same_swaps(swaps: Set<Text>, schedule: Schedule, removals: [Removal], shortage: Shortage) {
-  require is_schedule_for(schedule, shortage.plan, removals),
+  require identical(schedule.plan, shortage.plan) and identical(schedule.all_removals, removals),
     identical(schedule.pool, shortage.pool)
   require 0 <= shortage.day <= Int.max_value()
   require are_even_swaps(swaps, schedule, shortage.resource, shortage.day, shortage.precision)
@@ -343,7 +339,8 @@ spec fn is_search_for(
   swaps: Set<Text>,
   shortage: Shortage,
 ) -> Bool {
-  is_schedule_for(schedule, shortage.plan, removals)
+  identical(schedule.plan, shortage.plan)
+    and identical(schedule.all_removals, removals)
     and identical(schedule.pool, shortage.pool)
     and identical(schedule.answers, shortage.answers)
     and are_hosts_of(removals, swaps, shortage)
@@ -380,7 +377,7 @@ proof fn same_totals_same_verdict(
 
   other_arrivals_add_nothing(plan.arrivals, pool, day)
   only_visitors_have_starting_load(plan.workloads, shortage.answers, pool, day)
-  same_allowance(schedule, plan, removals, day)
+  same_allowance(schedule, day)
   forecast = shortage.forecast
   prove identical(
     remaining_demand(schedule.workloads, schedule.answers, pool, day, forecast.demand),
@@ -527,15 +524,14 @@ proof fn only_visitors_rise(rises: Rises, workloads: [Workload]) {
 proof fn same_riser(
   cause: Cause,
   schedule: Schedule,
-  plan: Plan,
-  removals: [Removal],
   resource: Resource,
   day: Int,
   forecasts: [Forecast],
 ) {
-  require is_schedule_for(schedule, plan, removals), 0 < day < forecasts.size
+  require 0 < day < forecasts.size
   require is_scheduled_riser(cause, schedule, resource, day, forecasts)
 
+  spec plan = schedule.plan
   spec pool = schedule.pool
   spec rises = Rises { answers: schedule.answers, pool: pool.name, resource, day }
   claim rose_most(
@@ -549,5 +545,5 @@ proof fn same_riser(
   only_visitors_rise(rises, plan.workloads)
   only_visitors_have_starting_load(plan.workloads, schedule.answers, pool.name, day)
   only_visitors_have_starting_load(plan.workloads, schedule.answers, pool.name, day - 1)
-  same_allowance(schedule, plan, removals, day)
+  same_allowance(schedule, day)
 }

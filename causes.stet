@@ -25,21 +25,13 @@ Cause is Shown {
   }
 }
 
-// The pool has to be short of the resource at the end of the day. The plan and its removals are
-// only here for the claims.
-fn Schedule.cause(
-  self,
-  plan: Plan,
-  removals: [Removal],
-  resource: Resource,
-  day: Day,
-  forecasts: [Forecast],
-) -> Cause {
+// The pool has to be short of the resource at the end of the day.
+fn Schedule.cause(self, resource: Resource, day: Day, forecasts: [Forecast]) -> Cause {
   require 0 <= day < forecasts.size
-  proved require is_schedule_for(self, plan, removals)
 
+  spec removals = @all_removals
   spec shortage = Shortage {
-    plan,
+    plan: @plan,
     answers: @answers,
     pool: @pool,
     resource,

@@ -2,8 +2,8 @@
 
 pub module
 
-part resources, allowance, plan, checks, removals, lookups, stays, schedule, outlook, swaps, causes
-part offers, orders, gaps, purchases
+part resources, allowance, plan, checks, removals, lookups, stays, timetable, schedule
+part outlook, swaps, causes, offers, orders, gaps, purchases
 part rules, cause_rules, growth_rules, refusal_rules, lemmas, cause_lemmas
 part order_rules, purchase_rules, order_lemmas
 
@@ -122,8 +122,7 @@ pub fn project<E>(
   plan.check()
 
   answers = answers_for(plan.workloads, last_day, workload_forecast)
-  removals = plan.removals()
-  changes = plan.changes(removals)
+  timetable = Timetable(plan, answers)
   var pools = List<Outlook>()
   for at, pool in plan.pools {
     // Without this, the proof only just passes.
@@ -140,9 +139,8 @@ pub fn project<E>(
     }
 
     forecasts = forecasts_for(pool, last_day, forecast)
-    schedule = changes.schedule_for(pool, answers, forecasts.size)
-    pools.push(project_pool(plan, removals, schedule, forecasts))
+    pools.push(timetable.schedule_for(pool, forecasts.size).outlook(forecasts))
   }
 
-  Projection { pools, removals }
+  Projection { pools, removals: take timetable.removals }
 }

@@ -84,18 +84,6 @@ spec fn are_finish_days(days: [Day?], workload: Workload) -> Bool {
 
 spec fn is_clear(waits: Waits, host: Str, day: Int) -> Bool { has_come(waits.day_clear(host), day) }
 
-// Whether each pool's changes are just those that a search of the whole plan would find.
-spec fn lists_changes(changes: Changes, plan: Plan, removals: [Removal]) -> Bool {
-  every pool: Text {
-    identical(
-      changes.arrivals.get(pool) else [],
-      plan.arrivals.filter(arrival => arrival.pool == pool),
-    )
-      and identical(changes.removals.get(pool) else [], removals_from(removals, pool))
-      and lists_visitors(changes.visitors.get(pool) else [], plan.workloads, pool)
-  }
-}
-
 proof fn only_starters_have_starting_load(workloads: [Workload], pool: Str) {
   claim identical(
     load_at_start(workloads.filter(workload => workload.pool == pool), pool),
@@ -191,8 +179,9 @@ proof fn same_host_count(plan: Plan, removals: [Removal], count: Int, pool: Str)
   if count > 0 { same_host_count(plan, removals, count - 1, pool) }
 }
 
-proof fn same_allowance(schedule: Schedule, plan: Plan, removals: [Removal], day: Int) {
-  require is_schedule_for(schedule, plan, removals)
+proof fn same_allowance(schedule: Schedule, day: Int) {
+  spec plan = schedule.plan
+
   claim identical(
     scheduled_allowance(schedule, day),
     planned_allowance(plan, schedule.answers, schedule.pool, day),
@@ -200,7 +189,7 @@ proof fn same_allowance(schedule: Schedule, plan: Plan, removals: [Removal], day
 
   other_arrivals_add_nothing(plan.arrivals, schedule.pool.name, day)
   only_visitors_have_peak_load(plan.workloads, schedule.answers, schedule.pool.name, day)
-  same_host_count(plan, removals, removals.size, schedule.pool.name)
+  same_host_count(plan, schedule.all_removals, schedule.all_removals.size, schedule.pool.name)
 }
 
 spec fn have_unique_names(workloads: [Workload]) -> Bool {

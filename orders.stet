@@ -15,17 +15,10 @@ pub data Order {
   needed_for: List<Resource>,
 }
 
-// The plan and its removals are only here for the claims.
-fn Schedule.orders(
-  self,
-  plan: Plan,
-  removals: [Removal],
-  offer: Offer,
-  forecasts: [Forecast],
-) -> List<Order> {
-  spec buyer = Buyer { plan, answers: @answers, pool: @pool, offer, forecasts }
+fn Schedule.orders(self, offer: Offer, forecasts: [Forecast]) -> List<Order> {
+  spec buyer = Buyer { plan: @plan, answers: @answers, pool: @pool, offer, forecasts }
 
-  proved require is_schedule_for(self, plan, removals), is_sensible_offer(offer)
+  proved require is_sensible_offer(offer)
   proved require forecasts.size == @peak_loads.size
   claim buyer.buys_right(result)
 
@@ -42,8 +35,7 @@ fn Schedule.orders(
     decreases forecasts.size - start
 
     length = min(offer.days_between_orders, forecasts.size - start)
-    period =
-      List.filled_by(length, at => @totals_on(plan, removals, start + at, forecasts, offer, orders))
+    period = List.filled_by(length, at => @totals_on(start + at, forecasts, offer, orders))
     prove are_period_totals(period, buyer, start, orders)
     if offer.order_for(@pool, start, period, room) is some(order) {
       proof order_is_right(buyer, orders, order, start, period, room)
@@ -133,16 +125,14 @@ type Totals {
 // The orders all have to have arrived by then.
 fn Schedule.totals_on(
   self,
-  plan: Plan,
-  removals: [Removal],
   day: Day,
   forecasts: [Forecast],
   offer: Offer,
   orders: [Order],
 ) -> Totals {
+  spec plan = @plan
   spec buyer = Buyer { plan, answers: @answers, pool: @pool, offer, forecasts }
 
-  proved require is_schedule_for(self, plan, removals)
   proved require every order in orders { order.arrival_day <= day and order.hosts > 0 }
   claim are_totals(result, buyer, day, buyer.supply(orders, day))
 
@@ -154,8 +144,8 @@ fn Schedule.totals_on(
     change_count: @change_count(),
   }
 
-  proof done_hosts_are_gone(plan, removals, removals.size, @pool.name, day)
-  proof same_host_count(plan, removals, removals.size, @pool.name)
+  proof done_hosts_are_gone(plan, @all_removals, @all_removals.size, @pool.name, day)
+  proof same_host_count(plan, @all_removals, @all_removals.size, @pool.name)
   proof other_arrivals_add_nothing(plan.arrivals, @pool.name, day)
   proof other_workloads_add_nothing(plan.workloads, @answers, @pool.name, day)
   proof only_visitors_have_starting_load(plan.workloads, @answers, @pool.name, day)

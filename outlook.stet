@@ -42,24 +42,17 @@ fn Pool.level(self, load: Resources, capacity: Resources, allowance: Resources) 
   }
 }
 
-// The plan and its removals are only here for the claims.
-fn project_pool(
-  plan: Plan,
-  removals: [Removal],
-  schedule: Schedule,
-  forecasts: [Forecast],
-) -> Outlook fails Problem {
-  spec answers = schedule.answers
+fn Schedule.outlook(self, forecasts: [Forecast]) -> Outlook fails Problem {
+  spec plan = @plan
+  spec answers = @answers
 
-  proved require is_schedule_for(schedule, plan, removals)
-  proved require forecasts.size == schedule.starting_loads.size
+  proved require forecasts.size == @starting_loads.size
   proved require every forecast in forecasts { is_real_amount(forecast.demand) }
-  claim succeeds == every day, forecast in forecasts {
-    adds_up(plan, answers, schedule.pool, day, forecast.demand)
-  }
+  claim succeeds
+    == every day, forecast in forecasts { adds_up(plan, answers, @pool, day, forecast.demand) }
 
   claim if succeeds {
-    result.pool == schedule.pool.name and result.days.size == forecasts.size
+    result.pool == @pool.name and result.days.size == forecasts.size
   }
 
   claim if succeeds { reports_earliest_day(result) and reports_shortfalls(result) }
@@ -67,14 +60,12 @@ fn project_pool(
     every level in result.days { is_never_negative(level.limit) }
   }
 
-  claim if succeeds { follows_capacity(plan, answers, schedule.pool, result.days) }
-  claim if succeeds {
-    follows_use(plan, answers, schedule.pool, forecasts, result.days)
-  }
+  claim if succeeds { follows_capacity(plan, answers, @pool, result.days) }
+  claim if succeeds { follows_use(plan, answers, @pool, forecasts, result.days) }
 
   claim if succeeds and result.exhaustion is some(exhaustion) {
     0 <= exhaustion.day < forecasts.size
-      and names_causes(plan, answers, schedule.pool, exhaustion, forecasts[exhaustion.day])
+      and names_causes(plan, answers, @pool, exhaustion, forecasts[exhaustion.day])
   }
 
   claim if succeeds and result.exhaustion is some(exhaustion) and exhaustion.day > 0 {
@@ -82,14 +73,14 @@ fn project_pool(
       and names_risers(
         plan,
         answers,
-        schedule.pool,
+        @pool,
         exhaustion,
         forecasts[exhaustion.day - 1].demand,
         forecasts[exhaustion.day].demand,
       )
   }
 
-  pool = schedule.pool
+  pool = @pool
   var days = List<Level>()
   days.reserve(forecasts.size)
   for day, forecast in forecasts {
@@ -98,9 +89,9 @@ fn project_pool(
     invariant follows_use(plan, answers, pool, forecasts, days)
     invariant every level in days { is_never_negative(level.limit) }
 
-    proof done_hosts_are_gone(plan, removals, removals.size, pool.name, day)
-    allowance = schedule.allowance_on(day)
-    level = pool.level(schedule.used_on(day, forecast.demand), schedule.capacity_on(day), allowance)
+    proof done_hosts_are_gone(plan, @all_removals, @all_removals.size, pool.name, day)
+    allowance = @allowance_on(day)
+    level = pool.level(@used_on(day, forecast.demand), @capacity_on(day), allowance)
     prove identical(level.used, planned_use(plan, answers, pool, day, forecast.demand))
     prove identical(
       level.capacity,
@@ -115,7 +106,7 @@ fn project_pool(
   day = days.find_where(level => level.is_short())
     else return Outlook { pool: pool.name, days, exhaustion: none }
 
-  shortfalls = schedule.shortfalls(plan, removals, day, days[day], forecasts)
+  shortfalls = @shortfalls(day, days[day], forecasts)
   prove every shortfall in shortfalls {
     explains(shortfall.cause, Shortage {
       plan,
@@ -129,7 +120,7 @@ fn project_pool(
     other_arrivals_add_nothing(plan.arrivals, pool.name, day)
     only_visitors_have_starting_load(plan.workloads, answers, pool.name, day)
     other_workloads_add_nothing(plan.workloads, answers, pool.name, day)
-    same_allowance(schedule, plan, removals, day)
+    same_allowance(self, day)
   }
 
   prove every shortfall in shortfalls {
@@ -144,29 +135,20 @@ fn project_pool(
       )
     }
   } by {
-    same_riser(shortfall.cause, schedule, plan, removals, shortfall.resource, day, forecasts)
+    same_riser(shortfall.cause, self, shortfall.resource, day, forecasts)
   }
 
   Outlook { pool: pool.name, days, exhaustion: Exhaustion { day, shortfalls } }
 }
 
-// The plan and its removals are only here for the claims.
-fn Schedule.shortfalls(
-  self,
-  plan: Plan,
-  removals: [Removal],
-  day: Day,
-  level: Level,
-  forecasts: [Forecast],
-) -> List<Shortfall> {
+fn Schedule.shortfalls(self, day: Day, level: Level, forecasts: [Forecast]) -> List<Shortfall> {
   require 0 <= day < forecasts.size
-  proved require is_schedule_for(self, plan, removals)
   claim lists_shortfalls(level, result)
   claim every shortfall in result {
     Shortfall { resource, cause, .. } = shortfall
     if is_short_by_dusk(self, resource, day, forecasts[day].demand) {
       explains(cause, Shortage {
-        plan,
+        plan: @plan,
         answers: @answers,
         pool: @pool,
         resource,
@@ -189,7 +171,7 @@ fn Schedule.shortfalls(
       resource,
       used: level.used.get(resource),
       limit: level.limit.get(resource),
-      cause: @cause(plan, removals, resource, day, forecasts),
+      cause: @cause(resource, day, forecasts),
     })
   }
 

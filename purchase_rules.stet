@@ -16,7 +16,7 @@ spec fn lists_forecasts(forecasts: [Forecast], pool: Pool, last_day: Int) -> Boo
 
 spec fn is_from_tool(answers: Answers, forecasts: [List<Forecast>]) -> Bool {
   (any answers_for returned given { identical(given, answers) })
-    and any checked_forecasts returned given { identical(given, forecasts) }
+    and any Timetable.checked_forecasts returned given { identical(given, forecasts) }
 }
 
 spec fn are_real_forecasts(forecasts: [List<Forecast>], pools: [Pool]) -> Bool {

@@ -23,12 +23,12 @@ pub fn plan_purchases<E>(
   workload_forecast: readonly fn(Workload, Day) -> Forecast? fails E = no_forecast,
 ) -> Purchases fails Problem | BadOffer | E {
   // The claims go by one set of answers and forecasts, which are the planning tool's.
-  claim answers_for.calls.size <= 1 and checked_forecasts.calls.size <= 1
+  claim answers_for.calls.size <= 1 and Timetable.checked_forecasts.calls.size <= 1
   claim if succeeds {
     (any answers_for returned answers {
       every workload in plan.workloads { keeps_answers(answers, workload, last_day) }
     })
-      and any checked_forecasts returned forecasts {
+      and any Timetable.checked_forecasts returned forecasts {
         forecasts.size == plan.pools.size
           and every at, pool in plan.pools { lists_forecasts(forecasts[at], pool, last_day) }
       }
@@ -50,9 +50,9 @@ pub fn plan_purchases<E>(
       lists_offers(by_pool, offers)
         and lists_arrivals(result.arrivals, result.orders, plan, by_pool)
         and lists_gaps(result.gaps, plan.pools, result.projection.pools, by_pool)
-        and any Plan.orders(_, answers, forecasts) returned _ {
-          is_from_tool(answers, forecasts)
-            and lists_orders(result.orders, plan, answers, forecasts, by_pool)
+        and any Timetable.orders(ordered, forecasts) returned _ {
+          is_from_tool(ordered.answers, forecasts)
+            and lists_orders(result.orders, plan, ordered.answers, forecasts, by_pool)
         }
     }
   }
@@ -67,8 +67,8 @@ pub fn plan_purchases<E>(
   claim if succeeds {
     is_sensible(plan)
       and are_sensible_offers(offers, plan.pools)
-      and any checked_forecasts(_, answers) returned forecasts {
-        is_from_tool(answers, forecasts) and all_add_up(plan, answers, forecasts)
+      and any Timetable.checked_forecasts(checked) returned forecasts {
+        is_from_tool(checked.answers, forecasts) and all_add_up(plan, checked.answers, forecasts)
       }
   }
 
@@ -85,9 +85,14 @@ pub fn plan_purchases<E>(
   plan.check()
 
   answers = answers_for(plan.workloads, last_day, workload_forecast)
-  forecasts = checked_forecasts(plan, answers, last_day, forecast)
+  timetable = Timetable(plan, answers)
+  forecasts = timetable.checked_forecasts(last_day, forecast)
   offers_by_pool = check_offers(offers, plan.pools)
-  orders = plan.orders(answers, forecasts, offers_by_pool)
+  orders = timetable.orders(forecasts, offers_by_pool)
+
+  // A large plan shouldn't have two timetables in memory.
+  _ = take timetable
+
   arrivals = plan.arrivals_for(orders, offers_by_pool)
   supplied = Plan { ..plan, arrivals: plan.arrivals + arrivals }
   proof same_hosts_are_due(plan, arrivals)
@@ -98,76 +103,64 @@ pub fn plan_purchases<E>(
 
 // Returns each pool's forecasts, so that the planning tool needn't be asked again. A pool is
 // projected before the next is asked about, so that the first refusal is the one `project` gives.
-fn checked_forecasts<E>(
-  plan: Plan,
-  answers: Answers,
+fn Timetable.checked_forecasts<E>(
+  self,
   last_day: Size,
   forecast: readonly fn(Pool, Day) -> Forecast fails E,
 ) -> List<List<Forecast>> fails Problem | E {
-  proved require are_sensible_pools(plan.pools), are_named_apart(plan.arrivals)
+  proved require are_sensible_pools(@plan.pools)
   claim if succeeds {
-    are_real_forecasts(result, plan.pools) and all_add_up(plan, answers, result)
+    are_real_forecasts(result, @plan.pools) and all_add_up(@plan, @answers, result)
   }
 
   claim if succeeds {
-    every at, pool in plan.pools { lists_forecasts(result[at], pool, last_day) }
+    every at, pool in @plan.pools { lists_forecasts(result[at], pool, last_day) }
   }
 
   claim if fails {
-    any pool in plan.pools { has_bad_day(plan, answers, pool, last_day) }
+    any pool in @plan.pools { has_bad_day(@plan, @answers, pool, last_day) }
   }
 
-  removals = plan.removals()
-  changes = plan.changes(removals)
   var forecasts = List<List<Forecast>>()
-  for at, pool in plan.pools {
-    invariant are_real_forecasts(forecasts, plan.pools[..at])
+  for at, pool in @plan.pools {
+    invariant are_real_forecasts(forecasts, @plan.pools[..at])
     invariant every earlier, own in forecasts {
-      lists_forecasts(own, plan.pools[earlier], last_day)
-        and pool_adds_up(plan, answers, plan.pools[earlier], own)
+      lists_forecasts(own, @plan.pools[earlier], last_day)
+        and pool_adds_up(@plan, @answers, @plan.pools[earlier], own)
     }
 
     own = forecasts_for(pool, last_day, forecast)
-    _ = project_pool(plan, removals, changes.schedule_for(pool, answers, own.size), own)
+    _ = @schedule_for(pool, own.size).outlook(own)
     forecasts.push(own)
   }
 
   forecasts
 }
 
-fn Plan.orders(
-  self,
-  answers: Answers,
-  forecasts: [List<Forecast>],
-  offers: Map<Text, Offer>,
-) -> List<Order> {
-  proved require are_sensible_pools(@pools),
-    are_named_apart(@arrivals),
+fn Timetable.orders(self, forecasts: [List<Forecast>], offers: Map<Text, Offer>) -> List<Order> {
+  proved require are_sensible_pools(@plan.pools),
     are_sensible_terms(offers),
-    forecasts.size == @pools.size
-  claim lists_orders(result, self, answers, forecasts, offers)
+    forecasts.size == @plan.pools.size
+  claim lists_orders(result, @plan, @answers, forecasts, offers)
   claim every at in 1..result.size { result[at - 1].order_day <= result[at].order_day }
 
-  removals = @removals()
-  changes = @changes(removals)
   var orders = List<Order>()
-  for at, pool in @pools {
+  for at, pool in @plan.pools {
     invariant every order in orders {
-      offers.has(order.pool) and has_pool(@pools[..at], order.pool)
+      offers.has(order.pool) and has_pool(@plan.pools[..at], order.pool)
     }
 
     invariant every earlier in 0..at {
-      has_right_orders(orders, self, answers, @pools[earlier], forecasts[earlier], offers)
+      has_right_orders(orders, @plan, @answers, @plan.pools[earlier], forecasts[earlier], offers)
     }
 
     offer = offers.get(pool.name) else continue
-    schedule = changes.schedule_for(pool, answers, forecasts[at].size)
-    orders.append(schedule.orders(self, removals, offer, forecasts[at]))
+    orders.append(@schedule_for(pool, forecasts[at].size).orders(offer, forecasts[at]))
   }
 
   spec unsorted = orders
   orders.sort_by(order => order.order_day)
-  prove every pool in @pools {
+  prove every pool in @plan.pools {
     if offers.has(pool.name) {
       identical(orders_of(orders, pool.name), orders_of(unsorted, pool.name))
     }
@@ -234,8 +227,7 @@ fn project_again(plan: Plan, answers: Answers, forecasts: [List<Forecast>]) -> P
   claim succeeds == all_add_up(plan, answers, forecasts)
   claim if succeeds { is_projection_of(result, plan, answers, forecasts) }
 
-  removals = plan.removals()
-  changes = plan.changes(removals)
+  timetable = Timetable(plan, answers)
   var pools = List<Outlook>()
   for at, pool in plan.pools {
     invariant pools.size == at
@@ -244,9 +236,8 @@ fn project_again(plan: Plan, answers: Answers, forecasts: [List<Forecast>]) -> P
         and pool_adds_up(plan, answers, plan.pools[earlier], forecasts[earlier])
     }
 
-    schedule = changes.schedule_for(pool, answers, forecasts[at].size)
-    pools.push(project_pool(plan, removals, schedule, forecasts[at]))
+    pools.push(timetable.schedule_for(pool, forecasts[at].size).outlook(forecasts[at]))
   }
 
-  Projection { pools, removals }
+  Projection { pools, removals: take timetable.removals }
 }

@@ -21,8 +21,14 @@ type Schedule {
   starting_loads: List<Resources>,
   // The highest of those by each day.
   peak_loads: List<Resources>,
+  // The claims are about the whole plan, which the code doesn't need.
+  plan: ProofOnly<Plan>,
+  all_removals: ProofOnly<List<Removal>>,
 }
-  claim every arrival in @arrivals { arrival.pool == @pool.name }
+  claim reports_removals(@plan, @all_removals)
+  claim identical(@arrivals, arrivals_to(@plan.arrivals, @pool.name))
+  claim identical(@removals, removals_from(@all_removals, @pool.name))
+  claim identical(@workloads, visitors(@plan.workloads, @pool.name))
   claim lists_losses(@losses, @removals)
   claim lists_stays(@stays, @workloads, @pool.name)
   claim lists_loads(@loads, @workloads, @answers)
@@ -33,139 +39,6 @@ type Schedule {
   claim every day, load in @peak_loads {
     identical(load, peak_load(@workloads, @answers, @pool.name, day))
   }
-
-// A plan's changes by the name of each pool that they touch, in the plan's order.
-type Changes {
-  arrivals: Map<Text, List<Arrival>>,
-  removals: Map<Text, List<Removal>>,
-  visitors: Map<Text, List<Visitor>>,
-}
-  claim every pool, group in @arrivals {
-    every arrival in group { arrival.pool == pool }
-  }
-  claim every pool, group in @visitors {
-    every visitor in group { are_stays(visitor.stays, visitor.workload, pool) }
-  }
-
-fn Plan.changes(self, removals: [Removal]) -> Changes {
-  claim lists_changes(result, self, removals)
-
-  Changes {
-    arrivals: @arrivals.group_by(arrival => arrival.pool),
-    removals: removals.group_by(removal => removal.decommission.pool),
-    visitors: @visitors_by_pool(),
-  }
-}
-
-fn Plan.visitors_by_pool(self) -> Map<Text, List<Visitor>> {
-  claim every pool: Text { lists_visitors(result.get(pool) else [], @workloads, pool) }
-
-  var groups = Map<Text, List<Visitor>>()
-  for at, workload in @workloads {
-    invariant every pool: Text {
-      lists_visitors(groups.get(pool) else [], @workloads[..at], pool)
-    }
-
-    by_pool = workload.stays()
-    for pool, stays in by_pool {
-      invariant every name: Text {
-        lists_visitors(
-          groups.get(name) else [],
-          @workloads[..if by_pool.has(name) and not _rest.has(name) { at + 1 } else { at }],
-          name,
-        )
-      }
-
-      groups.get_or_insert(pool, []).push(Visitor { workload, stays })
-    }
-  }
-
-  groups
-}
-
-fn Changes.schedule_for(self, pool: Pool, answers: Answers, day_count: Size) -> Schedule {
-  own: [Visitor] = @visitors.get(pool.name) else []
-  workloads: List<read Workload> = own.map(visitor => visitor.workload)
-  loads: List<[Resources]> = workloads.map(workload => answers.get(workload.name)?.loads else [])
-  starting = starting_loads(workloads, answers, loads, pool.name, day_count)
-  peak_loads = peaks(starting)
-  prove every day, peak in peak_loads {
-    identical(peak, peak_load(workloads, answers, pool.name, day))
-  }
-
-  removals: [Removal] = @removals.get(pool.name) else []
-  Schedule {
-    pool,
-    arrivals: @arrivals.get(pool.name) else [],
-    removals,
-    losses: removals.map(removal => Loss {
-      capacity: removal.decommission.capacity,
-      day: removal.day,
-    }),
-    starting_loads: starting,
-    peak_loads,
-    workloads,
-    stays: own.map(visitor => visitor.stays[..]),
-    answers,
-    loads,
-  }
-}
-
-// The answers are only here for the claims.
-fn starting_loads(
-  workloads: [read Workload],
-  answers: Answers,
-  loads: [[Resources]],
-  pool: Str,
-  day_count: Size,
-) -> List<Resources> {
-  proved require lists_loads(loads, workloads, answers)
-  claim result.size == day_count
-  claim every day, load in result {
-    identical(load, starters_load(workloads, answers, pool, day))
-  }
-
-  if loads.all(own => own.is_empty()) {
-    prove every day in 0..day_count {
-      identical(starters_load(workloads, answers, pool, day), load_at_start(workloads, pool))
-    } by {
-      fixed_loads_stay(workloads, answers, pool, day)
-    }
-
-    return List.filled(day_count, starting_load(workloads, pool))
-  }
-
-  var totals = List.filled(day_count, Resources {})
-  for at, workload in workloads {
-    if workload.pool != pool { continue }
-    for day in 0..day_count { totals[day] += workload.load_on(day, loads[at]) }
-  }
-
-  totals
-}
-
-fn peaks(loads: [Resources]) -> List<Resources> {
-  claim are_peaks(result, loads)
-
-  var highest = List<Resources>()
-  highest.reserve(loads.size)
-  for load in loads {
-    highest.push((highest.last() else Resources {}).at_least(load))
-  }
-
-  highest
-}
-
-fn starting_load(workloads: [read Workload], pool: Str) -> Resources {
-  claim identical(result, load_at_start(workloads, pool))
-
-  var load = Resources {}
-  for workload in workloads {
-    if workload.pool == pool { load += workload.load }
-  }
-
-  load
-}
 
 fn Schedule.capacity_on(self, day: Day) -> Resources {
   claim identical(
