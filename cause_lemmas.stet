@@ -7,7 +7,7 @@ spec fn arrivals_to(arrivals: [Arrival], pool: Str) -> [Arrival] {
   arrivals.filter(arrival => arrival.pool == pool)
 }
 
-spec fn visitors(workloads: [Workload], pool: Str) -> [Workload] {
+spec fn workloads_visiting(workloads: [Workload], pool: Str) -> [Workload] {
   workloads.filter(workload => workload.visits(pool))
 }
 
@@ -124,11 +124,11 @@ spec fn is_short_after(
   steps: Int,
 ) -> Bool {
   pool = schedule.pool
-  used = remaining_demand(schedule.workloads, schedule.answers, pool.name, day, demand)
-    + load_partway(schedule.workloads, schedule.answers, pool.name, day, steps)
+  used = remaining_demand(schedule.workloads(), schedule.answers, pool.name, day, demand)
+    + load_partway(schedule.workloads(), schedule.answers, pool.name, day, steps)
   capacity = pool.capacity
     + arrived_capacity(schedule.arrivals, pool.name, day)
-    - done_partway(schedule.removals, day, swaps, steps - schedule.workloads.size)
+    - done_partway(schedule.removals, day, swaps, steps - schedule.workloads().size)
   limit = limit_for(pool, capacity, used.rounded(), scheduled_allowance(schedule, day))
   amount_of(used.rounded(), resource) > amount_of(limit, resource)
 }
@@ -140,7 +140,8 @@ spec fn is_short_by_dusk(
   day: Int,
   demand: Resources,
 ) -> Bool {
-  Schedule { pool, workloads, answers, .. } = schedule
+  Schedule { pool, answers, .. } = schedule
+  workloads = schedule.workloads()
   used = remaining_demand(workloads, answers, pool.name, day, demand)
     + load_on_day(workloads, answers, pool.name, day)
   capacity = pool.capacity
@@ -166,13 +167,13 @@ spec fn is_tipping_step(
       and name == forecast.model
       and is_short_after(schedule, resource, day, demand, swaps, 0)
     :workload_growth(_, _) => day > 0 and is_short_after(schedule, resource, day, demand, swaps, 0)
-    :migration(name) => any at, workload in schedule.workloads {
+    :migration(name) => any at, workload in schedule.workloads() {
       workload.name == name
         and not is_short_after(schedule, resource, day, demand, swaps, at)
         and is_short_after(schedule, resource, day, demand, swaps, at + 1)
     }
     :decommission(name) => any at, removal in schedule.removals {
-      step = schedule.workloads.size + at
+      step = schedule.workloads().size + at
       removal.decommission.host == name
         and not is_short_after(schedule, resource, day, demand, swaps, step)
         and is_short_after(schedule, resource, day, demand, swaps, step + 1)
@@ -184,7 +185,11 @@ spec fn is_tipping_step(
 spec fn workload_position(workloads: [Workload], pool: Str, at: Int) -> Int {
   if workloads.size == 0 { return 0 }
   others = workloads[..workloads.size - 1]
-  if at < visitors(others, pool).size { workload_position(others, pool, at) } else { others.size }
+  if at < workloads_visiting(others, pool).size {
+    workload_position(others, pool, at)
+  } else {
+    others.size
+  }
 }
 
 spec fn removal_position(removals: [Removal], pool: Str, at: Int) -> Int {
@@ -199,7 +204,7 @@ spec fn removal_position(removals: [Removal], pool: Str, at: Int) -> Int {
 
 proof fn same_load_at_dawn(workloads: [Workload], answers: Answers, pool: Str, day: Int) {
   claim identical(
-    load_partway(visitors(workloads, pool), answers, pool, day, 0),
+    load_partway(workloads_visiting(workloads, pool), answers, pool, day, 0),
     load_partway(workloads, answers, pool, day, 0),
   )
 
@@ -209,10 +214,10 @@ proof fn same_load_at_dawn(workloads: [Workload], answers: Answers, pool: Str, d
 }
 
 proof fn same_workload_step(workloads: [Workload], answers: Answers, pool: Str, day: Int, at: Int) {
-  spec own = visitors(workloads, pool)
+  spec own = workloads_visiting(workloads, pool)
   spec position = workload_position(workloads, pool, at)
 
-  require 0 <= at < visitors(workloads, pool).size
+  require 0 <= at < workloads_visiting(workloads, pool).size
 
   claim 0 <= position < workloads.size and identical(workloads[position], own[at])
   claim identical(
@@ -225,7 +230,7 @@ proof fn same_workload_step(workloads: [Workload], answers: Answers, pool: Str, 
   )
 
   others = workloads[..workloads.size - 1]
-  if at < visitors(others, pool).size {
+  if at < workloads_visiting(others, pool).size {
     same_workload_step(others, answers, pool, day, at)
   } else {
     other_workloads_add_nothing(others, answers, pool, day)
@@ -365,11 +370,11 @@ proof fn same_totals_same_verdict(
 
   require is_search_for(schedule, removals, swaps, shortage)
   require identical(
-    load_partway(schedule.workloads, shortage.answers, pool, day, steps),
+    load_partway(schedule.workloads(), shortage.answers, pool, day, steps),
     load_partway(plan.workloads, shortage.answers, pool, day, workloads),
   )
   require identical(
-    done_partway(schedule.removals, day, swaps, steps - schedule.workloads.size),
+    done_partway(schedule.removals, day, swaps, steps - schedule.workloads().size),
     removed_partway(shortage, plan.decommissions, hosts),
   )
 
@@ -380,7 +385,7 @@ proof fn same_totals_same_verdict(
   same_allowance(schedule, day)
   forecast = shortage.forecast
   prove identical(
-    remaining_demand(schedule.workloads, schedule.answers, pool, day, forecast.demand),
+    remaining_demand(schedule.workloads(), schedule.answers, pool, day, forecast.demand),
     remaining_demand(plan.workloads, shortage.answers, pool, day, forecast.demand),
   )
   prove identical(
@@ -396,16 +401,16 @@ proof fn workload_is_cause(
   shortage: Shortage,
   at: Int,
 ) {
-  require is_search_for(schedule, removals, swaps, shortage), 0 <= at < schedule.workloads.size
+  require is_search_for(schedule, removals, swaps, shortage), 0 <= at < schedule.workloads().size
   require not is_short_at(schedule, swaps, shortage, at),
     is_short_at(schedule, swaps, shortage, at + 1)
-  claim is_cause(:migration(schedule.workloads[at].name), shortage)
+  claim is_cause(:migration(schedule.workloads()[at].name), shortage)
 
   Shortage { plan, answers, pool, day, .. } = shortage
   position = workload_position(plan.workloads, pool.name, at)
   same_workload_step(plan.workloads, answers, pool.name, day, at)
-  same_hosts_at_dawn(removals, swaps, shortage, removals.size, at - schedule.workloads.size)
-  same_hosts_at_dawn(removals, swaps, shortage, removals.size, at + 1 - schedule.workloads.size)
+  same_hosts_at_dawn(removals, swaps, shortage, removals.size, at - schedule.workloads().size)
+  same_hosts_at_dawn(removals, swaps, shortage, removals.size, at + 1 - schedule.workloads().size)
   same_totals_same_verdict(schedule, removals, swaps, shortage, at, position, 0)
   same_totals_same_verdict(schedule, removals, swaps, shortage, at + 1, position + 1, 0)
   only_moving_in_adds_load(plan.workloads, answers, pool.name, day, position)
@@ -418,7 +423,7 @@ proof fn host_is_cause(
   shortage: Shortage,
   at: Int,
 ) {
-  spec step = schedule.workloads.size + at
+  spec step = schedule.workloads().size + at
 
   require is_search_for(schedule, removals, swaps, shortage), 0 <= at < schedule.removals.size
   require not is_short_at(schedule, swaps, shortage, step),
@@ -450,7 +455,7 @@ proof fn same_dawn(schedule: Schedule, removals: [Removal], swaps: Set<Text>, sh
 
   Shortage { plan, answers, pool, day, .. } = shortage
   same_load_at_dawn(plan.workloads, answers, pool.name, day)
-  same_hosts_at_dawn(removals, swaps, shortage, removals.size, -schedule.workloads.size)
+  same_hosts_at_dawn(removals, swaps, shortage, removals.size, -schedule.workloads().size)
   same_totals_same_verdict(schedule, removals, swaps, shortage, 0, 0, 0)
 }
 
@@ -467,11 +472,11 @@ proof fn tipping_step_is_cause(
   )
   claim is_cause(cause, shortage)
 
-  moves = schedule.workloads.size
+  moves = schedule.workloads().size
   match cause {
     :already_short | :growth(_) | :workload_growth(_, _) =>
       same_dawn(schedule, removals, swaps, shortage)
-    :migration(_) => prove every at, workload in schedule.workloads {
+    :migration(_) => prove every at, workload in schedule.workloads() {
       if not is_short_at(schedule, swaps, shortage, at)
           and is_short_at(schedule, swaps, shortage, at + 1) {
         is_cause(:migration(workload.name), shortage)
@@ -498,7 +503,8 @@ spec fn is_scheduled_riser(
   day: Int,
   forecasts: [Forecast],
 ) -> Bool {
-  Schedule { pool, workloads, answers, .. } = schedule
+  Schedule { pool, answers, .. } = schedule
+  workloads = schedule.workloads()
   rises = Rises { answers, pool: pool.name, resource, day }
   0 < day < forecasts.size
     and rose_most(
@@ -516,7 +522,7 @@ spec fn is_top_riser(riser: Riser?, rises: Rises, workloads: [Workload]) -> Bool
 }
 
 proof fn only_visitors_rise(rises: Rises, workloads: [Workload]) {
-  claim identical(rises.top(visitors(workloads, rises.pool)), rises.top(workloads))
+  claim identical(rises.top(workloads_visiting(workloads, rises.pool)), rises.top(workloads))
 
   if workloads.size > 0 { only_visitors_rise(rises, workloads[..workloads.size - 1]) }
 }

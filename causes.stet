@@ -110,10 +110,10 @@ fn Schedule.tipping_step(
     return if day == 0 { :already_short } else { @growth_cause(resource, day, forecasts) }
   }
 
-  var fits = 0, short = @workloads.size + @removals.size
+  var fits = 0, short = @visitors.size + @removals.size
   while short - fits > 1 {
     invariant not is_short_after(self, resource, day, forecast.demand, swaps, fits)
-    invariant short == @workloads.size + @removals.size
+    invariant short == @visitors.size + @removals.size
       or is_short_after(self, resource, day, forecast.demand, swaps, short)
 
     middle = fits + (short - fits) / 2
@@ -124,8 +124,8 @@ fn Schedule.tipping_step(
     }
   }
 
-  if fits < @workloads.size { return :migration(@workloads[fits].name) }
-  :decommission(@removals[fits - @workloads.size].decommission.host)
+  if fits < @visitors.size { return :migration(@visitors[fits].workload.name) }
+  :decommission(@removals[fits - @visitors.size].decommission.host)
 }
 
 // Names what rose most since the day before. Rises that round to zero tie with no rise at all, so
@@ -151,16 +151,15 @@ fn Schedule.top_riser(self, resource: Resource, day: Day) -> Riser? {
   spec rises = Rises { answers: @answers, pool: @pool.name, resource, day }
 
   proved require day > 0
-  claim is_top_riser(result, rises, @workloads)
+  claim is_top_riser(result, rises, @workloads())
 
   var top: Riser? = none
-  for at, workload in @workloads {
-    invariant is_top_riser(top, rises, @workloads[..at])
+  for at, visitor in @visitors {
+    invariant is_top_riser(top, rises, @workloads()[..at])
 
-    rise = workload.load_on(day, @loads[at]).get(resource)
-      - workload.load_on(day - 1, @loads[at]).get(resource)
-    if rise > 0.0 and @is_here(at, day) and @is_here(at, day - 1) {
-      riser = Riser { name: workload.name, rise: to_millionths(rise) }
+    rise = visitor.load_on(day).get(resource) - visitor.load_on(day - 1).get(resource)
+    if rise > 0.0 and visitor.is_here(day) and visitor.is_here(day - 1) {
+      riser = Riser { name: visitor.workload.name, rise: to_millionths(rise) }
       if top is some(leader) and leader.rise >= riser.rise { continue }
       top = riser
     }
@@ -177,18 +176,18 @@ fn Schedule.level_after(self, steps: Int, day: Day, demand: Resources, swaps: Se
   }
 
   used = @remaining_on(day, demand) + @load_after(steps, day)
-  removed = @removed_after(steps - @workloads.size, day, swaps)
+  removed = @removed_after(steps - @visitors.size, day, swaps)
   @pool.level(used, @pool.capacity + @arrived_by(day) - removed, @allowance_on(day))
 }
 
 // A workload that moves in on this day only counts if it's among the first `count`.
 fn Schedule.load_after(self, count: Int, day: Day) -> Resources {
-  claim identical(result, load_partway(@workloads, @answers, @pool.name, day, count))
+  claim identical(result, load_partway(@workloads(), @answers, @pool.name, day, count))
 
   var load = Resources {}
-  for at, workload in @workloads {
-    if @is_here(at, day) and (at < count or @is_here(at, day - 1)) {
-      load += workload.load_on(day, @loads[at])
+  for at, visitor in @visitors {
+    if visitor.is_here(day) and (at < count or visitor.is_here(day - 1)) {
+      load += visitor.load_on(day)
     }
   }
 

@@ -183,12 +183,22 @@ fn Plan.check_loads(self) fails Problem {
     own = starters.get(pool.name) else []
     prove identical(own, @workloads.filter(workload => workload.pool == pool.name))
     proof only_starters_have_starting_load(@workloads, pool.name)
-    spare = (pool.used - starting_load(own.map(workload => workload), pool.name)).rounded_to_meet(
-      Resources {},
-      pool.used.allowance_for(own.size),
-    )
+    allowance = pool.used.allowance_for(own.size)
+    spare = (pool.used - total_load(own)).rounded_to_meet(Resources {}, allowance)
     if not spare.is_amount() { fail :loads_exceed_use(pool.name) }
   }
+}
+
+fn total_load(workloads: [Workload]) -> Resources {
+  claim every pool: Text {
+    if every workload in workloads { workload.pool == pool } {
+      identical(result, load_at_start(workloads, pool))
+    }
+  }
+
+  var load = Resources {}
+  for workload in workloads { load += workload.load }
+  load
 }
 
 fn Workload.check_migrations(self, pools: Set<Text>) fails Problem {

@@ -102,7 +102,7 @@ proof fn only_visitors_have_starting_load(
   day: Int,
 ) {
   claim identical(
-    starters_load(visitors(workloads, pool), answers, pool, day),
+    starters_load(workloads_visiting(workloads, pool), answers, pool, day),
     starters_load(workloads, answers, pool, day),
   )
 
@@ -119,7 +119,7 @@ proof fn only_visitors_have_peak_load(
 ) {
   decreases max(day + 1, 0)
   claim identical(
-    peak_load(visitors(workloads, pool), answers, pool, day),
+    peak_load(workloads_visiting(workloads, pool), answers, pool, day),
     peak_load(workloads, answers, pool, day),
   )
 
@@ -129,10 +129,25 @@ proof fn only_visitors_have_peak_load(
   }
 }
 
-// Whether each workload's own loads are at the same position as it is.
-spec fn lists_loads(loads: [[Resources]], workloads: [Workload], answers: Answers) -> Bool {
-  loads.size == workloads.size and every at, workload in workloads {
-    identical(loads[at], answers.get(workload.name)?.loads else [])
+spec fn are_hosted_loads(
+  loads: [Resources],
+  workloads: [Workload],
+  answers: Answers,
+  pool: Str,
+) -> Bool {
+  every day, load in loads {
+    identical(load, load_on_day(workloads_visiting(workloads, pool), answers, pool, day))
+  }
+}
+
+spec fn are_starting_loads(
+  loads: [Resources],
+  workloads: [Workload],
+  answers: Answers,
+  pool: Str,
+) -> Bool {
+  every day, load in loads {
+    identical(load, starters_load(workloads_visiting(workloads, pool), answers, pool, day))
   }
 }
 
@@ -147,15 +162,21 @@ spec fn are_stays(stays: [Stay], workload: Workload, pool: Str) -> Bool {
   every day: Day { is_staying(stays, day) == is_in(workload, pool, day) }
 }
 
-spec fn lists_stays(stays: [[Stay]], workloads: [Workload], pool: Str) -> Bool {
-  stays.size == workloads.size
-    and every at, workload in workloads { are_stays(stays[at], workload, pool) }
+// Whether there's a visitor for each workload that visits a pool, with its stays and its loads.
+spec fn lists_visitors(
+  visitors: [Visitor],
+  workloads: [Workload],
+  answers: Answers,
+  pool: Str,
+) -> Bool {
+  identical(visitors.map(visitor => visitor.workload), workloads_visiting(workloads, pool))
+    and every visitor in visitors {
+      are_stays(visitor.stays, visitor.workload, pool)
+        and identical(visitor.loads, answers.get(visitor.workload.name)?.loads else [])
+    }
 }
 
-spec fn lists_visitors(group: [Visitor], workloads: [Workload], pool: Str) -> Bool {
-  identical(group.map(visitor => visitor.workload), visitors(workloads, pool))
-    and every visitor in group { are_stays(visitor.stays, visitor.workload, pool) }
-}
+spec fn Schedule.workloads(self) -> [Workload] { workloads_visiting(@plan.workloads, @pool.name) }
 
 spec fn lists_losses(losses: [Loss], removals: [Removal]) -> Bool {
   losses.size == removals.size and every at, removal in removals {
@@ -164,7 +185,8 @@ spec fn lists_losses(losses: [Loss], removals: [Removal]) -> Bool {
 }
 
 spec fn scheduled_allowance(schedule: Schedule, day: Int) -> Resources {
-  Schedule { pool, arrivals, removals, workloads, answers, .. } = schedule
+  Schedule { pool, arrivals, removals, answers, .. } = schedule
+  workloads = schedule.workloads()
   count = arrivals.size + removals.size + workloads.size
   allowance_in(pool.capacity + arrived_capacity(arrivals, pool.name, day), count)
     + allowance_in(peak_load(workloads, answers, pool.name, day), count)

@@ -6,12 +6,6 @@ part of headroom
 // day. It's none if the host is waiting for a stalled migration.
 pub data Removal { decommission: Decommission, day: Day? }
 
-// The part of a removal that's added up for every day. Without the names, a large pool's are far
-// less memory to read.
-type Loss { capacity: Resources, day: Day? }
-
-fn Loss.is_done_by(self, day: Day) -> Bool { is_by(@day, day) }
-
 fn Plan.removals(self) -> List<Removal> {
   proved require are_named_apart(@arrivals)
   claim reports_removals(self, result) and waits_for_replacements(self, result)

@@ -6,17 +6,15 @@ part of headroom
 // not from the day before, so that rounding errors can't build up.
 type Schedule {
   pool: Pool,
-  arrivals: List<Arrival>,
+  arrivals: [Arrival],
   removals: [Removal],
-  // One for each of those removals.
+  // Those removals again, for speed. They're added up on every day, and without their names a large
+  // pool's are far less memory to read.
   losses: List<Loss>,
-  // Those that are in the pool at any time.
-  workloads: List<read Workload>,
-  // Each of those workloads' stays here.
-  stays: List<[Stay]>,
+  visitors: [Visitor],
   answers: read Answers,
-  // Each of those workloads' loads, so that they needn't be found in `answers` every day.
-  loads: List<[Resources]>,
+  // Each day's load of the workloads that are here on that day.
+  hosted_loads: List<Resources>,
   // Each day's load of the workloads that start here, which the pool's own forecast includes.
   starting_loads: List<Resources>,
   // The highest of those by each day.
@@ -28,17 +26,34 @@ type Schedule {
   claim reports_removals(@plan, @all_removals)
   claim identical(@arrivals, arrivals_to(@plan.arrivals, @pool.name))
   claim identical(@removals, removals_from(@all_removals, @pool.name))
-  claim identical(@workloads, visitors(@plan.workloads, @pool.name))
   claim lists_losses(@losses, @removals)
-  claim lists_stays(@stays, @workloads, @pool.name)
-  claim lists_loads(@loads, @workloads, @answers)
-  claim every day, load in @starting_loads {
-    identical(load, starters_load(@workloads, @answers, @pool.name, day))
-  }
-  claim @peak_loads.size == @starting_loads.size
+  claim lists_visitors(@visitors, @plan.workloads, @answers, @pool.name)
+  claim are_hosted_loads(@hosted_loads, @plan.workloads, @answers, @pool.name)
+  claim are_starting_loads(@starting_loads, @plan.workloads, @answers, @pool.name)
+  claim @peak_loads.size == @hosted_loads.size == @starting_loads.size
   claim every day, load in @peak_loads {
-    identical(load, peak_load(@workloads, @answers, @pool.name, day))
+    identical(
+      load,
+      peak_load(workloads_visiting(@plan.workloads, @pool.name), @answers, @pool.name, day),
+    )
   }
+
+// When a removal happens, and how much it takes.
+type Loss { capacity: Resources, day: Day? }
+
+fn Loss.is_done_by(self, day: Day) -> Bool { is_by(@day, day) }
+
+// A workload that's ever meant to be in the pool, and its stays there. Its loads are those in the
+// answers, and are kept here so that they needn't be looked up by name on every day.
+type Visitor { workload: read Workload, stays: List<Stay>, loads: [Resources] }
+
+fn Visitor.is_here(self, day: Day) -> Bool {
+  claim result == is_staying(@stays, day)
+
+  @stays.any(stay => stay.includes(day))
+}
+
+fn Visitor.load_on(self, day: Day) -> Resources { @workload.load_on(day, @loads) }
 
 fn Schedule.capacity_on(self, day: Day) -> Resources {
   claim identical(
@@ -77,7 +92,7 @@ fn Schedule.allowance_on(self, day: Day) -> Resources {
   @pool.allowance(@arrived_by(day), @peak_loads[day], @change_count())
 }
 
-fn Schedule.change_count(self) -> Int { @arrivals.size + @removals.size + @workloads.size }
+fn Schedule.change_count(self) -> Int { @arrivals.size + @removals.size + @visitors.size }
 
 // The pool's demand without the workloads that start here. If it's below their load, nothing else
 // is left, and they still count in full.
@@ -88,27 +103,9 @@ fn Schedule.remaining_on(self, day: Day, demand: Resources) -> Resources {
 fn Schedule.used_on(self, day: Day, demand: Resources) -> Resources {
   claim identical(
     result,
-    remaining_demand(@workloads, @answers, @pool.name, day, demand)
-      + load_on_day(@workloads, @answers, @pool.name, day),
+    remaining_demand(@workloads(), @answers, @pool.name, day, demand)
+      + load_on_day(@workloads(), @answers, @pool.name, day),
   )
 
-  // Without growth, reading `loads` would only slow a large plan down.
-  has_growth = not @answers.is_empty()
-  var load = Resources {}
-  for at, workload in @workloads {
-    invariant identical(load, load_on_day(@workloads[..at], @answers, @pool.name, day))
-
-    if not @is_here(at, day) { continue }
-    load += if has_growth { workload.load_on(day, @loads[at]) } else { workload.load }
-  }
-
-  @remaining_on(day, demand) + load
-}
-
-// Whether the workload at this position is in the pool on a day.
-fn Schedule.is_here(self, at: Int, day: Day) -> Bool {
-  proved require 0 <= at < @workloads.size
-  claim result == is_in(@workloads[at], @pool.name, day)
-
-  @stays[at].any(stay => stay.includes(day))
+  @remaining_on(day, demand) + @hosted_loads[day]
 }

@@ -39,9 +39,6 @@ type Stay { from: Day?, until: Day? }
 
 fn Stay.includes(self, day: Day) -> Bool { is_by(@from, day) and not is_by(@until, day) }
 
-// A workload that's ever meant to be in some pool, and its stays there.
-type Visitor { workload: read Workload, stays: List<Stay> }
-
 // Its stays in each pool that it's ever meant to be in. With these, no pool has to read the
 // migrations that go to the others.
 fn Workload.stays(self) -> Map<Text, List<Stay>> {

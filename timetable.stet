@@ -16,7 +16,7 @@ type Timetable {
   claim every pool: Text {
     identical(@arrivals_by_pool.get(pool) else [], arrivals_to(@plan.arrivals, pool))
       and identical(@removals_by_pool.get(pool) else [], removals_from(@removals, pool))
-      and lists_visitors(@visitors_by_pool.get(pool) else [], @plan.workloads, pool)
+      and lists_visitors(@visitors_by_pool.get(pool) else [], @plan.workloads, @answers, pool)
   }
 
 fn Timetable.new(plan: Plan, answers: Answers) -> Timetable {
@@ -29,47 +29,50 @@ fn Timetable.new(plan: Plan, answers: Answers) -> Timetable {
     answers,
     arrivals_by_pool: plan.arrivals.group_by(arrival => arrival.pool),
     removals_by_pool: removals.group_by(removal => removal.decommission.pool),
-    visitors_by_pool: plan.visitors_by_pool(),
+    visitors_by_pool: plan.visitors_by_pool(answers),
     removals,
   }
 }
 
-fn Plan.visitors_by_pool(self) -> Map<Text, List<Visitor>> {
-  claim every pool: Text { lists_visitors(result.get(pool) else [], @workloads, pool) }
+fn Plan.visitors_by_pool(self, answers: Answers) -> Map<Text, List<Visitor>> {
+  claim every pool: Text {
+    lists_visitors(result.get(pool) else [], @workloads, answers, pool)
+  }
 
   var groups = Map<Text, List<Visitor>>()
   for at, workload in @workloads {
     invariant every pool: Text {
-      lists_visitors(groups.get(pool) else [], @workloads[..at], pool)
+      lists_visitors(groups.get(pool) else [], @workloads[..at], answers, pool)
     }
 
+    loads: [Resources] = answers.get(workload.name)?.loads else []
     by_pool = workload.stays()
     for pool, stays in by_pool {
       invariant every name: Text {
         lists_visitors(
           groups.get(name) else [],
           @workloads[..if by_pool.has(name) and not _rest.has(name) { at + 1 } else { at }],
+          answers,
           name,
         )
       }
 
-      groups.get_or_insert(pool, []).push(Visitor { workload, stays })
+      groups.get_or_insert(pool, []).push(Visitor { workload, stays, loads })
     }
   }
 
   groups
 }
 
-// A schedule has figures for every day, so each is made when it's needed and not kept.
+// A schedule has figures for every day, so each is made when it's needed, and isn't kept.
 fn Timetable.schedule_for(self, pool: Pool, day_count: Size) -> Schedule {
-  answers = @answers
-  own: [Visitor] = @visitors_by_pool.get(pool.name) else []
-  workloads: List<read Workload> = own.map(visitor => visitor.workload)
-  loads: List<[Resources]> = workloads.map(workload => answers.get(workload.name)?.loads else [])
-  starting = starting_loads(workloads, answers, loads, pool.name, day_count)
-  peak_loads = peaks(starting)
+  starting_loads = @starting_loads(pool.name, day_count)
+  peak_loads = peaks(starting_loads)
   prove every day, peak in peak_loads {
-    identical(peak, peak_load(workloads, answers, pool.name, day))
+    identical(
+      peak,
+      peak_load(workloads_visiting(@plan.workloads, pool.name), @answers, pool.name, day),
+    )
   }
 
   removals: [Removal] = @removals_by_pool.get(pool.name) else []
@@ -81,48 +84,69 @@ fn Timetable.schedule_for(self, pool: Pool, day_count: Size) -> Schedule {
       capacity: removal.decommission.capacity,
       day: removal.day,
     }),
-    starting_loads: starting,
+    visitors: @visitors_by_pool.get(pool.name) else [],
+    answers: @answers,
+    hosted_loads: @hosted_loads(pool.name, day_count),
+    starting_loads,
     peak_loads,
-    workloads,
-    stays: own.map(visitor => visitor.stays[..]),
-    answers,
-    loads,
     plan: proof_only(@plan),
     all_removals: proof_only(@removals),
   }
 }
 
-// The answers are only here for the claims.
-fn starting_loads(
-  workloads: [read Workload],
-  answers: Answers,
-  loads: [[Resources]],
-  pool: Str,
-  day_count: Size,
-) -> List<Resources> {
-  proved require lists_loads(loads, workloads, answers)
-  claim result.size == day_count
-  claim every day, load in result {
-    identical(load, starters_load(workloads, answers, pool, day))
-  }
+// Each day's load of the workloads that are in a pool. It takes one workload at a time, since a
+// large pool's are too much memory to read again for every day.
+fn Timetable.hosted_loads(self, pool: Str, day_count: Size) -> List<Resources> {
+  spec workloads = workloads_visiting(@plan.workloads, pool)
 
-  if loads.all(own => own.is_empty()) {
-    prove every day in 0..day_count {
-      identical(starters_load(workloads, answers, pool, day), load_at_start(workloads, pool))
-    } by {
-      fixed_loads_stay(workloads, answers, pool, day)
+  claim result.size == day_count and are_hosted_loads(result, @plan.workloads, @answers, pool)
+
+  visitors: [Visitor] = @visitors_by_pool.get(pool) else []
+  var totals = List.filled(day_count, Resources {})
+  for at, visitor in visitors {
+    invariant totals.size == day_count
+    invariant every day, total in totals {
+      identical(total, load_on_day(workloads[..at], @answers, pool, day))
     }
 
-    return List.filled(day_count, starting_load(workloads, pool))
-  }
-
-  var totals = List.filled(day_count, Resources {})
-  for at, workload in workloads {
-    if workload.pool != pool { continue }
-    for day in 0..day_count { totals[day] += workload.load_on(day, loads[at]) }
+    for day, edit total in totals {
+      if visitor.is_here(day) { total += visitor.load_on(day) }
+    }
   }
 
   totals
+}
+
+// Each day's load of the workloads that start in a pool.
+fn Timetable.starting_loads(self, pool: Str, day_count: Size) -> List<Resources> {
+  spec workloads = workloads_visiting(@plan.workloads, pool)
+
+  claim result.size == day_count and are_starting_loads(result, @plan.workloads, @answers, pool)
+
+  visitors: [Visitor] = @visitors_by_pool.get(pool) else []
+  has_growth = visitors.any(visitor => not visitor.loads.is_empty())
+
+  // Without growth, every day's total is today's.
+  var totals = List.filled(if has_growth { day_count } else { 1 }, Resources {})
+  for at, visitor in visitors {
+    invariant totals.size == if has_growth { day_count } else { 1 }
+    invariant every day, total in totals {
+      identical(total, starters_load(workloads[..at], @answers, pool, day))
+    }
+
+    if visitor.workload.pool != pool { continue }
+    for day, edit total in totals { total += visitor.load_on(day) }
+  }
+
+  if has_growth { return totals }
+  prove every day in 0..day_count {
+    identical(starters_load(workloads, @answers, pool, day), totals[0])
+  } by {
+    fixed_loads_stay(workloads, @answers, pool, day)
+    fixed_loads_stay(workloads, @answers, pool, 0)
+  }
+
+  List.filled(day_count, totals[0])
 }
 
 fn peaks(loads: [Resources]) -> List<Resources> {
@@ -135,15 +159,4 @@ fn peaks(loads: [Resources]) -> List<Resources> {
   }
 
   highest
-}
-
-fn starting_load(workloads: [read Workload], pool: Str) -> Resources {
-  claim identical(result, load_at_start(workloads, pool))
-
-  var load = Resources {}
-  for workload in workloads {
-    if workload.pool == pool { load += workload.load }
-  }
-
-  load
 }
