@@ -496,14 +496,8 @@ proof fn tipping_step_is_cause(
 }
 
 // The same as `rose_most`, but from a schedule's own figures.
-spec fn is_scheduled_riser(
-  cause: Cause,
-  schedule: Schedule,
-  resource: Resource,
-  day: Int,
-  forecasts: [Forecast],
-) -> Bool {
-  Schedule { pool, answers, .. } = schedule
+spec fn is_scheduled_riser(cause: Cause, schedule: Schedule, resource: Resource, day: Int) -> Bool {
+  Schedule { pool, answers, forecasts, .. } = schedule
   workloads = schedule.workloads()
   rises = Rises { answers, pool: pool.name, resource, day }
   0 < day < forecasts.size
@@ -527,18 +521,13 @@ proof fn only_visitors_rise(rises: Rises, workloads: [Workload]) {
   if workloads.size > 0 { only_visitors_rise(rises, workloads[..workloads.size - 1]) }
 }
 
-proof fn same_riser(
-  cause: Cause,
-  schedule: Schedule,
-  resource: Resource,
-  day: Int,
-  forecasts: [Forecast],
-) {
-  require 0 < day < forecasts.size
-  require is_scheduled_riser(cause, schedule, resource, day, forecasts)
+proof fn same_riser(cause: Cause, schedule: Schedule, resource: Resource, day: Int) {
+  require 0 < day < schedule.forecasts.size
+  require is_scheduled_riser(cause, schedule, resource, day)
 
   spec plan = schedule.plan
   spec pool = schedule.pool
+  spec forecasts = schedule.forecasts
   spec rises = Rises { answers: schedule.answers, pool: pool.name, resource, day }
   claim rose_most(
     cause,

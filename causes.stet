@@ -26,8 +26,8 @@ Cause is Shown {
 }
 
 // The pool has to be short of the resource at the end of the day.
-fn Schedule.cause(self, resource: Resource, day: Day, forecasts: [Forecast]) -> Cause {
-  require 0 <= day < forecasts.size
+fn Schedule.cause(self, resource: Resource, day: Day) -> Cause {
+  require 0 <= day < @forecasts.size
 
   spec removals = @all_removals
   spec shortage = Shortage {
@@ -36,27 +36,27 @@ fn Schedule.cause(self, resource: Resource, day: Day, forecasts: [Forecast]) -> 
     pool: @pool,
     resource,
     day,
-    forecast: forecasts[day],
+    forecast: @forecasts[day],
   }
 
-  claim if is_short_by_dusk(self, resource, day, forecasts[day].demand) {
+  claim if is_short_by_dusk(self, resource, day, @forecasts[day].demand) {
     explains(result, shortage)
   }
 
-  claim if day > 0 { is_scheduled_riser(result, self, resource, day, forecasts) }
+  claim if day > 0 { is_scheduled_riser(result, self, resource, day) }
 
   var swaps = @even_swaps(resource, day, :six_decimals)
   spec var judged = shortage
   proof same_swaps(swaps, self, removals, shortage)
-  if @is_tipped_by(swaps, resource, day, forecasts) {
+  if @is_tipped_by(swaps, resource, day) {
     proof same_dawn(self, removals, swaps, shortage)
     swaps = @even_swaps(resource, day, :unrounded)
     spec judged = Shortage { ..shortage, precision: :unrounded }
     proof same_swaps(swaps, self, removals, judged)
   }
 
-  cause = @tipping_step(resource, day, forecasts, swaps)
-  prove if is_short_by_dusk(self, resource, day, forecasts[day].demand) {
+  cause = @tipping_step(resource, day, swaps)
+  prove if is_short_by_dusk(self, resource, day, @forecasts[day].demand) {
     is_cause(cause, judged)
   } by {
     tipping_step_is_cause(cause, self, removals, swaps, judged)
@@ -67,47 +67,35 @@ fn Schedule.cause(self, resource: Resource, day: Day, forecasts: [Forecast]) -> 
 
 // A swap that's even to six decimals can still take a sliver away, and that can tip a full pool
 // over. Growth mustn't be blamed for it if the use hasn't risen, nor the current use if that fits.
-fn Schedule.is_tipped_by(
-  self,
-  swaps: Set<Text>,
-  resource: Resource,
-  day: Day,
-  forecasts: [Forecast],
-) -> Bool {
-  require 0 <= day < forecasts.size
+fn Schedule.is_tipped_by(self, swaps: Set<Text>, resource: Resource, day: Day) -> Bool {
+  require 0 <= day < @forecasts.size
   claim if result {
-    is_short_after(self, resource, day, forecasts[day].demand, swaps, 0)
+    is_short_after(self, resource, day, @forecasts[day].demand, swaps, 0)
   }
 
-  dawn = @level_after(0, day, forecasts[day].demand, swaps)
+  dawn = @level_after(0, day, swaps)
   if not dawn.is_short_of(resource) { return false }
   if day == 0 {
     return not @pool.level(@pool.used, @pool.capacity, @allowance_on(0)).is_short_of(resource)
   }
 
-  dawn.used.get(resource) <= @used_on(day - 1, forecasts[day - 1].demand).rounded().get(resource)
+  dawn.used.get(resource) <= @used_on(day - 1).rounded().get(resource)
 }
 
 // A day is taken to go in this order: the swaps and whatever makes room, growth, a step for each
 // workload, and a step for each other removal. No step makes room, so a binary search finds the one
 // that began the shortage.
-fn Schedule.tipping_step(
-  self,
-  resource: Resource,
-  day: Day,
-  forecasts: [Forecast],
-  swaps: Set<Text>,
-) -> Cause {
-  require 0 <= day < forecasts.size
-  claim if is_short_by_dusk(self, resource, day, forecasts[day].demand) {
-    is_tipping_step(result, self, resource, day, forecasts[day], swaps)
+fn Schedule.tipping_step(self, resource: Resource, day: Day, swaps: Set<Text>) -> Cause {
+  require 0 <= day < @forecasts.size
+  claim if is_short_by_dusk(self, resource, day, @forecasts[day].demand) {
+    is_tipping_step(result, self, resource, day, @forecasts[day], swaps)
   }
 
-  claim if day > 0 { is_scheduled_riser(result, self, resource, day, forecasts) }
+  claim if day > 0 { is_scheduled_riser(result, self, resource, day) }
 
-  forecast = forecasts[day]
-  if @level_after(0, day, forecast.demand, swaps).is_short_of(resource) {
-    return if day == 0 { :already_short } else { @growth_cause(resource, day, forecasts) }
+  spec forecast = @forecasts[day]
+  if @level_after(0, day, swaps).is_short_of(resource) {
+    return if day == 0 { :already_short } else { @growth_cause(resource, day) }
   }
 
   var fits = 0, short = @visitors.size + @removals.size
@@ -117,7 +105,7 @@ fn Schedule.tipping_step(
       or is_short_after(self, resource, day, forecast.demand, swaps, short)
 
     middle = fits + (short - fits) / 2
-    if @level_after(middle, day, forecast.demand, swaps).is_short_of(resource) {
+    if @level_after(middle, day, swaps).is_short_of(resource) {
       short = middle
     } else {
       fits = middle
@@ -130,15 +118,14 @@ fn Schedule.tipping_step(
 
 // Names what rose most since the day before. Rises that round to zero tie with no rise at all, so
 // the pool only takes part if it rose, and by more than the allowance.
-fn Schedule.growth_cause(self, resource: Resource, day: Day, forecasts: [Forecast]) -> Cause {
-  require 0 < day < forecasts.size
-  claim result is :workload_growth(_, _) or result == :growth(forecasts[day].model)
-  claim is_scheduled_riser(result, self, resource, day, forecasts)
+fn Schedule.growth_cause(self, resource: Resource, day: Day) -> Cause {
+  require 0 < day < @forecasts.size
+  claim result is :workload_growth(_, _) or result == :growth(@forecasts[day].model)
+  claim is_scheduled_riser(result, self, resource, day)
 
-  own = Cause.growth(forecasts[day].model)
+  own = Cause.growth(@forecasts[day].model)
   Riser { name, rise } = @top_riser(resource, day) else return own
-  own_rise = @remaining_on(day, forecasts[day].demand).get(resource)
-    - @remaining_on(day - 1, forecasts[day - 1].demand).get(resource)
+  own_rise = @remaining_on(day).get(resource) - @remaining_on(day - 1).get(resource)
   if own_rise > @allowance_on(day).get(resource) and to_millionths(own_rise) >= rise { return own }
   :workload_growth(name, @answers.get(name)?.model_on(day))
 }
@@ -170,12 +157,13 @@ fn Schedule.top_riser(self, resource: Resource, day: Day) -> Riser? {
 
 // The pool's figures after some of a day's steps. They're added up afresh, since taking a change
 // back out of a rounded total doesn't always give the figure from before it.
-fn Schedule.level_after(self, steps: Int, day: Day, demand: Resources, swaps: Set<Text>) -> Level {
+fn Schedule.level_after(self, steps: Int, day: Day, swaps: Set<Text>) -> Level {
   claim every resource: Resource {
-    result.is_short_of(resource) == is_short_after(self, resource, day, demand, swaps, steps)
+    result.is_short_of(resource)
+      == is_short_after(self, resource, day, @forecasts[day].demand, swaps, steps)
   }
 
-  used = @remaining_on(day, demand) + @load_after(steps, day)
+  used = @remaining_on(day) + @load_after(steps, day)
   removed = @removed_after(steps - @visitors.size, day, swaps)
   @pool.level(used, @pool.capacity + @arrived_by(day) - removed, @allowance_on(day))
 }

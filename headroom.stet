@@ -139,7 +139,7 @@ pub fn project<E>(
     }
 
     forecasts = forecasts_for(pool, last_day, forecast)
-    pools.push(timetable.schedule_for(pool, forecasts.size).outlook(forecasts))
+    pools.push(timetable.schedule_for(pool, forecasts).outlook())
   }
 
   Projection { pools, removals: take timetable.removals }

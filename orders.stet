@@ -15,27 +15,26 @@ pub data Order {
   needed_for: List<Resource>,
 }
 
-fn Schedule.orders(self, offer: Offer, forecasts: [Forecast]) -> List<Order> {
-  spec buyer = Buyer { plan: @plan, answers: @answers, pool: @pool, offer, forecasts }
+fn Schedule.orders(self, offer: Offer) -> List<Order> {
+  spec buyer = Buyer { plan: @plan, answers: @answers, pool: @pool, offer, forecasts: @forecasts }
 
   proved require is_sensible_offer(offer)
-  proved require forecasts.size == @peak_loads.size
   claim buyer.buys_right(result)
 
   var orders = List<Order>(), room = offer.room
   var start = offer.first_arrival_day() else return orders
-  while start < forecasts.size and room >= offer.pack {
+  while start < @forecasts.size and room >= offer.pack {
     invariant start >= offer.first_order_day + offer.lead_time
-    invariant start >= forecasts.size
+    invariant start >= @forecasts.size
       or is_multiple(start - offer.lead_time - offer.first_order_day, offer.days_between_orders)
     invariant room >= 0 and room == offer.room - orders.sum(order => order.hosts)
     invariant every order in orders { order.arrival_day < start and order.hosts > 0 }
     invariant buyer.justifies(orders)
     invariant every day in 0..start { buyer.is_covered(orders, day) }
-    decreases forecasts.size - start
+    decreases @forecasts.size - start
 
-    length = min(offer.days_between_orders, forecasts.size - start)
-    period = List.filled_by(length, at => @totals_on(start + at, forecasts, offer, orders))
+    length = min(offer.days_between_orders, @forecasts.size - start)
+    period = List.filled_by(length, at => @totals_on(start + at, offer, orders))
     prove are_period_totals(period, buyer, start, orders)
     if offer.order_for(@pool, start, period, room) is some(order) {
       proof order_is_right(buyer, orders, order, start, period, room)
@@ -48,7 +47,7 @@ fn Schedule.orders(self, offer: Offer, forecasts: [Forecast]) -> List<Order> {
     start += length
   }
 
-  prove every day in start..forecasts.size { buyer.is_covered(orders, day) } by {
+  prove every day in start..@forecasts.size { buyer.is_covered(orders, day) } by {
     all_have_arrived(buyer, orders, day)
   }
 
@@ -123,21 +122,15 @@ type Totals {
 }
 
 // The orders all have to have arrived by then.
-fn Schedule.totals_on(
-  self,
-  day: Day,
-  forecasts: [Forecast],
-  offer: Offer,
-  orders: [Order],
-) -> Totals {
+fn Schedule.totals_on(self, day: Day, offer: Offer, orders: [Order]) -> Totals {
   spec plan = @plan
-  spec buyer = Buyer { plan, answers: @answers, pool: @pool, offer, forecasts }
+  spec buyer = Buyer { plan, answers: @answers, pool: @pool, offer, forecasts: @forecasts }
 
   proved require every order in orders { order.arrival_day <= day and order.hosts > 0 }
   claim are_totals(result, buyer, day, buyer.supply(orders, day))
 
   var totals = Totals {
-    load: @used_on(day, forecasts[day].demand),
+    load: @used_on(day),
     arrived: @arrived_by(day),
     removed: @removed_by(day),
     peak_load: @peak_loads[day],

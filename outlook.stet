@@ -42,11 +42,11 @@ fn Pool.level(self, load: Resources, capacity: Resources, allowance: Resources) 
   }
 }
 
-fn Schedule.outlook(self, forecasts: [Forecast]) -> Outlook fails Problem {
+fn Schedule.outlook(self) -> Outlook fails Problem {
   spec plan = @plan
   spec answers = @answers
+  spec forecasts = @forecasts
 
-  proved require forecasts.size == @starting_loads.size
   proved require every forecast in forecasts { is_real_amount(forecast.demand) }
   claim succeeds
     == every day, forecast in forecasts { adds_up(plan, answers, @pool, day, forecast.demand) }
@@ -82,8 +82,8 @@ fn Schedule.outlook(self, forecasts: [Forecast]) -> Outlook fails Problem {
 
   pool = @pool
   var days = List<Level>()
-  days.reserve(forecasts.size)
-  for day, forecast in forecasts {
+  days.reserve(@forecasts.size)
+  for day, forecast in @forecasts {
     // The days so far have the plan's capacity and its use.
     invariant days.size == day and follows_capacity(plan, answers, pool, days)
     invariant follows_use(plan, answers, pool, forecasts, days)
@@ -91,7 +91,7 @@ fn Schedule.outlook(self, forecasts: [Forecast]) -> Outlook fails Problem {
 
     proof done_hosts_are_gone(plan, @all_removals, @all_removals.size, pool.name, day)
     allowance = @allowance_on(day)
-    level = pool.level(@used_on(day, forecast.demand), @capacity_on(day), allowance)
+    level = pool.level(@used_on(day), @capacity_on(day), allowance)
     prove identical(level.used, planned_use(plan, answers, pool, day, forecast.demand))
     prove identical(
       level.capacity,
@@ -106,7 +106,7 @@ fn Schedule.outlook(self, forecasts: [Forecast]) -> Outlook fails Problem {
   day = days.find_where(level => level.is_short())
     else return Outlook { pool: pool.name, days, exhaustion: none }
 
-  shortfalls = @shortfalls(day, days[day], forecasts)
+  shortfalls = @shortfalls(day, days[day])
   prove every shortfall in shortfalls {
     explains(shortfall.cause, Shortage {
       plan,
@@ -135,32 +135,32 @@ fn Schedule.outlook(self, forecasts: [Forecast]) -> Outlook fails Problem {
       )
     }
   } by {
-    same_riser(shortfall.cause, self, shortfall.resource, day, forecasts)
+    same_riser(shortfall.cause, self, shortfall.resource, day)
   }
 
   Outlook { pool: pool.name, days, exhaustion: Exhaustion { day, shortfalls } }
 }
 
-fn Schedule.shortfalls(self, day: Day, level: Level, forecasts: [Forecast]) -> List<Shortfall> {
-  require 0 <= day < forecasts.size
+fn Schedule.shortfalls(self, day: Day, level: Level) -> List<Shortfall> {
+  require 0 <= day < @forecasts.size
   claim lists_shortfalls(level, result)
   claim every shortfall in result {
     Shortfall { resource, cause, .. } = shortfall
-    if is_short_by_dusk(self, resource, day, forecasts[day].demand) {
+    if is_short_by_dusk(self, resource, day, @forecasts[day].demand) {
       explains(cause, Shortage {
         plan: @plan,
         answers: @answers,
         pool: @pool,
         resource,
         day,
-        forecast: forecasts[day],
+        forecast: @forecasts[day],
       })
     }
   }
 
   claim every shortfall in result {
     if day > 0 {
-      is_scheduled_riser(shortfall.cause, self, shortfall.resource, day, forecasts)
+      is_scheduled_riser(shortfall.cause, self, shortfall.resource, day)
     }
   }
 
@@ -171,7 +171,7 @@ fn Schedule.shortfalls(self, day: Day, level: Level, forecasts: [Forecast]) -> L
       resource,
       used: level.used.get(resource),
       limit: level.limit.get(resource),
-      cause: @cause(resource, day, forecasts),
+      cause: @cause(resource, day),
     })
   }
 

@@ -130,7 +130,7 @@ fn Timetable.checked_forecasts<E>(
     }
 
     own = forecasts_for(pool, last_day, forecast)
-    _ = @schedule_for(pool, own.size).outlook(own)
+    _ = @schedule_for(pool, own).outlook()
     forecasts.push(own)
   }
 
@@ -155,7 +155,7 @@ fn Timetable.orders(self, forecasts: [List<Forecast>], offers: Map<Text, Offer>)
     }
 
     offer = offers.get(pool.name) else continue
-    orders.append(@schedule_for(pool, forecasts[at].size).orders(offer, forecasts[at]))
+    orders.append(@schedule_for(pool, forecasts[at]).orders(offer))
   }
 
   spec unsorted = orders
@@ -236,7 +236,7 @@ fn project_again(plan: Plan, answers: Answers, forecasts: [List<Forecast>]) -> P
         and pool_adds_up(plan, answers, plan.pools[earlier], forecasts[earlier])
     }
 
-    pools.push(timetable.schedule_for(pool, forecasts[at].size).outlook(forecasts[at]))
+    pools.push(timetable.schedule_for(pool, forecasts[at]).outlook())
   }
 
   Projection { pools, removals: take timetable.removals }

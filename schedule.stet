@@ -2,10 +2,12 @@
 
 part of headroom
 
-// The parts of a plan that touch one pool. Each day's figures are worked out afresh from these, and
-// not from the day before, so that rounding errors can't build up.
+// One pool's forecasts, and the parts of a plan that touch it. Each day's figures are worked out
+// afresh from these, and not from the day before, so that rounding errors can't build up.
 type Schedule {
   pool: Pool,
+  // One for each day, from today through the last.
+  forecasts: [Forecast],
   arrivals: [Arrival],
   removals: [Removal],
   // Those removals again, for speed. They're added up on every day, and without their names a large
@@ -30,7 +32,7 @@ type Schedule {
   claim lists_visitors(@visitors, @plan.workloads, @answers, @pool.name)
   claim are_hosted_loads(@hosted_loads, @plan.workloads, @answers, @pool.name)
   claim are_starting_loads(@starting_loads, @plan.workloads, @answers, @pool.name)
-  claim @peak_loads.size == @hosted_loads.size == @starting_loads.size
+  claim @forecasts.size == @hosted_loads.size == @starting_loads.size == @peak_loads.size
   claim every day, load in @peak_loads {
     identical(
       load,
@@ -96,16 +98,16 @@ fn Schedule.change_count(self) -> Int { @arrivals.size + @removals.size + @visit
 
 // The pool's demand without the workloads that start here. If it's below their load, nothing else
 // is left, and they still count in full.
-fn Schedule.remaining_on(self, day: Day, demand: Resources) -> Resources {
-  demand.beyond(@starting_loads[day])
+fn Schedule.remaining_on(self, day: Day) -> Resources {
+  @forecasts[day].demand.beyond(@starting_loads[day])
 }
 
-fn Schedule.used_on(self, day: Day, demand: Resources) -> Resources {
+fn Schedule.used_on(self, day: Day) -> Resources {
   claim identical(
     result,
-    remaining_demand(@workloads(), @answers, @pool.name, day, demand)
+    remaining_demand(@workloads(), @answers, @pool.name, day, @forecasts[day].demand)
       + load_on_day(@workloads(), @answers, @pool.name, day),
   )
 
-  @remaining_on(day, demand) + @hosted_loads[day]
+  @remaining_on(day) + @hosted_loads[day]
 }

@@ -65,8 +65,8 @@ fn Plan.visitors_by_pool(self, answers: Answers) -> Map<Text, List<Visitor>> {
 }
 
 // A schedule has figures for every day, so each is made when it's needed, and isn't kept.
-fn Timetable.schedule_for(self, pool: Pool, day_count: Size) -> Schedule {
-  starting_loads = @starting_loads(pool.name, day_count)
+fn Timetable.schedule_for(self, pool: Pool, forecasts: [Forecast]) -> Schedule {
+  starting_loads = @starting_loads(pool.name, forecasts.size)
   peak_loads = peaks(starting_loads)
   prove every day, peak in peak_loads {
     identical(
@@ -78,6 +78,7 @@ fn Timetable.schedule_for(self, pool: Pool, day_count: Size) -> Schedule {
   removals: [Removal] = @removals_by_pool.get(pool.name) else []
   Schedule {
     pool,
+    forecasts,
     arrivals: @arrivals_by_pool.get(pool.name) else [],
     removals,
     losses: removals.map(removal => Loss {
@@ -86,7 +87,7 @@ fn Timetable.schedule_for(self, pool: Pool, day_count: Size) -> Schedule {
     }),
     visitors: @visitors_by_pool.get(pool.name) else [],
     answers: @answers,
-    hosted_loads: @hosted_loads(pool.name, day_count),
+    hosted_loads: @hosted_loads(pool.name, forecasts.size),
     starting_loads,
     peak_loads,
     plan: proof_only(@plan),
