@@ -105,42 +105,44 @@ proof fn same_hosts_leave(
   if size > 0 { same_hosts_leave(plan, removals, size - 1, pool, name, day) }
 }
 
-proof fn same_swaps(swaps: Set<Text>, schedule: Schedule, removals: [Removal], shortage: Shortage) {
-  require identical(schedule.plan, shortage.plan) and identical(schedule.all_removals, removals),
-    identical(schedule.pool, shortage.pool)
-  require 0 <= shortage.day <= Int.max_value()
-  require are_even_swaps(swaps, schedule, shortage.resource, shortage.day, shortage.precision)
-  claim every name: Text { swaps.has(name) == is_even_swap(shortage, name) } by {
-    same_hosts_leave(shortage.plan, removals, removals.size, shortage.pool.name, name, shortage.day)
+spec fn Schedule.shortage(self, resource: Resource, day: Int) -> Shortage {
+  require 0 <= day < @forecasts.size
+
+  Shortage { plan: @plan, answers: @answers, pool: @pool, resource, day, forecast: @forecasts[day] }
+}
+
+spec fn DaySteps.shortage(self) -> Shortage {
+  Shortage { ..@schedule.shortage(@resource, @day), precision: @precision }
+}
+
+proof fn same_swaps(steps: DaySteps) {
+  spec schedule = steps.schedule
+  spec removals = schedule.all_removals
+
+  claim every name: Text {
+    steps.swaps.has(name) == is_even_swap(steps.shortage(), name)
+  } by {
+    same_hosts_leave(schedule.plan, removals, removals.size, schedule.pool.name, name, steps.day)
   }
 }
 
-spec fn is_short_after(
-  schedule: Schedule,
-  resource: Resource,
-  day: Int,
-  demand: Resources,
-  swaps: Set<Text>,
-  steps: Int,
-) -> Bool {
-  pool = schedule.pool
-  used = remaining_demand(schedule.workloads(), schedule.answers, pool.name, day, demand)
-    + load_partway(schedule.workloads(), schedule.answers, pool.name, day, steps)
+// The same as `has_begun`, but after the first `count` of a schedule's own steps.
+spec fn is_short_partway(steps: DaySteps, count: Int) -> Bool {
+  DaySteps { schedule, resource, day, swaps, .. } = steps
+  Schedule { pool, forecasts, answers, .. } = schedule
+  used = remaining_demand(schedule.workloads(), answers, pool.name, day, forecasts[day].demand)
+    + load_partway(schedule.workloads(), answers, pool.name, day, count)
   capacity = pool.capacity
     + arrived_capacity(schedule.arrivals, pool.name, day)
-    - done_partway(schedule.removals, day, swaps, steps - schedule.workloads().size)
+    - done_partway(schedule.removals, day, swaps, count - schedule.visitors.size)
   limit = limit_for(pool, capacity, used.rounded(), scheduled_allowance(schedule, day))
   amount_of(used.rounded(), resource) > amount_of(limit, resource)
 }
 
 // After all of a day's steps, whichever order they came in.
-spec fn is_short_by_dusk(
-  schedule: Schedule,
-  resource: Resource,
-  day: Int,
-  demand: Resources,
-) -> Bool {
+spec fn ends_day_short(schedule: Schedule, resource: Resource, day: Int) -> Bool {
   Schedule { pool, answers, .. } = schedule
+  demand = schedule.forecasts.get(day)?.demand else return false
   workloads = schedule.workloads()
   used = remaining_demand(workloads, answers, pool.name, day, demand)
     + load_on_day(workloads, answers, pool.name, day)
@@ -149,36 +151,6 @@ spec fn is_short_by_dusk(
     - done_capacity(schedule.removals, day)
   limit = limit_for(pool, capacity, used.rounded(), scheduled_allowance(schedule, day))
   amount_of(used.rounded(), resource) > amount_of(limit, resource)
-}
-
-// The same as `is_cause`, but in a schedule's own steps.
-spec fn is_tipping_step(
-  cause: Cause,
-  schedule: Schedule,
-  resource: Resource,
-  day: Int,
-  forecast: Forecast,
-  swaps: Set<Text>,
-) -> Bool {
-  demand = forecast.demand
-  match cause {
-    :already_short => day == 0 and is_short_after(schedule, resource, day, demand, swaps, 0)
-    :growth(name) => day > 0
-      and name == forecast.model
-      and is_short_after(schedule, resource, day, demand, swaps, 0)
-    :workload_growth(_, _) => day > 0 and is_short_after(schedule, resource, day, demand, swaps, 0)
-    :migration(name) => any at, workload in schedule.workloads() {
-      workload.name == name
-        and not is_short_after(schedule, resource, day, demand, swaps, at)
-        and is_short_after(schedule, resource, day, demand, swaps, at + 1)
-    }
-    :decommission(name) => any at, removal in schedule.removals {
-      step = schedule.workloads().size + at
-      removal.decommission.host == name
-        and not is_short_after(schedule, resource, day, demand, swaps, step)
-        and is_short_after(schedule, resource, day, demand, swaps, step + 1)
-    }
-  }
 }
 
 // Where a pool's visitor number `at` is among all of the workloads.
@@ -338,50 +310,26 @@ proof fn only_leaving_takes_capacity(shortage: Shortage, hosts: [Decommission], 
   }
 }
 
-spec fn is_search_for(
-  schedule: Schedule,
-  removals: [Removal],
-  swaps: Set<Text>,
-  shortage: Shortage,
-) -> Bool {
-  identical(schedule.plan, shortage.plan)
-    and identical(schedule.all_removals, removals)
-    and identical(schedule.pool, shortage.pool)
-    and identical(schedule.answers, shortage.answers)
-    and are_hosts_of(removals, swaps, shortage)
-}
+proof fn same_totals_same_verdict(steps: DaySteps, count: Int, workloads: Int, hosts: Int) {
+  spec schedule = steps.schedule
+  spec shortage = steps.shortage()
+  spec plan = schedule.plan
+  spec pool = schedule.pool.name
+  spec day = steps.day
 
-spec fn is_short_at(schedule: Schedule, swaps: Set<Text>, shortage: Shortage, steps: Int) -> Bool {
-  is_short_after(schedule, shortage.resource, shortage.day, shortage.forecast.demand, swaps, steps)
-}
-
-proof fn same_totals_same_verdict(
-  schedule: Schedule,
-  removals: [Removal],
-  swaps: Set<Text>,
-  shortage: Shortage,
-  steps: Int,
-  workloads: Int,
-  hosts: Int,
-) {
-  spec plan = shortage.plan
-  spec pool = shortage.pool.name
-  spec day = shortage.day
-
-  require is_search_for(schedule, removals, swaps, shortage)
   require identical(
-    load_partway(schedule.workloads(), shortage.answers, pool, day, steps),
-    load_partway(plan.workloads, shortage.answers, pool, day, workloads),
+    load_partway(schedule.workloads(), schedule.answers, pool, day, count),
+    load_partway(plan.workloads, schedule.answers, pool, day, workloads),
   )
   require identical(
-    done_partway(schedule.removals, day, swaps, steps - schedule.workloads().size),
+    done_partway(schedule.removals, day, steps.swaps, count - schedule.visitors.size),
     removed_partway(shortage, plan.decommissions, hosts),
   )
 
-  claim is_short_at(schedule, swaps, shortage, steps) == has_begun(shortage, workloads, hosts)
+  claim is_short_partway(steps, count) == has_begun(shortage, workloads, hosts)
 
   other_arrivals_add_nothing(plan.arrivals, pool, day)
-  only_visitors_have_starting_load(plan.workloads, shortage.answers, pool, day)
+  only_visitors_have_starting_load(plan.workloads, schedule.answers, pool, day)
   same_allowance(schedule, day)
   forecast = shortage.forecast
   prove identical(
@@ -394,104 +342,90 @@ proof fn same_totals_same_verdict(
   )
 }
 
-proof fn workload_is_cause(
-  schedule: Schedule,
-  removals: [Removal],
-  swaps: Set<Text>,
-  shortage: Shortage,
-  at: Int,
-) {
-  require is_search_for(schedule, removals, swaps, shortage), 0 <= at < schedule.workloads().size
-  require not is_short_at(schedule, swaps, shortage, at),
-    is_short_at(schedule, swaps, shortage, at + 1)
-  claim is_cause(:migration(schedule.workloads()[at].name), shortage)
+proof fn workload_is_cause(steps: DaySteps, at: Int) {
+  spec schedule = steps.schedule
+  spec shortage = steps.shortage()
+
+  require 0 <= at < schedule.visitors.size
+  require not is_short_partway(steps, at), is_short_partway(steps, at + 1)
+
+  claim is_cause(:migration(schedule.visitors[at].workload.name), shortage)
 
   Shortage { plan, answers, pool, day, .. } = shortage
+  removals = schedule.all_removals
   position = workload_position(plan.workloads, pool.name, at)
+  same_swaps(steps)
   same_workload_step(plan.workloads, answers, pool.name, day, at)
-  same_hosts_at_dawn(removals, swaps, shortage, removals.size, at - schedule.workloads().size)
-  same_hosts_at_dawn(removals, swaps, shortage, removals.size, at + 1 - schedule.workloads().size)
-  same_totals_same_verdict(schedule, removals, swaps, shortage, at, position, 0)
-  same_totals_same_verdict(schedule, removals, swaps, shortage, at + 1, position + 1, 0)
+  same_hosts_at_dawn(removals, steps.swaps, shortage, removals.size, at - schedule.visitors.size)
+  same_hosts_at_dawn(
+    removals,
+    steps.swaps,
+    shortage,
+    removals.size,
+    at + 1 - schedule.visitors.size,
+  )
+  same_totals_same_verdict(steps, at, position, 0)
+  same_totals_same_verdict(steps, at + 1, position + 1, 0)
   only_moving_in_adds_load(plan.workloads, answers, pool.name, day, position)
 }
 
-proof fn host_is_cause(
-  schedule: Schedule,
-  removals: [Removal],
-  swaps: Set<Text>,
-  shortage: Shortage,
-  at: Int,
-) {
-  spec step = schedule.workloads().size + at
+proof fn host_is_cause(steps: DaySteps, at: Int) {
+  spec schedule = steps.schedule
+  spec shortage = steps.shortage()
+  spec count = schedule.visitors.size + at
 
-  require is_search_for(schedule, removals, swaps, shortage), 0 <= at < schedule.removals.size
-  require not is_short_at(schedule, swaps, shortage, step),
-    is_short_at(schedule, swaps, shortage, step + 1)
+  require 0 <= at < schedule.removals.size
+  require not is_short_partway(steps, count), is_short_partway(steps, count + 1)
 
   claim is_cause(:decommission(schedule.removals[at].decommission.host), shortage)
 
   Shortage { plan, answers, pool, day, .. } = shortage
+  removals = schedule.all_removals
   position = removal_position(removals, pool.name, at)
-  same_host_step(removals, swaps, shortage, removals.size, at)
+  same_swaps(steps)
+  same_host_step(removals, steps.swaps, shortage, removals.size, at)
   other_workloads_add_nothing(plan.workloads, answers, pool.name, day)
-  same_totals_same_verdict(schedule, removals, swaps, shortage, step, plan.workloads.size, position)
-  same_totals_same_verdict(
-    schedule,
-    removals,
-    swaps,
-    shortage,
-    step + 1,
-    plan.workloads.size,
-    position + 1,
-  )
+  same_totals_same_verdict(steps, count, plan.workloads.size, position)
+  same_totals_same_verdict(steps, count + 1, plan.workloads.size, position + 1)
   only_leaving_takes_capacity(shortage, plan.decommissions, position)
   prove identical(plan.decommissions[position], schedule.removals[at].decommission)
 }
 
-proof fn same_dawn(schedule: Schedule, removals: [Removal], swaps: Set<Text>, shortage: Shortage) {
-  require is_search_for(schedule, removals, swaps, shortage)
-  claim is_short_at(schedule, swaps, shortage, 0) == has_begun(shortage, 0, 0)
+proof fn same_dawn(steps: DaySteps) {
+  spec shortage = steps.shortage()
+
+  claim is_short_partway(steps, 0) == has_begun(shortage, 0, 0)
 
   Shortage { plan, answers, pool, day, .. } = shortage
+  removals = steps.schedule.all_removals
+  same_swaps(steps)
   same_load_at_dawn(plan.workloads, answers, pool.name, day)
-  same_hosts_at_dawn(removals, swaps, shortage, removals.size, -schedule.workloads().size)
-  same_totals_same_verdict(schedule, removals, swaps, shortage, 0, 0, 0)
+  same_hosts_at_dawn(removals, steps.swaps, shortage, removals.size, -steps.schedule.visitors.size)
+  same_totals_same_verdict(steps, 0, 0, 0)
 }
 
-proof fn tipping_step_is_cause(
-  cause: Cause,
-  schedule: Schedule,
-  removals: [Removal],
-  swaps: Set<Text>,
-  shortage: Shortage,
-) {
-  require is_search_for(schedule, removals, swaps, shortage)
-  require is_tipping_step(
-    cause, schedule, shortage.resource, shortage.day, shortage.forecast, swaps,
-  )
-  claim is_cause(cause, shortage)
+// If the step after the first `count` tips the resource over, its workload or its host is the
+// cause.
+proof fn step_is_cause(steps: DaySteps, count: Int) {
+  spec visitors = steps.schedule.visitors
+  spec removals = steps.schedule.removals
+  spec tips = 0 <= count < visitors.size + removals.size
+    and not is_short_partway(steps, count)
+    and is_short_partway(steps, count + 1)
 
-  moves = schedule.workloads().size
-  match cause {
-    :already_short | :growth(_) | :workload_growth(_, _) =>
-      same_dawn(schedule, removals, swaps, shortage)
-    :migration(_) => prove every at, workload in schedule.workloads() {
-      if not is_short_at(schedule, swaps, shortage, at)
-          and is_short_at(schedule, swaps, shortage, at + 1) {
-        is_cause(:migration(workload.name), shortage)
-      }
-    } by {
-      workload_is_cause(schedule, removals, swaps, shortage, at)
-    }
-    :decommission(_) => prove every at, removal in schedule.removals {
-      if not is_short_at(schedule, swaps, shortage, moves + at)
-          and is_short_at(schedule, swaps, shortage, moves + at + 1) {
-        is_cause(:decommission(removal.decommission.host), shortage)
-      }
-    } by {
-      host_is_cause(schedule, removals, swaps, shortage, at)
-    }
+  claim if tips and count < visitors.size {
+    is_cause(:migration(visitors[count].workload.name), steps.shortage())
+  }
+
+  claim if tips and count >= visitors.size {
+    is_cause(:decommission(removals[count - visitors.size].decommission.host), steps.shortage())
+  }
+
+  if not tips { return }
+  if count < visitors.size {
+    workload_is_cause(steps, count)
+  } else {
+    host_is_cause(steps, count - visitors.size)
   }
 }
 

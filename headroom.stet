@@ -3,7 +3,7 @@
 pub module
 
 part resources, allowance, plan, checks, removals, lookups, stays, timetable, schedule
-part outlook, swaps, causes, offers, orders, gaps, purchases
+part outlook, causes, day_steps, swaps, offers, orders, gaps, purchases
 part rules, cause_rules, growth_rules, refusal_rules, lemmas, cause_lemmas
 part order_rules, purchase_rules, order_lemmas
 

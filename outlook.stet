@@ -108,14 +108,7 @@ fn Schedule.outlook(self) -> Outlook fails Problem {
 
   shortfalls = @shortfalls(day, days[day])
   prove every shortfall in shortfalls {
-    explains(shortfall.cause, Shortage {
-      plan,
-      answers,
-      pool,
-      resource: shortfall.resource,
-      day,
-      forecast: forecasts[day],
-    })
+    explains(shortfall.cause, @shortage(shortfall.resource, day))
   } by {
     other_arrivals_add_nothing(plan.arrivals, pool.name, day)
     only_visitors_have_starting_load(plan.workloads, answers, pool.name, day)
@@ -146,16 +139,7 @@ fn Schedule.shortfalls(self, day: Day, level: Level) -> List<Shortfall> {
   claim lists_shortfalls(level, result)
   claim every shortfall in result {
     Shortfall { resource, cause, .. } = shortfall
-    if is_short_by_dusk(self, resource, day, @forecasts[day].demand) {
-      explains(cause, Shortage {
-        plan: @plan,
-        answers: @answers,
-        pool: @pool,
-        resource,
-        day,
-        forecast: @forecasts[day],
-      })
-    }
+    if ends_day_short(self, resource, day) { explains(cause, @shortage(resource, day)) }
   }
 
   claim every shortfall in result {
