@@ -2,10 +2,15 @@
 
 pub module
 
-part resources, allowance, plan, checks, removals, lookups, stays, timetable, schedule
-part outlook, causes, day_steps, swaps, offers, orders, gaps, purchases
-part rules, cause_rules, growth_rules, refusal_rules, lemmas, cause_lemmas
-part order_rules, purchase_rules, order_lemmas
+part resources, allowance, plan, checks, lookups, stays, removals, timetable, schedule, outlook
+part causes, day_steps, swaps, offers, orders, gaps, purchases
+
+// The claims' terms. The rules say what the answers have to be, and are written apart from the
+// code. The lemmas tie the code's own data to them. What they all use is in terms.stet.
+part claims/terms, claims/rules, claims/refusal_rules, claims/cause_rules, claims/growth_rules
+part claims/order_rules, claims/purchase_rules
+part claims/check_lemmas, claims/stay_lemmas, claims/schedule_lemmas, claims/cause_lemmas
+part claims/growth_lemmas, claims/order_lemmas
 
 // An outlook for each pool and a removal for each decommission, both in the plan's order.
 pub data Projection { pools: List<Outlook>, removals: List<Removal> }

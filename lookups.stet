@@ -105,7 +105,7 @@ fn answers_for<E>(
   last_day: Size,
   forecast: readonly fn(Workload, Day) -> Forecast? fails E,
 ) -> Answers fails Problem | E {
-  proved require have_unique_names(workloads)
+  proved require have_unique_workload_names(workloads)
   claim if succeeds {
     every workload in workloads { keeps_answers(result, workload, last_day) }
   }

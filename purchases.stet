@@ -223,7 +223,7 @@ fn unused_name(wanted: Str, taken: Set<Text>) -> Text {
 // Projects a plan from the answers and the forecasts that the planning tool has already given.
 fn project_again(plan: Plan, answers: Answers, forecasts: [List<Forecast>]) -> Projection
     fails Problem {
-  proved require are_real_forecasts(forecasts, plan.pools), are_named_apart(plan.arrivals)
+  proved require are_real_forecasts(forecasts, plan.pools), have_unique_arrival_names(plan.arrivals)
   claim succeeds == all_add_up(plan, answers, forecasts)
   claim if succeeds { is_projection_of(result, plan, answers, forecasts) }
 

@@ -7,7 +7,7 @@ part of headroom
 pub data Removal { decommission: Decommission, day: Day? }
 
 fn Plan.removals(self) -> List<Removal> {
-  proved require are_named_apart(@arrivals)
+  proved require have_unique_arrival_names(@arrivals)
   claim reports_removals(self, result) and waits_for_replacements(self, result)
 
   var waits = Waits {}
@@ -33,7 +33,7 @@ fn Plan.removals(self) -> List<Removal> {
 
 // The arrivals' days by name. A plan that names no replacement doesn't need them.
 fn Plan.replacement_days(self) -> Map<Text, Day> {
-  proved require are_named_apart(@arrivals)
+  proved require have_unique_arrival_names(@arrivals)
   claim every host in @decommissions {
     if host.replacement is some(name) and result.get(name) is some(arrival_day) {
       every day: Day { has_arrived(@arrivals, name, day) == (arrival_day <= day) }

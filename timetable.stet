@@ -20,7 +20,7 @@ type Timetable {
   }
 
 fn Timetable.new(plan: Plan, answers: Answers) -> Timetable {
-  proved require are_named_apart(plan.arrivals)
+  proved require have_unique_arrival_names(plan.arrivals)
   claim identical(result.plan, plan) and identical(result.answers, answers)
 
   removals = plan.removals()

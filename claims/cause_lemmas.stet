@@ -3,18 +3,6 @@
 
 part of headroom
 
-spec fn arrivals_to(arrivals: [Arrival], pool: Str) -> [Arrival] {
-  arrivals.filter(arrival => arrival.pool == pool)
-}
-
-spec fn workloads_visiting(workloads: [Workload], pool: Str) -> [Workload] {
-  workloads.filter(workload => workload.visits(pool))
-}
-
-spec fn removals_from(removals: [Removal], pool: Str) -> [Removal] {
-  removals.filter(removal => removal.decommission.pool == pool)
-}
-
 spec fn done_partway(removals: [Removal], day: Int, swaps: Set<Text>, count: Int) -> Resources {
   claim if count >= removals.size { identical(result, done_capacity(removals, day)) }
 
@@ -58,7 +46,8 @@ spec fn are_even_swaps(
   }
 }
 
-// A swap that lowers nothing is even, whatever the precision, so it's never blamed.
+// A swap that lowers nothing is even, whatever the precision, so it's never blamed. README.md
+// promises that. No other proof needs this one, and it's public so that it's still proved and kept.
 pub proof fn no_loss_is_even(
   hosts: Hosts,
   arrival: Resources,
@@ -427,52 +416,4 @@ proof fn step_is_cause(steps: DaySteps, count: Int) {
   } else {
     host_is_cause(steps, count - visitors.size)
   }
-}
-
-// The same as `rose_most`, but from a schedule's own figures.
-spec fn is_scheduled_riser(cause: Cause, schedule: Schedule, resource: Resource, day: Int) -> Bool {
-  Schedule { pool, answers, forecasts, .. } = schedule
-  workloads = schedule.workloads()
-  rises = Rises { answers, pool: pool.name, resource, day }
-  0 < day < forecasts.size
-    and rose_most(
-      cause,
-      rises,
-      workloads,
-      rises.of_pool(workloads, forecasts[day - 1].demand, forecasts[day].demand),
-      scheduled_allowance(schedule, day),
-    )
-}
-
-spec fn is_top_riser(riser: Riser?, rises: Rises, workloads: [Workload]) -> Bool {
-  top = rises.top(workloads) else return riser is none
-  riser is some(found) and found.name == top.name and identical(found.rise, rises.rounded(top))
-}
-
-proof fn only_visitors_rise(rises: Rises, workloads: [Workload]) {
-  claim identical(rises.top(workloads_visiting(workloads, rises.pool)), rises.top(workloads))
-
-  if workloads.size > 0 { only_visitors_rise(rises, workloads[..workloads.size - 1]) }
-}
-
-proof fn same_riser(cause: Cause, schedule: Schedule, resource: Resource, day: Int) {
-  require 0 < day < schedule.forecasts.size
-  require is_scheduled_riser(cause, schedule, resource, day)
-
-  spec plan = schedule.plan
-  spec pool = schedule.pool
-  spec forecasts = schedule.forecasts
-  spec rises = Rises { answers: schedule.answers, pool: pool.name, resource, day }
-  claim rose_most(
-    cause,
-    rises,
-    plan.workloads,
-    rises.of_pool(plan.workloads, forecasts[day - 1].demand, forecasts[day].demand),
-    planned_allowance(plan, schedule.answers, pool, day),
-  )
-
-  only_visitors_rise(rises, plan.workloads)
-  only_visitors_have_starting_load(plan.workloads, schedule.answers, pool.name, day)
-  only_visitors_have_starting_load(plan.workloads, schedule.answers, pool.name, day - 1)
-  same_allowance(schedule, day)
 }

@@ -3,15 +3,6 @@
 
 part of headroom
 
-spec fn amount_of(mix: Resources, resource: Resource) -> F64 {
-  match resource {
-    :cpu => mix.cpu
-    :memory => mix.memory
-    :disk => mix.disk
-    :network => mix.network
-  }
-}
-
 // Rounding can't hide a bad number, or make a good one negative. It moves a figure by about half a
 // millionth at most, though the float's own error adds to that in the billions.
 spec fn is_close(rounded: F64, exact: F64) -> Bool {
@@ -28,10 +19,6 @@ spec fn exceeds_limit(level: Level) -> Bool {
     or level.used.network > level.limit.network
 }
 
-spec fn is_never_negative(mix: Resources) -> Bool {
-  not (mix.cpu < 0.0 or mix.memory < 0.0 or mix.disk < 0.0 or mix.network < 0.0)
-}
-
 // The day that's reported is over the limit, and no earlier one is. If there's none, no day is.
 spec fn reports_earliest_day(outlook: Outlook) -> Bool {
   days = outlook.days
@@ -46,10 +33,6 @@ spec fn reports_earliest_day(outlook: Outlook) -> Bool {
 // The allowance for a float's error, in a total of `count` amounts. The factor is 2^-52.
 spec fn allowance_in(total: Resources, count: Int) -> Resources {
   total * ((F64(count) + 8.0) * 2.220446049250313e-16)
-}
-
-spec fn Workload.visits(self, pool: Str) -> Bool {
-  @pool == pool or @migrations.any(migration => migration.to == pool)
 }
 
 // A pool's allowance goes by its own changes, all the capacity it has had, and its workloads'

@@ -2,21 +2,6 @@
 
 part of headroom
 
-spec fn is_finite_mix(mix: Resources) -> Bool {
-  mix.cpu.is_finite()
-    and mix.memory.is_finite()
-    and mix.disk.is_finite()
-    and mix.network.is_finite()
-}
-
-spec fn is_real_amount(mix: Resources) -> Bool {
-  is_finite_mix(mix)
-    and mix.cpu >= 0.0
-    and mix.memory >= 0.0
-    and mix.disk >= 0.0
-    and mix.network >= 0.0
-}
-
 spec fn is_sensible_headroom(headroom: Headroom) -> Bool {
   match headroom {
     :fixed(amount) => is_real_amount(amount)
@@ -25,10 +10,6 @@ spec fn is_sensible_headroom(headroom: Headroom) -> Bool {
       and 0.0 <= part.disk <= 1.0
       and 0.0 <= part.network <= 1.0
   }
-}
-
-spec fn has_pool(pools: [Pool], name: Str) -> Bool {
-  any pool in pools { pool.name == name }
 }
 
 spec fn are_sensible_pools(pools: [Pool]) -> Bool {
@@ -57,10 +38,6 @@ spec fn are_sensible_hosts(hosts: [Decommission], pools: [Pool]) -> Bool {
   }
 }
 
-spec fn has_arrival(arrivals: [Arrival], name: Str) -> Bool {
-  any arrival in arrivals { arrival.name == name }
-}
-
 spec fn are_known_replacements(hosts: [Decommission], arrivals: [Arrival]) -> Bool {
   every host in hosts {
     if host.replacement is some(name) { has_arrival(arrivals, name) }
@@ -85,11 +62,6 @@ spec fn has_sensible_days(workload: Workload) -> Bool {
 
 spec fn has_host(hosts: [Decommission], name: Str, pool: Str) -> Bool {
   any host in hosts { host.host == name and host.pool == pool }
-}
-
-// The pool that a workload's migration number `at` leaves.
-spec fn source(workload: Workload, at: Int) -> Str {
-  workload.migrations.get(at - 1)?.to else workload.pool
 }
 
 // Each host that a migration names is decommissioned from the pool that it leaves.

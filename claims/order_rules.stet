@@ -44,9 +44,6 @@ spec data Buyer { plan: Plan, answers: Answers, pool: Pool, offer: Offer, foreca
 // What has arrived in a pool by some day, and how many orders and hosts that includes.
 spec data Supply { capacity: Resources, orders: Int, hosts: Int }
 
-// A claim's numbers have no limit, but only one that the code could hold can become a float.
-spec fn fits_int(number: Int) -> Bool { Int.min_value() <= number <= Int.max_value() }
-
 // An order of nothing isn't placed.
 spec fn Supply.plus(self, offer: Offer, hosts: Int) -> Supply {
   if hosts <= 0 or not fits_int(hosts) { return self }

@@ -156,6 +156,8 @@ spec fn are_arrivals_of(arrivals: [Arrival], orders: [Order], buyer: Buyer, day:
 }
 
 // "Short" means to a buyer just what it does in a projection of the plan with its orders so far.
+// The claims about orders would say little without that. No other proof needs this one, and it's
+// public so that it's still proved and kept.
 pub proof fn short_as_projected(
   buyer: Buyer,
   orders: [Order],

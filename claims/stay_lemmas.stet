@@ -1,0 +1,23 @@
+// What a workload's finish days and stays, and a host's wait, have to be in terms of the rules.
+
+part of headroom
+
+spec fn are_finish_days(days: [Day?], workload: Workload) -> Bool {
+  every at, finish in days {
+    every day: Day { has_come(finish, day) == has_finished(workload, at, day) }
+  }
+}
+
+spec fn is_staying(stays: [Stay], day: Int) -> Bool {
+  any stay in stays { has_come(stay.from, day) and not has_come(stay.until, day) }
+}
+
+// Whether these stays cover just the days on which a workload is in a pool.
+spec fn are_stays(stays: [Stay], workload: Workload, pool: Str) -> Bool {
+  opaque
+
+  every day: Day { is_staying(stays, day) == is_in(workload, pool, day) }
+}
+
+// Whether the migrations off a host have finished, of those that have been added.
+spec fn is_clear(waits: Waits, host: Str, day: Int) -> Bool { has_come(waits.day_clear(host), day) }
