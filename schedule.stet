@@ -57,6 +57,40 @@ fn Visitor.is_here(self, day: Day) -> Bool {
 
 fn Visitor.load_on(self, day: Day) -> Resources { @workload.load_on(day, @loads) }
 
+// Adds its load to the total for each day on which it's here.
+fn Visitor.add_load(self, edit totals: [Resources]) {
+  proved require are_apart(@stays)
+  claim every day, total in totals {
+    before = (old totals)[day]
+    identical(total, if is_staying(@stays, day) { before + @load_on(day) } else { before })
+  }
+
+  for at, stay in @stays {
+    invariant every day, total in totals {
+      before = (old totals)[day]
+      identical(total, if is_staying(@stays[..at], day) { before + @load_on(day) } else { before })
+    }
+
+    first = max(stay.from else continue, 0)
+    end = min(stay.until else totals.size, totals.size)
+    spec earlier = totals
+    for day in first..end {
+      invariant every other, total in totals {
+        identical(
+          total,
+          if first <= other < min(day, end) {
+            earlier[other] + @load_on(other)
+          } else {
+            earlier[other]
+          },
+        )
+      }
+
+      totals[day] += @load_on(day)
+    }
+  }
+}
+
 fn Schedule.capacity_on(self, day: Day) -> Resources {
   claim identical(
     result,

@@ -60,6 +60,8 @@ fn Workload.stays(self) -> Map<Text, List<Stay>> {
       }
     }
 
+    invariant every name: Text { are_apart(stays.get(name) else []) }
+
     stays.get_or_insert(pool, []).push(Stay { from, until })
     pool = @migrations[at].to
     from = until

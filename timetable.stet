@@ -110,9 +110,7 @@ fn Timetable.hosted_loads(self, pool: Str, day_count: Size) -> List<Resources> {
       identical(total, load_on_day(workloads[..at], @answers, pool, day))
     }
 
-    for day, edit total in totals {
-      if visitor.is_here(day) { total += visitor.load_on(day) }
-    }
+    visitor.add_load(edit totals)
   }
 
   totals
