@@ -59,14 +59,12 @@ fn Level.check_allowance(self, pool: Pool, day: Day, demand: Resources, allowanc
   claim succeeds == is_slight(pool, demand, @used, @limit, allowance)
 
   for resource in Resource.all {
-    forecast = demand.get(resource)
-    is_in_demand = forecast != 0.0 or @used.get(resource) != 0.0
-    if @is_short_of(resource) or not is_in_demand { continue }
+    (limit, forecast) = (@limit.get(resource), demand.get(resource))
+    current_use = pool.used.get(resource)
+    if is_within_millionth(allowance.get(resource), limit, forecast, current_use) { continue }
 
-    (limit, current_use) = (@limit.get(resource), pool.used.get(resource))
-    if not is_within_millionth(allowance.get(resource), limit, forecast, current_use) {
-      fail :too_far_apart(pool.name, day)
-    }
+    is_in_demand = forecast != 0.0 or @used.get(resource) != 0.0
+    if is_in_demand and not @is_short_of(resource) { fail :too_far_apart(pool.name, day) }
   }
 }
 
