@@ -98,6 +98,14 @@ fn Schedule.outlook(self) -> Outlook fails Problem {
       planned_capacity(plan, pool, day)
         .rounded_to_meet(Resources {}, planned_allowance(plan, answers, pool, day)),
     )
+    proof same_allowance(self, day)
+    prove identical(allowance, planned_allowance(plan, answers, pool, day))
+    prove identical(
+      level.limit,
+      limit_for(pool, planned_capacity(plan, pool, day), level.used, allowance),
+    )
+    prove is_slight(pool, forecast.demand, level.used, level.limit, allowance)
+      or not adds_up(plan, answers, pool, day, forecast.demand)
     level.check(pool.name, day, allowance)
     level.check_allowance(pool, day, forecast.demand, allowance)
     days.push(level)
@@ -107,13 +115,28 @@ fn Schedule.outlook(self) -> Outlook fails Problem {
     else return Outlook { pool: pool.name, days, exhaustion: none }
 
   shortfalls = @shortfalls(day, days[day])
+  prove every shortfall in shortfalls { ends_day_short(self, shortfall.resource, day) } by {
+    same_end_of_day(self, days[day], shortfall.resource, day)
+  }
+
   prove every shortfall in shortfalls {
-    explains(shortfall.cause, @shortage(shortfall.resource, day))
+    explains(shortfall.cause, Shortage {
+      plan,
+      answers,
+      pool,
+      resource: shortfall.resource,
+      day,
+      forecast: forecasts[day],
+    })
   } by {
-    other_arrivals_add_nothing(plan.arrivals, pool.name, day)
-    only_visitors_have_starting_load(plan.workloads, answers, pool.name, day)
-    other_workloads_add_nothing(plan.workloads, answers, pool.name, day)
-    same_allowance(self, day)
+    prove identical(@shortage(shortfall.resource, day), Shortage {
+      plan,
+      answers,
+      pool,
+      resource: shortfall.resource,
+      day,
+      forecast: forecasts[day],
+    })
   }
 
   prove every shortfall in shortfalls {

@@ -142,6 +142,33 @@ spec fn ends_day_short(schedule: Schedule, resource: Resource, day: Int) -> Bool
   amount_of(used.rounded(), resource) > amount_of(limit, resource)
 }
 
+// A level that follows the whole plan is short just when the schedule's own figures are.
+proof fn same_end_of_day(schedule: Schedule, level: Level, resource: Resource, day: Day) {
+  spec plan = schedule.plan
+  spec answers = schedule.answers
+  spec pool = schedule.pool
+  spec allowance = planned_allowance(plan, answers, pool, day)
+
+  require 0 <= day < schedule.forecasts.size
+  require identical(
+    level.used,
+    planned_use(plan, answers, pool, day, schedule.forecasts[day].demand),
+  )
+  require identical(
+    level.limit,
+    limit_for(pool, planned_capacity(plan, pool, day), level.used, allowance),
+  )
+
+  claim ends_day_short(schedule, resource, day)
+    == (amount_of(level.used, resource) > amount_of(level.limit, resource))
+
+  other_arrivals_add_nothing(plan.arrivals, pool.name, day)
+  done_hosts_are_gone(plan, schedule.all_removals, schedule.all_removals.size, pool.name, day)
+  only_visitors_have_starting_load(plan.workloads, answers, pool.name, day)
+  other_workloads_add_nothing(plan.workloads, answers, pool.name, day)
+  same_allowance(schedule, day)
+}
+
 // Where a pool's visitor number `at` is among all of the workloads.
 spec fn workload_position(workloads: [Workload], pool: Str, at: Int) -> Int {
   if workloads.size == 0 { return 0 }
