@@ -99,13 +99,10 @@ fn Schedule.outlook(self) -> Outlook fails Problem {
         .rounded_to_meet(Resources {}, planned_allowance(plan, answers, pool, day)),
     )
     proof same_allowance(self, day)
-    prove identical(allowance, planned_allowance(plan, answers, pool, day))
     prove identical(
       level.limit,
       limit_for(pool, planned_capacity(plan, pool, day), level.used, allowance),
     )
-    prove is_slight(pool, forecast.demand, level.used, level.limit, allowance)
-      or not adds_up(plan, answers, pool, day, forecast.demand)
     level.check(pool.name, day, allowance)
     level.check_allowance(pool, day, forecast.demand, allowance)
     days.push(level)

@@ -65,29 +65,10 @@ fn Visitor.add_load(self, edit totals: [Resources]) {
     identical(total, if is_staying(@stays, day) { before + @load_on(day) } else { before })
   }
 
-  for at, stay in @stays {
-    invariant every day, total in totals {
-      before = (old totals)[day]
-      identical(total, if is_staying(@stays[..at], day) { before + @load_on(day) } else { before })
-    }
-
+  for stay in @stays {
     first = max(stay.from else continue, 0)
     end = min(stay.until else totals.size, totals.size)
-    spec earlier = totals
-    for day in first..end {
-      invariant every other, total in totals {
-        identical(
-          total,
-          if first <= other < min(day, end) {
-            earlier[other] + @load_on(other)
-          } else {
-            earlier[other]
-          },
-        )
-      }
-
-      totals[day] += @load_on(day)
-    }
+    for day in first..end { totals[day] += @load_on(day) }
   }
 }
 

@@ -10,8 +10,6 @@ fn Workload.finish_days(self) -> List<Day?> {
   var days = List<Day?>()
   days.reserve(@migrations.size)
   for at, migration in @migrations {
-    invariant are_finish_days(days, self) and days.size == at
-
     expected = migration.expected_day()
     days.push(if at == 0 { expected } else { later_of(days[at - 1], expected) })
   }

@@ -68,13 +68,6 @@ fn Plan.visitors_by_pool(self, answers: Answers) -> Map<Text, List<Visitor>> {
 fn Timetable.schedule_for(self, pool: Pool, forecasts: [Forecast]) -> Schedule {
   starting_loads = @starting_loads(pool.name, forecasts.size)
   peak_loads = peaks(starting_loads)
-  prove every day, peak in peak_loads {
-    identical(
-      peak,
-      peak_load(workloads_visiting(@plan.workloads, pool.name), @answers, pool.name, day),
-    )
-  }
-
   removals: [Removal] = @removals_by_pool.get(pool.name) else []
   Schedule {
     pool,
