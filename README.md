@@ -247,8 +247,7 @@ forecast. Its figures and cause can then be out by as much as the allowance.
 
 ### Time and memory
 The time grows with the plan's size times the number of days. Five years of 1,000 pools with 30,000
-changes takes about half a second and up to 350 MB, and a year with 400,000 workloads a second or
-two.
+changes takes about half a second and up to 350 MB, and a year with 400,000 workloads about a second.
 
 Each workload that has a forecast also keeps about 40 bytes for each day, as long as its model's
 name stays the same. A year of forecasts for 20,000 workloads takes about 240 MB, but with a new
