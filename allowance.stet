@@ -32,9 +32,6 @@ fn Resources.rounded_to_meet(self, need: Resources, allowance: Resources) -> Res
 
   claim if is_never_negative(self) { is_never_negative(result) }
 
-  // Two copies of this in the loop over a pool's days make it up to a third slower.
-  hint.no_inline()
-
   nearest = @rounded()
   if Resource.all.all(resource => nearest.get(resource) >= need.get(resource)) { return nearest }
 

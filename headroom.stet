@@ -12,8 +12,6 @@ part claims/order_rules, claims/purchase_rules
 part claims/check_lemmas, claims/stay_lemmas, claims/schedule_lemmas, claims/cause_lemmas
 part claims/growth_lemmas, claims/order_lemmas
 
-import hint
-
 // An outlook for each pool and a removal for each decommission, both in the plan's order.
 pub data Projection { pools: List<Outlook>, removals: List<Removal> }
 

@@ -42,7 +42,8 @@ fn Pool.level(self, load: Resources, capacity: Resources, allowance: Resources) 
   }
 }
 
-fn Schedule.outlook(self) -> Outlook fails Problem {
+// Most of a projection's time goes on this loop over the days, which is slower without `simd`.
+simd fn Schedule.outlook(self) -> Outlook fails Problem {
   spec plan = @plan
   spec answers = @answers
   spec forecasts = @forecasts
